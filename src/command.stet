@@ -1,0 +1,39 @@
+// Reads the lines that players type.
+import ./state { Member }
+
+const default_town = "belfry"
+const max_name_size = 16
+
+pub type Command = join(Member) | quit | blank
+
+pub table Mistake | reason: Str {
+  unknown         | "That isn't a command."
+  bad_name        | "A player's or a town's name is 1 to {max_name_size} letters or digits."
+}
+
+// Upper and lower case mean the same.
+pub fn parse(line: [u8]) -> Command fails Mistake {
+  text = line.utf8_lossy().lower_ascii()
+  match text.words().list() {
+    [] => :blank
+    ["join", name] => :join(Member { town: default_town, name: checked_name(name) })
+    ["join", name, town] => :join(Member { town: checked_name(town), name: checked_name(name) })
+    ["quit"] => :quit
+    else => fail Mistake.unknown
+  }
+}
+
+// Other players see these names, so they mustn't hold anything that a terminal would act on.
+fn checked_name(word: Str) -> Text fails Mistake {
+  is_plain = word.bytes.all(byte => byte is 'a'..='z' | '0'..='9')
+  if not is_plain or word.size > max_name_size { fail Mistake.bad_name }
+  word
+}
+
+expect parse("  JOIN Ann  Harbor ") == :join(Member { town: "harbor", name: "ann" })
+expect parse("join ann") == :join(Member { town: "belfry", name: "ann" })
+expect parse("join abcdefghijklmnop") is :join(_)
+expect parse("join abcdefghijklmnopq") fails :bad_name
+expect parse("join ann \u{1b}[2J") fails :bad_name
+expect parse("join") fails :unknown
+expect parse([0xff]) fails :unknown
