@@ -1,0 +1,56 @@
+import ./helpers { tunes }
+
+fn confusion_of(first: Str, second: Str) -> Confusion {
+  Confusion { first: tunes(first), second: tunes(second) }
+}
+
+expect find([]) is none
+expect find(tunes("C E G")) is none
+expect find(tunes("C E CE")) == confusion_of("C E", "CE")
+expect find(tunes("CC CCC")) == confusion_of("CCC CC", "CC CCC")
+
+// A name that's given twice is still one name.
+expect find(tunes("CE CE")) is none
+
+// The textbook's example, in which the lead changes hands.
+expect find(tunes("E CEE CEEEC EEEC ECCEE")) == confusion_of("CEEEC CEE", "CEE ECCEE")
+
+test "one name beginning with another isn't enough" {
+  expect find(tunes("C CE")) is none
+  expect find(tunes("C CE CEE CEEE")) is none
+
+  // After a C, a listener can't tell what the first name was until the run of Es has ended.
+  expect find(tunes("C CE EE")) is none
+
+  // Here names both begin and end with others.
+  expect find(tunes("C CEC")) is none
+}
+
+// Chimes every list of names that has at most `max_notes` notes, and returns whether two agree.
+fn has_repeated_run(names: [Tune], max_notes: Int) -> Bool {
+  var runs: List<Tune> = [[]], seen = Set<Tune>()
+  while runs.pop() is some(run) {
+    if not seen.add(run) { return true }
+    for name in names {
+      if run.size + name.size <= max_notes { runs.push(run + name) }
+    }
+  }
+
+  false
+}
+
+type ShortName = Tune where 1 <= it.size <= 4
+
+test "it agrees with chiming every list" (drawn: [ShortName; 5], count: u8) {
+  var names = List<Tune>()
+  for name in drawn[..count % 6] { names.push_unique(name) }
+
+  found = find(names) else {
+    expect not has_repeated_run(names, 8)
+    return
+  }
+
+  expect found.first != found.second
+  expect (found.first + found.second).all(name => names.has(name))
+  expect found.second.flat_map(name => name) == found.notes()
+}
