@@ -1,10 +1,37 @@
 // The Sardinas-Patterson test, which finds out whether some run of notes can be read in two ways.
+part proofs/confusion
+
 import ./tune { Note, Tune }
+
+// The notes that are heard when a list of names is chimed with no pauses.
+pub spec fn chimed(list: [Tune]) -> [Note] { list.flat_map(name => name) }
+
+pub spec fn is_list_of(names: [Tune], list: [Tune]) -> Bool {
+  every name in list { names.has(name) }
+}
+
+// These are two different lists of the given names, and they make the same notes.
+pub spec fn are_confused(names: [Tune], first: [Tune], second: [Tune]) -> Bool {
+  is_list_of(names, first)
+    and is_list_of(names, second)
+    and first != second
+    and chimed(first) == chimed(second)
+}
+
+pub spec fn is_ambiguous(names: [Tune]) -> Bool {
+  any first: List<Tune> {
+    any second: List<Tune> { are_confused(names, first, second) }
+  }
+}
 
 // Two different lists of names that make the same notes.
 pub data Confusion { first: List<Tune>, second: List<Tune> }
 
-pub fn Confusion.notes(self) -> Tune { @first.flat_map(name => name) }
+pub fn Confusion.notes(self) -> Tune {
+  claim result == chimed(@first)
+
+  @first.flat_map(name => name)
+}
 
 // Two lists that begin with different names, and make the same notes until `behind` runs out.
 // `dangling` is the notes that `ahead` has left.
@@ -14,29 +41,60 @@ data Chase { behind: List<Tune>, ahead: List<Tune>, dangling: Tune }
 // The search is breadth first, so the lists that it returns have as few names as possible.
 pub fn find(names: [Tune]) -> Confusion? {
   require names.all(name => not name.is_empty())
+  claim (result is not none) == is_ambiguous(names)
+  claim if result is some(found) { are_confused(names, found.first, found.second) }
+  claim terminates
 
   var chases = openings(names), at: Size = 0
   while at < chases.size {
+    invariant at <= chases.size and are_sound(names, chases) and has_openings(names, chases)
+    invariant every i in 0..at { is_explored(names, chases, chases[i].dangling) }
+    decreases endings(names).size - at
+
+    proof chases_are_bounded(names, chases)
     chase = copy chases[at]
     if names.has(chase.dangling) {
+      proof catching_up_confuses(names, chase)
       return Confusion { first: chase.behind + [chase.dangling], second: chase.ahead }
     }
 
-    for name in names {
+    spec before = chases
+    for done, name in names {
+      invariant are_sound(names, chases) and before.is_prefix_of(chases)
+      invariant every other in names[..done] { has_remainder(chases, chase.dangling, other) }
+
+      proof extension_is_sound(names, chase, name)
       if chase.extended(name) is some(next) { add_if_new(edit chases, next) }
     }
 
+    proof keeps_progress(names, before, chases, at)
     at += 1
   }
 
+  proof finished_search_finds_all(names, chases)
   none
 }
 
 // A chase starts wherever one name begins with another.
 fn openings(names: [Tune]) -> List<Chase> {
+  proved require every name in names { name.size > 0 }
+  claim are_sound(names, result) and has_openings(names, result)
+
   var chases = List<Chase>()
-  for short in names {
-    for long in names {
+  for i, short in names {
+    invariant are_sound(names, chases)
+    invariant every other in names[..i] {
+      every long in names { has_overhang(chases, long, other) }
+    }
+
+    for j, long in names {
+      invariant are_sound(names, chases)
+      invariant every other in names[..i] {
+        every name in names { has_overhang(chases, name, other) }
+      }
+
+      invariant every name in names[..j] { has_overhang(chases, name, short) }
+
       if overhangs(long, short) {
         add_if_new(edit chases, Chase {
           behind: [short],
@@ -65,9 +123,14 @@ fn Chase.extended(self, name: Tune) -> Chase? {
 // What can happen to a chase depends only on its dangling notes, so one of each is enough. Those
 // are always the end of some name, which is why the search ends.
 fn add_if_new(edit chases: List<Chase>, take chase: Chase) {
+  claim chases
+    == if dangles(old chases, chase.dangling) { old chases } else { old chases + [chase] }
+
   if not chases.any(known => known.dangling == chase.dangling) { chases.push(chase) }
 }
 
 fn overhangs(long: [Note], short: [Note]) -> Bool {
+  claim result == extends(long, short)
+
   short.size < long.size and long.starts_with(short)
 }
