@@ -24,6 +24,29 @@ pub spec fn is_ambiguous(names: [Tune]) -> Bool {
   }
 }
 
+spec fn ends_with(name: [Note], ending: [Note]) -> Bool {
+  ending.size <= name.size and name[name.size - ending.size..] == ending
+}
+
+spec fn has_no_name_ending_another(names: [Tune]) -> Bool {
+  every name in names {
+    every other in names { other == name or not ends_with(name, other) }
+  }
+}
+
+// However many names begin with others, it also takes one that ends with another to confuse a roll.
+pub proof fn beginnings_are_not_enough(names: [Tune]) {
+  require every name in names { name.size > 0 }
+  require has_no_name_ending_another(names)
+  claim not is_ambiguous(names)
+
+  prove every first: List<Tune> {
+    every second: List<Tune> { not are_confused(names, first, second) }
+  } by {
+    reads_backward(names, first, second)
+  }
+}
+
 // Two different lists of names that make the same notes.
 pub data Confusion { first: List<Tune>, second: List<Tune> }
 

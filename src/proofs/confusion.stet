@@ -176,7 +176,7 @@ proof fn ending_is_listed(names: [Tune], notes: Tune) {
   claim endings(names).has(notes)
 
   name = names[0]
-  if notes.size <= name.size and name[name.size - notes.size..] == notes {
+  if ends_with(name, notes) {
     prove endings(names)[name.size - notes.size] == notes
   } else {
     ending_is_listed(names[1..], notes)
@@ -192,4 +192,35 @@ proof fn chases_are_bounded(names: [Tune], chases: [Chase]) {
   }
 
   pigeonhole(chases, chase => chase.dangling, endings(names))
+}
+
+// ---- If no name ends with another, a run can be read from its end.
+
+proof fn chimed_from_back(list: [Tune]) {
+  require list.size > 0
+  claim chimed(list) == chimed(list[..list.size - 1]) + list[list.size - 1]
+}
+
+proof fn endings_agree(before_long: [Note], long: [Note], before_short: [Note], short: [Note]) {
+  require before_long + long == before_short + short
+  claim if short.size <= long.size { ends_with(long, short) }
+  claim if short == long { before_long == before_short }
+}
+
+proof fn reads_backward(names: [Tune], first: [Tune], second: [Tune]) {
+  require every name in names { name.size > 0 }
+  require has_no_name_ending_another(names)
+  claim not are_confused(names, first, second)
+  decreases first.size
+
+  if first.size > 0 { chimed_from_back(first) }
+  if second.size > 0 { chimed_from_back(second) }
+  if first.size > 0 and second.size > 0 and are_confused(names, first, second) {
+    i = first.size - 1
+    j = second.size - 1
+    endings_agree(chimed(first[..i]), first[i], chimed(second[..j]), second[j])
+    endings_agree(chimed(second[..j]), second[j], chimed(first[..i]), first[i])
+    prove first[i] == second[j]
+    reads_backward(names, first[..i], second[..j])
+  }
 }
