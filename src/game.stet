@@ -1,0 +1,127 @@
+// The rules of one game. Players are known by their seats, which are their places in `players`.
+import random { Rng }
+import ./confusion { is_ambiguous }
+import ./tune { Note, Tune }
+
+pub const min_players = 2
+pub const hand_size = 5
+
+// On an empty roll, or among names of one length, it would be plain which names are safe.
+const founder_sizes = [2, 3, 4]
+
+pub type NameSize = Int where 1 <= it <= hand_size
+
+pub table points_for(size: NameSize) -> Int {
+  1 => 8
+  2 => 5
+  3 => 3
+  4 => 2
+  5 => 1
+}
+
+// A shorter name is always worth more, and every name is worth something.
+claim every short: NameSize {
+  every long: NameSize {
+    if short < long { points_for(short) > points_for(long) > 0 }
+  }
+}
+
+pub data Player { name: Text, hand: Tune, score: Int = 0 }
+
+pub type Game {
+  pub readonly players: List<Player>,
+  pub readonly roll: List<Tune>,
+  pub readonly turn: Size,
+  deck: Rng,
+}
+  claim @turn < @players.size
+  claim every name in @roll { name.size > 0 }
+
+pub table Refusal | reason: Str {
+  not_your_turn   | "It isn't your turn."
+  bad_size        | "A name has 1 to {hand_size} notes."
+  missing_cards   | "You don't hold the cards for that name."
+  on_the_roll     | "That name is on the roll already."
+}
+
+// The seed decides the founders, the cards and who goes first.
+pub fn Game.new(names: [Text], seed: Int) -> Game {
+  require names.size >= min_players
+  claim not is_ambiguous(result.roll)
+
+  var deck = random.new(seed)
+  players = names.map(name => Player { name, hand: refilled([], edit deck) })
+  roll = draw_founders(edit deck)
+  turn = deck.below(names.size)
+  Game { players, roll, turn, deck }
+}
+
+spec fn can_spell(hand: [Note], name: [Note]) -> Bool {
+  every note: Note { name.count_of(note) <= hand.count_of(note) }
+}
+
+// Returns the points that the name earned. A name that confuses the roll is accepted like any
+// other.
+pub fn Game.register(edit self, seat: Size, name: Tune) -> Int fails Refusal {
+  claim succeeds
+    == (seat == old @turn
+      and 1 <= name.size <= hand_size
+      and can_spell((old @players)[seat].hand, name)
+      and not (old @roll).has(name))
+  claim if fails { identical(self, old self) }
+  claim if succeeds {
+    @roll == old @roll + [name]
+      and result == points_for(name.size)
+      and @players.size == (old @players).size
+      and @players[seat].score == (old @players)[seat].score + result
+      and every other, player in @players { other == seat or player == (old @players)[other] }
+  }
+
+  if seat != @turn { fail Refusal.not_your_turn }
+  points = points_for(NameSize.of(name.size) else fail Refusal.bad_size)
+  kept = cards_left(@players[seat].hand, name) else fail Refusal.missing_cards
+  if @roll.has(name) { fail Refusal.on_the_roll }
+
+  @roll.push(name)
+  @players[seat].hand = refilled(kept, edit @deck)
+  @players[seat].score += points
+  @turn = (seat + 1) % @players.size
+  points
+}
+
+// Returns what's left of a hand once it has spelled a name, or none if it can't.
+fn cards_left(hand: [Note], name: [Note]) -> Tune? {
+  claim (result is not none) == can_spell(hand, name)
+
+  var left = copy hand
+  for at, note in name {
+    invariant every kind: Note {
+      left.count_of(kind) + name[..at].count_of(kind) == hand.count_of(kind)
+    }
+
+    _ = left.remove(try left.find(note))
+  }
+
+  left
+}
+
+// The deck never runs out, and each card is as likely to be one note as another.
+fn draw(edit deck: Rng) -> Note { Note.all[deck.below(Note.all.size)] }
+
+fn refilled(take hand: Tune, edit deck: Rng) -> Tune {
+  while hand.size < hand_size { hand.push(draw(edit deck)) }
+  hand.sort_by(note => Int(note))
+  hand
+}
+
+// Most draws are unambiguous, so this takes few tries.
+fn draw_founders(edit deck: Rng) -> List<Tune> {
+  claim every name in result { name.size > 0 }
+  claim not is_ambiguous(result)
+
+  loop {
+    var founders = List<Tune>()
+    for size in founder_sizes { founders.push(List.filled_by(size, _ => draw(edit deck))) }
+    if confusion.find(founders) is none { return founders }
+  }
+}

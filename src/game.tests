@@ -1,0 +1,46 @@
+import ./helpers { notes, tunes }
+
+// It's ann's turn, and bob and cat follow her. They all hold the given cards.
+fn game_with(roll: Str, hand: Str) -> Game {
+  names: List<Text> = ["ann", "bob", "cat"]
+  players = names.map(name => Player { name, hand: notes(hand) })
+  Game { players, roll: tunes(roll), turn: 0, deck: random.new(1) }
+}
+
+fn Game.scores(self) -> List<Int> { @players.map(player => player.score) }
+
+test "a game begins with full hands and three founders" (seed: Int) {
+  game = Game(["ann", "bob"], seed)
+  expect game.players.map(player => player.hand.size) == [5, 5]
+  expect game.roll.map(name => name.size) == [2, 3, 4]
+  expect game.scores() == [0, 0]
+}
+
+test "names score by their length, and the turn goes around" {
+  var game = game_with("GG", "CCEEG")
+  expect game.register(0, notes("C")) == 8
+  expect game.register(1, notes("EC")) == 5
+  expect game.register(2, notes("GECEC")) == 1
+  expect game.scores() == [8, 5, 1]
+  expect game.roll == tunes("GG C EC GECEC")
+  expect game.turn == 0
+}
+
+test "spent cards are replaced, and the others are kept" (seed: Int) {
+  var game = Game { ..game_with("GG", "CCEEG"), deck: random.new(seed) }
+  _ = game.register(0, notes("EC"))
+  hand = game.players[0].hand
+  expect hand.size == 5
+  expect Note.all.all(note => hand.has(note))
+}
+
+test "a refused name changes nothing" {
+  before = game_with("CE", "CCEEG")
+  var game = copy before
+  expect game.register(1, notes("C")) fails :not_your_turn
+  expect game.register(0, []) fails :bad_size
+  expect game.register(0, notes("CCEEGG")) fails :bad_size
+  expect game.register(0, notes("GG")) fails :missing_cards
+  expect game.register(0, notes("CE")) fails :on_the_roll
+  expect game.players == before.players and game.roll == before.roll and game.turn == 0
+}
