@@ -1,10 +1,12 @@
 // The rules of one game. Players are known by their seats, which are their places in `players`.
 import random { Rng }
-import ./confusion { is_ambiguous }
+import ./confusion { Confusion, are_confused, is_ambiguous }
 import ./tune { Note, Tune }
 
 pub const min_players = 2
 pub const hand_size = 5
+pub const fine = 10
+pub const round_count = 5
 
 // On an empty roll, or among names of one length, it would be plain which names are safe.
 const founder_sizes = [2, 3, 4]
@@ -32,16 +34,29 @@ pub type Game {
   pub readonly players: List<Player>,
   pub readonly roll: List<Tune>,
   pub readonly turn: Size,
+  pub readonly rounds_played: Size = 0,
+  // Whoever registered the latest name, and so vouched for the whole roll.
+  pub readonly defender: Size? = none,
   deck: Rng,
 }
   claim @turn < @players.size
   claim every name in @roll { name.size > 0 }
+  claim @players.size >= min_players
+  // Somebody answers for any roll that's ambiguous, and nobody ever has to challenge themselves.
+  claim match @defender {
+    some(seat) => seat < @players.size and seat != @turn
+    none => not is_ambiguous(@roll)
+  }
+
+pub fn Game.is_over(self) -> Bool { @rounds_played >= round_count }
 
 pub table Refusal | reason: Str {
+  game_over       | "The game is over."
   not_your_turn   | "It isn't your turn."
   bad_size        | "A name has 1 to {hand_size} notes."
   missing_cards   | "You don't hold the cards for that name."
   on_the_roll     | "That name is on the roll already."
+  only_founders   | "Nobody has registered a name yet, and the founders are never confusing."
 }
 
 // The seed decides the founders, the cards and who goes first.
@@ -64,20 +79,22 @@ spec fn can_spell(hand: [Note], name: [Note]) -> Bool {
 // other.
 pub fn Game.register(edit self, seat: Size, name: Tune) -> Int fails Refusal {
   claim succeeds
-    == (seat == old @turn
+    == (not (old self).is_over()
+      and seat == old @turn
       and 1 <= name.size <= hand_size
       and can_spell((old @players)[seat].hand, name)
       and not (old @roll).has(name))
   claim if fails { identical(self, old self) }
   claim if succeeds {
     @roll == old @roll + [name]
+      and @defender == seat
       and result == points_for(name.size)
       and @players.size == (old @players).size
       and @players[seat].score == (old @players)[seat].score + result
       and every other, player in @players { other == seat or player == (old @players)[other] }
   }
 
-  if seat != @turn { fail Refusal.not_your_turn }
+  @check_turn(seat)
   points = points_for(NameSize.of(name.size) else fail Refusal.bad_size)
   kept = cards_left(@players[seat].hand, name) else fail Refusal.missing_cards
   if @roll.has(name) { fail Refusal.on_the_roll }
@@ -85,8 +102,61 @@ pub fn Game.register(edit self, seat: Size, name: Tune) -> Int fails Refusal {
   @roll.push(name)
   @players[seat].hand = refilled(kept, edit @deck)
   @players[seat].score += points
+  @defender = seat
   @turn = (seat + 1) % @players.size
   points
+}
+
+// How a challenge was decided. It succeeded if there's a confusion.
+pub data Verdict { challenger: Size, defender: Size, confusion: Confusion? }
+
+pub fn Verdict.loser(self) -> Size {
+  if @confusion is none { @challenger } else { @defender }
+}
+
+// Fines the loser and ends the round. The loser opens the next one, when there's most to gain.
+pub fn Game.challenge(edit self, seat: Size) -> Verdict fails Refusal {
+  claim succeeds == (not (old self).is_over() and seat == old @turn and old @defender is not none)
+  claim if fails { identical(self, old self) }
+  claim if succeeds {
+    match result.confusion {
+      some(found) =>
+        are_confused(old @roll, found.first, found.second) and old @defender == result.loser()
+      none => not is_ambiguous(old @roll) and result.loser() == seat
+    }
+  }
+
+  claim if succeeds {
+    @players.size == (old @players).size and every other, player in @players {
+      player.score == (old @players)[other].score - if other == result.loser() { fine } else { 0 }
+    }
+  }
+
+  // Nobody can be fined a second time for the same roll.
+  claim if succeeds {
+    @defender is none and @rounds_played == old @rounds_played + 1
+  }
+
+  @check_turn(seat)
+  defender = @defender else fail Refusal.only_founders
+  verdict = Verdict { challenger: seat, defender, confusion: confusion.find(@roll) }
+
+  @players[verdict.loser()].score -= fine
+  @rounds_played += 1
+  @roll = draw_founders(edit @deck)
+  @defender = none
+  @turn = verdict.loser()
+  verdict
+}
+
+// Returns the players who have the highest score.
+pub fn Game.leaders(self) -> List<Player> {
+  @players.filter(player => @players.all(other => other.score <= player.score))
+}
+
+fn Game.check_turn(self, seat: Size) fails Refusal {
+  if @is_over() { fail Refusal.game_over }
+  if seat != @turn { fail Refusal.not_your_turn }
 }
 
 // Returns what's left of a hand once it has spelled a name, or none if it can't.

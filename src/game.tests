@@ -44,3 +44,42 @@ test "a refused name changes nothing" {
   expect game.register(0, notes("CE")) fails :on_the_roll
   expect game.players == before.players and game.roll == before.roll and game.turn == 0
 }
+
+test "a successful challenge fines whoever registered last, even if it was confusing before" {
+  var game = game_with("C E", "CCEEG")
+  _ = game.register(0, notes("CE"))
+  _ = game.register(1, notes("G"))
+  verdict = game.challenge(2)
+  expect verdict.confusion == Confusion { first: tunes("C E"), second: tunes("CE") }
+  expect game.scores() == [5, 8 - 10, 0]
+  expect game.turn == 1
+  expect game.roll.map(name => name.size) == [2, 3, 4]
+}
+
+test "challenging names that only begin with others fines the challenger" {
+  var game = game_with("C CEE", "CCEEG")
+  _ = game.register(0, notes("CE"))
+  expect game.challenge(1).confusion is none
+  expect game.scores() == [5, -10, 0]
+  expect game.turn == 1
+}
+
+test "a challenge needs the turn, and somebody to challenge" {
+  var game = game_with("CE", "CCEEG")
+  expect game.challenge(0) fails :only_founders
+  _ = game.register(0, notes("G"))
+  expect game.challenge(0) fails :not_your_turn
+  expect game.challenge(2) fails :not_your_turn
+  expect game.scores() == [8, 0, 0]
+}
+
+test "the fifth challenge ends the game, and a tie is shared" {
+  var game = Game { ..game_with("CE", "CCEEG"), rounds_played: 4 }
+  _ = game.register(0, notes("G"))
+  _ = game.register(1, notes("C"))
+  expect not game.is_over()
+  _ = game.challenge(2)
+  expect game.is_over()
+  expect game.leaders().map(player => player.name) == ["ann", "bob"]
+  expect game.register(game.turn, notes("C")) fails :game_over
+}
