@@ -28,7 +28,8 @@ claim every short: NameSize {
   }
 }
 
-pub data Player { name: Text, hand: Tune, score: Int = 0 }
+// A player who has left keeps their seat, and can still be fined, but has no turns and can't win.
+pub data Player { name: Text, hand: Tune, score: Int = 0, is_present: Bool = true }
 
 pub type Game {
   pub readonly players: List<Player>,
@@ -42,13 +43,30 @@ pub type Game {
   claim @turn < @players.size
   claim every name in @roll { name.size > 0 }
   claim @players.size >= min_players
-  // Somebody answers for any roll that's ambiguous, and nobody ever has to challenge themselves.
+  // The game never waits for somebody who has left.
+  claim @players[@turn].is_present or not @players.any(player => player.is_present)
+  // Somebody answers for any roll that's ambiguous, and the next player along may challenge them.
   claim match @defender {
-    some(seat) => seat < @players.size and seat != @turn
+    some(seat) => seat < @players.size and have_left_between(@players, seat, @turn)
     none => not is_ambiguous(@roll)
   }
 
-pub fn Game.is_over(self) -> Bool { @rounds_played >= round_count }
+// Everyone who sits after `from` and before `to`, going around the table, has left.
+spec fn have_left_between(players: [Player], from: Int, to: Int) -> Bool {
+  every seat, player in players {
+    is_between = if from < to { from < seat < to } else { seat > from or seat < to }
+    not (is_between and player.is_present)
+  }
+}
+
+pub fn Game.is_over(self) -> Bool {
+  @rounds_played >= round_count or @players.count(player => player.is_present) < min_players
+}
+
+// Returns none for somebody who isn't playing, even if a player who has left had the same name.
+pub fn Game.seat_of(self, name: Str) -> Size? {
+  @players.find_where(player => player.is_present and player.name == name)
+}
 
 pub table Refusal | reason: Str {
   game_over       | "The game is over."
@@ -103,7 +121,7 @@ pub fn Game.register(edit self, seat: Size, name: Tune) -> Int fails Refusal {
   @players[seat].hand = refilled(kept, edit @deck)
   @players[seat].score += points
   @defender = seat
-  @turn = (seat + 1) % @players.size
+  @turn = next_seat(@players, seat)
   points
 }
 
@@ -132,6 +150,9 @@ pub fn Game.challenge(edit self, seat: Size) -> Verdict fails Refusal {
     }
   }
 
+  // Nobody ever has to challenge themselves.
+  claim if succeeds { result.challenger == seat and result.defender != seat }
+
   // Nobody can be fined a second time for the same roll.
   claim if succeeds {
     @defender is none and @rounds_played == old @rounds_played + 1
@@ -145,13 +166,34 @@ pub fn Game.challenge(edit self, seat: Size) -> Verdict fails Refusal {
   @rounds_played += 1
   @roll = draw_founders(edit @deck)
   @defender = none
-  @turn = verdict.loser()
+  @turn = if @players[verdict.loser()].is_present { verdict.loser() } else { seat }
   verdict
 }
 
-// Returns the players who have the highest score.
+pub fn Game.leave(edit self, seat: Size) {
+  require seat < @players.size
+
+  @players[seat].is_present = false
+  if seat == @turn { @turn = next_seat(@players, seat) }
+}
+
+// Returns those of the remaining players who have the highest score.
 pub fn Game.leaders(self) -> List<Player> {
-  @players.filter(player => @players.all(other => other.score <= player.score))
+  remaining = @players.filter(player => player.is_present)
+  remaining.filter(player => remaining.all(other => other.score <= player.score))
+}
+
+// Returns `seat` itself if everyone else has left.
+fn next_seat(players: [Player], seat: Size) -> Size {
+  require seat < players.size
+  claim result < players.size and have_left_between(players, seat, result)
+  claim result == seat or players[result].is_present
+
+  if players[seat + 1..].find_where(player => player.is_present) is some(offset) {
+    return seat + 1 + offset
+  }
+
+  players[..seat].find_where(player => player.is_present) else seat
 }
 
 fn Game.check_turn(self, seat: Size) fails Refusal {

@@ -83,3 +83,31 @@ test "the fifth challenge ends the game, and a tie is shared" {
   expect game.leaders().map(player => player.name) == ["ann", "bob"]
   expect game.register(game.turn, notes("C")) fails :game_over
 }
+
+test "a player who has left is skipped" {
+  var game = game_with("CE", "CCEEG")
+  game.leave(0)
+  expect game.turn == 1 and game.seat_of("ann") is none
+  _ = game.register(1, notes("G"))
+  _ = game.register(2, notes("C"))
+  expect game.turn == 1
+}
+
+test "a roll can be challenged after its defender has left" {
+  var game = game_with("C E", "CCEEG")
+  _ = game.register(0, notes("CE"))
+  game.leave(0)
+  expect game.challenge(1).loser() == 0
+  expect game.scores() == [5 - 10, 0, 0]
+  expect game.turn == 1
+}
+
+test "the last player to stay wins, whatever the scores" {
+  var game = game_with("CE", "CCEEG")
+  _ = game.register(0, notes("G"))
+  game.leave(0)
+  expect not game.is_over()
+  game.leave(1)
+  expect game.is_over()
+  expect game.leaders().map(player => player.name) == ["cat"]
+}
