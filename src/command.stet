@@ -1,5 +1,5 @@
 // Reads the lines that players type.
-import ./state { Member }
+import ./outbox { Member }
 
 const default_town = "belfry"
 const max_name_size = 16

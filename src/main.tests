@@ -37,6 +37,18 @@ test "a name is taken in one town, until its connection ends" with scenarios {
   })
 }
 
+test "a town hears who comes and goes, and other towns don't" with scenarios {
+  with_server(() => {
+    _ = send("ann", "join ann\n")
+    _ = send("far", "join far harbor\n")
+    expect send("bob", "join bob\n").contains("Here now: ann, bob.\n")
+    close("bob")
+    wait(1s)
+    expect receive("ann") == "bob arrives.\nbob leaves.\n"
+    expect receive("far") == ""
+  })
+}
+
 test "of seven clients that join at once, six get in" with scenarios {
   with_server(() => {
     replies = simulate(only: [], () => tasks.map_index(7, i => send("p{i}", "join p{i}\n")))

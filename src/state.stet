@@ -1,20 +1,21 @@
 // The state that all connections share: the towns, and who is in each. A change runs on a draft, so
 // if it fails or panics, the state stays as it was and the other connections carry on.
-import shared_state { SharedState, Table, Visitor }
+import shared_state { SharedState, Table, Tx, Visitor }
+import ./outbox { Member, Outboxes }
 
 const max_members = 6
 
 pub shared port Shared = SharedState<State>
 
-// Identifies a connection that has joined a town. A name is only unique within its town.
-pub data Member { town: Text, name: Text }
-
 // A town exists for as long as it has members, so the listener's limit on connections bounds these.
 data Town { members: List<Text> = [] }
 
-pub type State { towns: Table<Text, Town> = Table() }
+pub type State { towns: Table<Text, Town> = Table(), pub outboxes: Outboxes = Outboxes() }
 
-fn State.visit_tables(edit self, edit visitor: Visitor) { @towns.visit(edit visitor) }
+fn State.visit_tables(edit self, edit visitor: Visitor) {
+  @towns.visit(edit visitor)
+  @outboxes.visit(edit visitor)
+}
 
 pub fn new() -> SharedState<State> { shared_state.new(State {}, State.visit_tables) }
 
@@ -23,17 +24,27 @@ pub table TownRefusal | reason: Str {
   town_full           | "That town is full. Try another: join NAME TOWN"
 }
 
-// Returns everyone who is now in the town.
-pub fn State.join(edit self, member: Member) -> List<Text> {
-  edit town = @towns.get_or_insert(member.town, Town {})
-  if town.members.has(member.name) { fail TownRefusal.name_taken }
-  if town.members.size >= max_members { fail TownRefusal.town_full }
-  town.members.push(member.name)
-  town.members
+pub fn State.join(edit self, edit tx: Tx, member: Member) {
+  members = @towns.get_or_insert(member.town, Town {}).members
+  if members.has(member.name) { fail TownRefusal.name_taken }
+  if members.size >= max_members { fail TownRefusal.town_full }
+
+  everyone = members + [member.name]
+  @announce(edit tx, member.town, "{member.name} arrives.")
+  @towns.at_to_edit(member.town).members = everyone
+  @outboxes.open(member)
+  @outboxes.tell(edit tx, member, "Welcome to {member.town}. Here now: {everyone.join(", ")}.")
 }
 
-pub fn State.leave(edit self, member: Member) {
+pub fn State.leave(edit self, edit tx: Tx, member: Member) {
+  @outboxes.close(member)
   edit town = @towns.at_to_edit(member.town)
   town.members.retain(name => name != member.name)
-  if town.members.is_empty() { @towns.remove(member.town) }
+  if town.members.is_empty() { return @towns.remove(member.town) }
+
+  @announce(edit tx, member.town, "{member.name} leaves.")
+}
+
+fn State.announce(edit self, edit tx: Tx, town: Str, lines: Str) {
+  for name in @towns.at(town).members { @outboxes.tell(edit tx, Member { town, name }, lines) }
 }

@@ -3,8 +3,9 @@ import net
 import shared_state
 import tasks
 import server/listener { Connection }
-import ./command { Command }
-import ./state { Member, Shared }
+import ./command
+import ./outbox { Member }
+import ./state { Shared }
 
 const max_line_size = 256
 const greeting = "Names Made of Chimes\nType: join NAME, or join NAME TOWN.\n"
@@ -20,30 +21,36 @@ pub const options: listener.Options = listener.Options {
 unique type Visit { member: Member } cleanup leave(member)
 
 fn leave(member: Member) {
-  shared_state.change(Shared, (state, _) => state.leave(member))
+  shared_state.change(Shared, (state, tx) => state.leave(edit tx, member))
 }
 
 pub fn handle_connection(edit connection: Connection) {
   connection.send(greeting)
-  if admit(edit connection) is some(visit) { serve_member(edit connection, visit) }
+  if admit(edit connection) is some(visit) { serve_member(edit connection, visit.member) }
   connection.send("Goodbye.\n")
 }
 
 // Reads commands until the client has joined a town. Returns none if it quits first.
+//
+// People type these lines by hand, so a mistake doesn't end the connection. The listener itself
+// closes one that begins as a browser's request does.
 fn admit(edit connection: Connection) -> Visit? {
   loop {
     connection.mark_idle()
     line = connection.read_line(max_line_size)
-    match parse_or_refuse(edit connection, line) else continue {
+    request = command.parse(line) catch mistake {
+      connection.send("{sorry(mistake.reason)}\n")
+      continue
+    }
+
+    match request {
       :join(member) => {
-        members = shared_state.change(Shared, (state, _) => state.join(member)) catch refusal {
-          refuse(edit connection, refusal.reason)
+        shared_state.change(Shared, (state, tx) => state.join(edit tx, member)) catch refusal {
+          connection.send("{sorry(refusal.reason)}\n")
           continue
         }
 
-        visit = Visit { member }
-        connection.send("Welcome to {member.town}. Here now: {members.join(", ")}.\n")
-        return visit
+        return Visit { member }
       }
       :quit => return none
       :blank => {}
@@ -51,29 +58,38 @@ fn admit(edit connection: Connection) -> Visit? {
   }
 }
 
-// Returns when the member quits.
-fn serve_member(edit connection: Connection, _visit: Visit) {
+// Returns when the member quits, or has fallen too far behind.
+fn serve_member(edit connection: Connection, member: Member) {
   loop {
+    pending = shared_state.change(Shared, (state, _) => state.outboxes.collect(member))
+    connection.send(pending.text)
+    if pending.is_last { return }
+
     connection.mark_idle()
-    line = connection.read_line(max_line_size)
-    match parse_or_refuse(edit connection, line) else continue {
-      :join(_) => refuse(edit connection, "You have joined a town already.")
+    line = connection.read_line_or(
+      max_line_size,
+      member.bell(),
+      () => shared_state.read(Shared, state => state.outboxes.has_output(member)),
+    ) else continue
+
+    request = command.parse(line) catch mistake {
+      reply(member, sorry(mistake.reason))
+      continue
+    }
+
+    match request {
+      :join(_) => reply(member, sorry("You have joined a town already."))
       :quit => return
       :blank => {}
     }
   }
 }
 
-// People type these lines by hand, so a mistake doesn't end the connection. The listener itself
-// closes one that begins as a browser's request does.
-fn parse_or_refuse(edit connection: Connection, line: [u8]) -> Command? {
-  command.parse(line) catch mistake {
-    refuse(edit connection, mistake.reason)
-    return none
-  }
+fn reply(member: Member, lines: Str) {
+  shared_state.change(Shared, (state, tx) => state.outboxes.tell(edit tx, member, lines))
 }
 
-fn refuse(edit connection: Connection, reason: Str) { connection.send("Sorry. {reason}\n") }
+fn sorry(reason: Str) -> Text { "Sorry. {reason}" }
 
 // The listener calls this whenever a connection ends, unless handle_connection returned normally.
 pub fn send_goodbye(socket: net.Conn, reason: listener.EndReason) {
