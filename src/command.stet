@@ -1,14 +1,19 @@
 // Reads the lines that players type.
 import ./outbox { Member }
+import ./tune { Tune }
 
 const default_town = "belfry"
 const max_name_size = 16
 
-pub type Command = join(Member) | quit | blank
+pub type Command = join(Member) | act(Action) | quit | blank
+
+// What only a member of a town can do.
+pub type Action = start | register(Tune) | look
 
 pub table Mistake | reason: Str {
   unknown         | "That isn't a command."
   bad_name        | "A player's or a town's name is 1 to {max_name_size} letters or digits."
+  bad_notes       | "Write a name as one word, from the notes C, E and G: register CEG"
 }
 
 // Upper and lower case mean the same.
@@ -18,6 +23,10 @@ pub fn parse(line: [u8]) -> Command fails Mistake {
     [] => :blank
     ["join", name] => :join(Member { town: default_town, name: checked_name(name) })
     ["join", name, town] => :join(Member { town: checked_name(town), name: checked_name(name) })
+    ["start"] => :act(:start)
+    ["register" | "r", word] => :act(:register(tune.parse(word) else fail Mistake.bad_notes))
+    ["register" | "r", ..] => fail Mistake.bad_notes
+    ["look"] => :act(:look)
     ["quit"] => :quit
     else => fail Mistake.unknown
   }
@@ -37,3 +46,6 @@ expect parse("join abcdefghijklmnopq") fails :bad_name
 expect parse("join ann \u{1b}[2J") fails :bad_name
 expect parse("join") fails :unknown
 expect parse([0xff]) fails :unknown
+expect parse("r Gc") == :act(:register([:g, :c]))
+expect parse("register C E") fails :bad_notes
+expect parse("register CD") fails :bad_notes

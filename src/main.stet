@@ -1,4 +1,4 @@
-// chimes --listen HOST:PORT
+// chimes --listen HOST:PORT [--seed NUMBER]
 //
 // Serves Names Made of Chimes to players who connect with a line-by-line client, such as nc.
 
@@ -11,12 +11,13 @@ import ./talk
 
 data Options is cli.Cli {
   listen: net.Address,  // where players connect
+  seed: Int?,           // deal every game from this seed, to repeat one
 }
 
 // The exit code is 2 for a bad option, and 1 for any other failure.
 fn main() {
-  Options { listen: address } = cli.read<Options>("chimes")
-  with Shared = state.new() {
+  Options { listen: address, seed } = cli.read<Options>("chimes")
+  with Shared = state.new(seed) {
     has_listened = listener.serve(
       address.host,
       address.port,

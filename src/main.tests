@@ -3,7 +3,7 @@ import tasks
 import server/scenarios { checkpoint, close, send_sigterm, wait, write_bytes }
 
 fn with_server(scenario: fn()) {
-  scenarios.run(main, settings: ["--listen", "127.0.0.1:8090"], scenario)
+  scenarios.run(main, settings: ["--listen", "127.0.0.1:8090", "--seed", "7"], scenario)
 }
 
 // Sends text on the named connection, which stays open, and returns what arrives within a second.
@@ -17,7 +17,7 @@ test "a client is greeted, survives a typing mistake, joins and quits" with scen
   with_server(() => {
     expect receive("ann").starts_with("Names Made of Chimes\n")
     expect send("ann", "jion ann\n\n").starts_with("Sorry. That isn't a command.")
-    expect send("ann", "Join Ann\r\n").starts_with("Welcome to belfry. Here now: ann.\n")
+    expect send("ann", "Join Ann\r\n").starts_with("Welcome to belfry.\nHere now: ann.\n")
     expect send("ann", "join bob\n") == "Sorry. You have joined a town already.\n"
 
     reply = write_bytes("ann", "quit\n", 1s)
@@ -30,10 +30,10 @@ test "a name is taken in one town, until its connection ends" with scenarios {
   with_server(() => {
     _ = send("first", "join ann\n")
     expect send("second", "join ann\n").ends_with("Sorry. Somebody in that town has that name.\n")
-    expect send("third", "join ann harbor\n").contains("Welcome to harbor. Here now: ann.\n")
+    expect send("third", "join ann harbor\n").contains("Welcome to harbor.\nHere now: ann.\n")
     close("first")
     wait(1s)
-    expect send("second", "join ann\n").starts_with("Welcome to belfry. Here now: ann.\n")
+    expect send("second", "join ann\n").starts_with("Welcome to belfry.\nHere now: ann.\n")
   })
 }
 
@@ -73,5 +73,91 @@ test "a shutdown doesn't wait for an idle client" with scenarios {
     expect since.exit_codes() == [0]
     expect checkpoint().at - since.at < 1000
     expect receive("ann") == "The server is stopping. Goodbye.\n"
+  })
+}
+
+// With the seed above, the roll is EG GGE ECEC. ann holds CGGGG and goes first, and bob has CCCEG.
+fn with_game(scenario: fn()) {
+  with_server(() => {
+    _ = send("ann", "join ann\n")
+    _ = send("bob", "join bob\n")
+    _ = send("ann", "start\n")
+    _ = receive("bob")
+    scenario()
+  })
+}
+
+test "a game needs a town, and two players" with scenarios {
+  with_server(() => {
+    expect send("ann", "start\n").ends_with("Sorry. First type: join NAME\n")
+    _ = send("ann", "join ann\n")
+    expect send("ann", "start\n") == "Sorry. A game needs at least 2 players.\n"
+    expect send("ann", "r c\n") == "Sorry. No game is under way. To begin one, type: start\n"
+  })
+}
+
+test "each player is dealt in, and sees only their own cards" with scenarios {
+  with_server(() => {
+    _ = send("ann", "join ann\n")
+    _ = send("bob", "join bob\n")
+    _ = receive("ann")
+    opening = "bob starts a game.\n\n== Round 1 of 5 ==\nScores: ann 0, bob 0\nRoll: EG GGE ECEC\n"
+    expect send("bob", "start\n") == "{opening}Your cards: C C C E G\nWaiting for ann.\n"
+    expect receive("ann") == "{opening}Your cards: C G G G G\nYour turn: register NOTES.\n"
+  })
+}
+
+test "a name is announced, and a refusal is private and changes nothing" with scenarios {
+  with_game(() => {
+    before = send("ann", "look\n")
+    expect send("bob", "register C\n") == "Sorry. It isn't your turn.\n"
+    expect send("bob", "start\n") == "Sorry. A game is under way.\n"
+    expect send("ann", "register E\n") == "Sorry. You don't hold the cards for that name.\n"
+    expect send("ann", "look\n") == before
+
+    news = "\nann registers GC for 5 points.\nRoll: EG GC GGE ECEC\n"
+    expect send("ann", "register gc\n").starts_with(news)
+    expect receive("bob")
+      == "{news}Your cards: C C C E G\nYour turn: register NOTES, or challenge ann.\n"
+  })
+}
+
+test "somebody who arrives during a game watches it, and sees no cards" with scenarios {
+  with_game(() => {
+    expect send("cat", "join cat\n").ends_with("bob 0\nRoll: EG GGE ECEC\nWaiting for ann.\n")
+    expect send("cat", "r c\n") == "Sorry. You're watching this game, and will play in the next.\n"
+    _ = send("ann", "r g\n")
+    expect receive("cat")
+      == "\nann registers G for 8 points.\nRoll: G EG GGE ECEC\nWaiting for bob.\n"
+  })
+}
+
+test "taking the name of a player who has left doesn't take their seat" with scenarios {
+  with_server(() => {
+    for name in ["ann", "bob", "cat"] { _ = send(name, "join {name}\n") }
+    _ = send("ann", "start\nquit\n")
+    seen = send("newcomer", "join ann\nr c\n")
+    expect seen.contains("Scores: ann 0 (left), bob 0, cat 0\n")
+    expect not seen.contains("Your cards")
+    expect seen.ends_with("Sorry. You're watching this game, and will play in the next.\n")
+  })
+}
+
+test "when all but one have left, the game ends and another can begin" with scenarios {
+  with_game(() => {
+    _ = send("ann", "r g\nquit\n")
+    expect receive("bob").ends_with(
+      "ann leaves.\n\n== Game over ==\nScores: ann 8 (left), bob 0\nbob wins! To play again, type: start\n"
+    )
+    expect send("cat", "join cat\nstart\n").contains("Scores: bob 0, cat 0\n")
+  })
+}
+
+test "when two players start at once, there's one game" with scenarios {
+  with_server(() => {
+    for i in 0..2 { _ = send("p{i}", "join p{i}\n") }
+    replies = simulate(only: [], () => tasks.map_index(2, i => send("p{i}", "start\n")))
+    expect replies.all(reply => reply.count("starts a game") == 1)
+    expect replies.count(reply => reply.contains("Sorry. A game is under way.")) == 1
   })
 }

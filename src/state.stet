@@ -1,27 +1,42 @@
-// The state that all connections share: the towns, and who is in each. A change runs on a draft, so
+// The state that all connections share: the towns, and their games. A change runs on a draft, so
 // if it fails or panics, the state stays as it was and the other connections carry on.
 import shared_state { SharedState, Table, Tx, Visitor }
+import ./command { Action }
+import ./game { Game }
 import ./outbox { Member, Outboxes }
+import ./tune { Tune }
+import ./wording
 
 const max_members = 6
 
 pub shared port Shared = SharedState<State>
 
 // A town exists for as long as it has members, so the listener's limit on connections bounds these.
-data Town { members: List<Text> = [] }
+// Members who arrive during a game watch it, and play in the next.
+data Town { members: List<Text> = [], game: Game? = none }
 
-pub type State { towns: Table<Text, Town> = Table(), pub outboxes: Outboxes = Outboxes() }
+pub type State {
+  towns: Table<Text, Town> = Table(),
+  pub outboxes: Outboxes = Outboxes(),
+  fixed_seed: Int?,
+}
 
 fn State.visit_tables(edit self, edit visitor: Visitor) {
   @towns.visit(edit visitor)
   @outboxes.visit(edit visitor)
 }
 
-pub fn new() -> SharedState<State> { shared_state.new(State {}, State.visit_tables) }
+pub fn new(fixed_seed: Int?) -> SharedState<State> {
+  shared_state.new(State { fixed_seed }, State.visit_tables)
+}
 
 pub table TownRefusal | reason: Str {
   name_taken          | "Somebody in that town has that name."
   town_full           | "That town is full. Try another: join NAME TOWN"
+  too_few             | "A game needs at least {game.min_players} players."
+  under_way           | "A game is under way."
+  no_game             | "No game is under way. To begin one, type: start"
+  only_watching       | "You're watching this game, and will play in the next."
 }
 
 pub fn State.join(edit self, edit tx: Tx, member: Member) {
@@ -29,11 +44,11 @@ pub fn State.join(edit self, edit tx: Tx, member: Member) {
   if members.has(member.name) { fail TownRefusal.name_taken }
   if members.size >= max_members { fail TownRefusal.town_full }
 
-  everyone = members + [member.name]
   @announce(edit tx, member.town, "{member.name} arrives.")
-  @towns.at_to_edit(member.town).members = everyone
+  @towns.at_to_edit(member.town).members.push(member.name)
   @outboxes.open(member)
-  @outboxes.tell(edit tx, member, "Welcome to {member.town}. Here now: {everyone.join(", ")}.")
+  @outboxes.tell(edit tx, member, "Welcome to {member.town}.")
+  @look(edit tx, member)
 }
 
 pub fn State.leave(edit self, edit tx: Tx, member: Member) {
@@ -43,6 +58,63 @@ pub fn State.leave(edit self, edit tx: Tx, member: Member) {
   if town.members.is_empty() { return @towns.remove(member.town) }
 
   @announce(edit tx, member.town, "{member.name} leaves.")
+  if edit @towns.at_to_edit(member.town).game is some(current)
+      and current.seat_of(member.name) is some(seat) {
+    current.leave(seat)
+    @move_on(edit tx, member.town)
+  }
+}
+
+pub fn State.act(edit self, edit tx: Tx, member: Member, action: Action) {
+  match action {
+    :start => @start(edit tx, member)
+    :register(name) => @register(edit tx, member, name)
+    :look => @look(edit tx, member)
+  }
+}
+
+fn State.start(edit self, edit tx: Tx, member: Member) {
+  edit town = @towns.at_to_edit(member.town)
+  if town.game is not none { fail TownRefusal.under_way }
+  if town.members.size < game.min_players { fail TownRefusal.too_few }
+
+  started = Game(town.members, @fixed_seed else Random.below(Int.max_value()))
+  town.game = started
+  @announce(edit tx, member.town, "{member.name} starts a game.")
+  @announce(edit tx, member.town, wording.round_heading(started))
+  @move_on(edit tx, member.town)
+}
+
+fn State.register(edit self, edit tx: Tx, member: Member, name: Tune) {
+  edit current = @towns.at_to_edit(member.town).game else fail TownRefusal.no_game
+  seat = current.seat_of(member.name) else fail TownRefusal.only_watching
+  points = current.register(seat, name)
+  @announce(edit tx, member.town, wording.registration(member.name, name, points))
+  @move_on(edit tx, member.town)
+}
+
+fn State.look(edit self, edit tx: Tx, member: Member) {
+  town = @towns.at(member.town)
+  @outboxes.tell(edit tx, member, "Here now: {town.members.join(", ")}.")
+  @outboxes.tell(edit tx, member, match town.game {
+    some(current) => "{wording.round_heading(current)}\n{wording.situation(current, member.name)}"
+    none => "When everyone is here, type: start"
+  })
+}
+
+// After a game has changed, this tells each member what comes next, or else ends it.
+fn State.move_on(edit self, edit tx: Tx, town_name: Str) {
+  town = @towns.at(town_name)
+  current = town.game else panic("the game that changed is gone")
+  if current.is_over() {
+    @announce(edit tx, town_name, wording.ending(current))
+    @towns.at_to_edit(town_name).game = none
+    return
+  }
+
+  for name in town.members {
+    @outboxes.tell(edit tx, Member { town: town_name, name }, wording.situation(current, name))
+  }
 }
 
 fn State.announce(edit self, edit tx: Tx, town: Str, lines: Str) {

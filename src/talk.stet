@@ -3,9 +3,10 @@ import net
 import shared_state
 import tasks
 import server/listener { Connection }
-import ./command
+import ./command { Action }
+import ./game { Refusal }
 import ./outbox { Member }
-import ./state { Shared }
+import ./state { Shared, TownRefusal }
 
 const max_line_size = 256
 const greeting = "Names Made of Chimes\nType: join NAME, or join NAME TOWN.\n"
@@ -52,6 +53,7 @@ fn admit(edit connection: Connection) -> Visit? {
 
         return Visit { member }
       }
+      :act(_) => connection.send("{sorry("First type: join NAME")}\n")
       :quit => return none
       :blank => {}
     }
@@ -79,9 +81,19 @@ fn serve_member(edit connection: Connection, member: Member) {
 
     match request {
       :join(_) => reply(member, sorry("You have joined a town already."))
+      :act(action) => act(member, action)
       :quit => return
       :blank => {}
     }
+  }
+}
+
+fn act(member: Member, action: Action) {
+  shared_state.change(Shared, (state, tx) => state.act(edit tx, member, action)) catch e {
+    reply(member, sorry(match e {
+      TownRefusal(refusal) => refusal.reason
+      Refusal(refusal) => refusal.reason
+    }))
   }
 }
 
