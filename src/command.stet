@@ -8,7 +8,7 @@ const max_name_size = 16
 pub type Command = join(Member) | act(Action) | quit | blank
 
 // What only a member of a town can do.
-pub type Action = start | register(Tune) | look
+pub type Action = start | register(Tune) | challenge | look
 
 pub table Mistake | reason: Str {
   unknown         | "That isn't a command."
@@ -26,6 +26,7 @@ pub fn parse(line: [u8]) -> Command fails Mistake {
     ["start"] => :act(:start)
     ["register" | "r", word] => :act(:register(tune.parse(word) else fail Mistake.bad_notes))
     ["register" | "r", ..] => fail Mistake.bad_notes
+    ["challenge"] => :act(:challenge)
     ["look"] => :act(:look)
     ["quit"] => :quit
     else => fail Mistake.unknown

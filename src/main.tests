@@ -118,7 +118,7 @@ test "a name is announced, and a refusal is private and changes nothing" with sc
     news = "\nann registers GC for 5 points.\nRoll: EG GC GGE ECEC\n"
     expect send("ann", "register gc\n").starts_with(news)
     expect receive("bob")
-      == "{news}Your cards: C C C E G\nYour turn: register NOTES, or challenge ann.\n"
+      == "{news}Your cards: C C C E G\nYour turn: register NOTES, or challenge.\n"
   })
 }
 
@@ -159,5 +159,49 @@ test "when two players start at once, there's one game" with scenarios {
     replies = simulate(only: [], () => tasks.map_index(2, i => send("p{i}", "start\n")))
     expect replies.all(reply => reply.count("starts a game") == 1)
     expect replies.count(reply => reply.contains("Sorry. A game is under way.")) == 1
+  })
+}
+
+test "a successful challenge is shown to everyone, with both lists" with scenarios {
+  with_game(() => {
+    _ = send("cat", "join cat\n")
+    _ = send("ann", "register G\n")
+    news = """
+      bob challenges ann!
+      The challenge succeeds. The run GGEG can be read in two ways:
+        |G G E|G|
+        |G|G|E G|
+      ann is fined 10 points.
+
+      == Round 2 of 5 ==
+      Scores: ann -2, bob 0
+      """
+    expect send("bob", "challenge\n").contains(news)
+    expect receive("ann").contains(news)
+    expect receive("cat").contains(news)
+  })
+}
+
+test "a name that only begins another survives a challenge" with scenarios {
+  with_game(() => {
+    expect send("ann", "register GG\n").contains("Roll: EG GG GGE ECEC\n")
+    expect send("bob", "challenge\n").contains("""
+      The challenge fails. No run of notes, however long, can be read in two ways.
+      bob is fined 10 points.
+
+      == Round 2 of 5 ==
+      Scores: ann 5, bob -10
+      """)
+  })
+}
+
+test "when everyone challenges twice at once, one fine is paid" with scenarios {
+  with_game(() => {
+    _ = send("ann", "register G\n")
+    _ = simulate(
+      only: [],
+      () => tasks.map(["ann", "bob"], name => send(name, "challenge\nchallenge\n")),
+    )
+    expect send("ann", "look\n").contains("== Round 2 of 5 ==\nScores: ann -2, bob 0\n")
   })
 }

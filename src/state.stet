@@ -69,6 +69,7 @@ pub fn State.act(edit self, edit tx: Tx, member: Member, action: Action) {
   match action {
     :start => @start(edit tx, member)
     :register(name) => @register(edit tx, member, name)
+    :challenge => @challenge(edit tx, member)
     :look => @look(edit tx, member)
   }
 }
@@ -90,6 +91,16 @@ fn State.register(edit self, edit tx: Tx, member: Member, name: Tune) {
   seat = current.seat_of(member.name) else fail TownRefusal.only_watching
   points = current.register(seat, name)
   @announce(edit tx, member.town, wording.registration(member.name, name, points))
+  @move_on(edit tx, member.town)
+}
+
+fn State.challenge(edit self, edit tx: Tx, member: Member) {
+  edit current = @towns.at_to_edit(member.town).game else fail TownRefusal.no_game
+  seat = current.seat_of(member.name) else fail TownRefusal.only_watching
+  verdict = current.challenge(seat)
+  var news = wording.ruling(current, verdict)
+  if not current.is_over() { news.add("\n{wording.round_heading(current)}") }
+  @announce(edit tx, member.town, news)
   @move_on(edit tx, member.town)
 }
 

@@ -1,5 +1,6 @@
 // Puts a game into words for its players.
-import ./game { Game, round_count }
+import ./confusion { Confusion }
+import ./game { Game, Verdict, fine, round_count }
 import ./tune { Tune }
 
 // What happens next, as one member of the town sees it. This is the only place that shows cards.
@@ -7,13 +8,10 @@ pub fn situation(game: Game, viewer: Str) -> Text {
   seat = game.seat_of(viewer)
   names = game.roll.sorted_by(name => (name.size, tune.text(name))).map(name => tune.text(name))
   var text = "Roll: {names.join(" ")}\n"
-  if seat is some(own) {
-    text.add("Your cards: {game.players[own].hand.map(note => note.letter).join(" ")}\n")
-  }
+  if seat is some(own) { text.add("Your cards: {spaced(game.players[own].hand)}\n") }
 
   if seat != game.turn { return "{text}Waiting for {game.players[game.turn].name}." }
-  defender = game.defender else return "{text}Your turn: register NOTES."
-  "{text}Your turn: register NOTES, or challenge {game.players[defender].name}."
+  "{text}Your turn: register NOTES{if game.defender is none { "" } else { ", or challenge" }}."
 }
 
 pub fn round_heading(game: Game) -> Text {
@@ -31,6 +29,31 @@ fn scores(game: Game) -> Text {
 pub fn registration(player: Str, name: Tune, points: Int) -> Text {
   "\n{player} registers {tune.text(name)} for {points.with_noun("point", "points")}."
 }
+
+pub fn ruling(game: Game, verdict: Verdict) -> Text {
+  challenger = game.players[verdict.challenger].name
+  defender = game.players[verdict.defender].name
+  loser = game.players[verdict.loser()].name
+  finding = match verdict.confusion {
+    some(found) => "The challenge succeeds. {evidence(found)}"
+    none => "The challenge fails. No run of notes, however long, can be read in two ways."
+  }
+
+  "\n{challenger} challenges {defender}!\n{finding}\n{loser} is fined {fine} points."
+}
+
+fn evidence(found: Confusion) -> Text {
+  """
+    The run {tune.text(found.notes())} can be read in two ways:
+      {reading(found.first)}
+      {reading(found.second)}
+    """
+}
+
+// Each note gets two columns, so the notes of two readings line up and only their bars differ.
+fn reading(names: [Tune]) -> Text { "|{names.map(name => spaced(name)).join("|")}|" }
+
+fn spaced(notes: Tune) -> Text { notes.map(note => note.letter).join(" ") }
 
 pub fn ending(game: Game) -> Text {
   winners = game.leaders().map(player => player.name)
