@@ -5,13 +5,13 @@ import ./tune { Tune }
 const default_town = "belfry"
 const max_name_size = 16
 
-pub type Command = join(Member) | act(Action) | quit | blank
+pub type Command = join(Member) | act(Action) | help | quit | blank
 
 // What only a member of a town can do.
 pub type Action = start | register(Tune) | challenge | look
 
 pub table Mistake | reason: Str {
-  unknown         | "That isn't a command."
+  unknown         | "That isn't a command. For a list, type: help"
   bad_name        | "A player's or a town's name is 1 to {max_name_size} letters or digits."
   bad_notes       | "Write a name as one word, from the notes C, E and G: register CEG"
 }
@@ -28,6 +28,7 @@ pub fn parse(line: [u8]) -> Command fails Mistake {
     ["register" | "r", ..] => fail Mistake.bad_notes
     ["challenge"] => :act(:challenge)
     ["look"] => :act(:look)
+    ["help"] => :help
     ["quit"] => :quit
     else => fail Mistake.unknown
   }

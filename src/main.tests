@@ -26,6 +26,17 @@ test "a client is greeted, survives a typing mistake, joins and quits" with scen
   })
 }
 
+test "help gives the rules, before and after joining" with scenarios {
+  with_server(() => {
+    _ = receive("ann")
+    rules = send("ann", "help\n")
+    expect rules.contains("1 to 5 notes score 8, 5, 3, 2, 1 points.")
+    expect rules.lines().all(line => line.size <= 80)
+    _ = send("ann", "join ann\n")
+    expect send("ann", "help\n") == rules
+  })
+}
+
 test "a name is taken in one town, until its connection ends" with scenarios {
   with_server(() => {
     _ = send("first", "join ann\n")

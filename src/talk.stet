@@ -7,9 +7,9 @@ import ./command { Action }
 import ./game { Refusal }
 import ./outbox { Member }
 import ./state { Shared, TownRefusal }
+import ./wording
 
 const max_line_size = 256
-const greeting = "Names Made of Chimes\nType: join NAME, or join NAME TOWN.\n"
 
 pub const options: listener.Options = listener.Options {
   idle_timeout: 10m,
@@ -26,7 +26,7 @@ fn leave(member: Member) {
 }
 
 pub fn handle_connection(edit connection: Connection) {
-  connection.send(greeting)
+  connection.send("{wording.greeting}\n")
   if admit(edit connection) is some(visit) { serve_member(edit connection, visit.member) }
   connection.send("Goodbye.\n")
 }
@@ -54,6 +54,7 @@ fn admit(edit connection: Connection) -> Visit? {
         return Visit { member }
       }
       :act(_) => connection.send("{sorry("First type: join NAME")}\n")
+      :help => connection.send("{wording.help()}\n")
       :quit => return none
       :blank => {}
     }
@@ -82,6 +83,7 @@ fn serve_member(edit connection: Connection, member: Member) {
     match request {
       :join(_) => reply(member, sorry("You have joined a town already."))
       :act(action) => act(member, action)
+      :help => reply(member, wording.help())
       :quit => return
       :blank => {}
     }

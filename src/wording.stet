@@ -1,7 +1,37 @@
 // Puts a game into words for its players.
 import ./confusion { Confusion }
-import ./game { Game, Verdict, fine, round_count }
+import ./game { Game, Verdict, fine, hand_size, points_for, round_count }
 import ./tune { Tune }
+
+pub const greeting = """
+  Names Made of Chimes
+  To play, type: join NAME. For the rules, type: help
+  """
+
+pub fn help() -> Text {
+  points = List.filled_by(hand_size, i => "{points_for(i + 1)}")
+  """
+    Crystal citizens have names made of the notes C, E and G, and the town's
+    roll is chimed with no pauses. On your turn, do one of two things.
+
+    Register a name from your cards, and so vouch for the whole roll. Names of
+    1 to {hand_size} notes score {points.join(", ")} points.
+
+    Or challenge whoever registered last. You win if some run of notes can be
+    read as two different lists of names, using any name as often as you like.
+    With C, E and CE on the roll, the run CE can. With just C and CE, none can:
+    one name beginning with another is not enough. The loser is fined {fine} points,
+    and opens the next round on a new roll. The best score after {round_count} rounds wins.
+
+      join NAME [TOWN]   enter a town, where your friends can find you
+      start              begin a game with everyone in your town
+      register NOTES     add a name to the roll, as in: register CEG, or: r ceg
+      challenge          claim that the roll can be read in two ways
+      look               see the scores, the roll and your cards
+      help               see this again
+      quit               leave
+    """
+}
 
 // What happens next, as one member of the town sees it. This is the only place that shows cards.
 pub fn situation(game: Game, viewer: Str) -> Text {
