@@ -216,3 +216,24 @@ test "when everyone challenges twice at once, one fine is paid" with scenarios {
     expect send("ann", "look\n").contains("== Round 2 of 5 ==\nScores: ann -2, bob 0\n")
   })
 }
+
+test "only the player who holds up a game is dropped, ten minutes into their turn" with scenarios {
+  with_game(() => {
+    wait(9m)
+    _ = send("ann", "register G\n")
+    wait(9m)
+    expect receive("bob").ends_with("Your turn: register NOTES, or challenge.\n")
+    wait(2m)
+    expect receive("bob") == "You were silent for too long. Goodbye.\n"
+    expect receive("ann").contains("ann wins!")
+    expect send("ann", "look\n").starts_with("Here now: ann.\n")
+  })
+}
+
+test "half a line doesn't hold up a game for ever" with scenarios {
+  with_game(() => {
+    _ = send("ann", "regis")
+    wait(11m)
+    expect receive("bob").contains("bob wins!")
+  })
+}

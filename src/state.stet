@@ -65,6 +65,11 @@ pub fn State.leave(edit self, edit tx: Tx, member: Member) {
   }
 }
 
+// Whether this member's town has a game in which it's somebody else's turn.
+pub fn State.is_waiting(self, member: Member) -> Bool {
+  @towns.at(member.town).game is some(current) and current.seat_of(member.name) != current.turn
+}
+
 pub fn State.act(edit self, edit tx: Tx, member: Member, action: Action) {
   match action {
     :start => @start(edit tx, member)

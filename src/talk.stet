@@ -10,9 +10,11 @@ import ./state { Shared, TownRefusal }
 import ./wording
 
 const max_line_size = 256
+const patience = 10m
 
 pub const options: listener.Options = listener.Options {
-  idle_timeout: 10m,
+  idle_timeout: patience,
+  read_timeout: patience,
   shutdown_timeout: 4s,
   files_per_connection: 0,
   limits: tasks.Limits { cpu: :per_slice(10s), memory: 1 << 20 },
@@ -63,10 +65,21 @@ fn admit(edit connection: Connection) -> Visit? {
 
 // Returns when the member quits, or has fallen too far behind.
 fn serve_member(edit connection: Connection, member: Member) {
+  var last_input = Clock.monotonic()
   loop {
-    pending = shared_state.change(Shared, (state, _) => state.outboxes.collect(member))
+    (pending, is_waiting) = shared_state.change(Shared, (state, _) => {
+      (state.outboxes.collect(member), state.is_waiting(member))
+    })
+
     connection.send(pending.text)
     if pending.is_last { return }
+
+    // The listener counts from the last input, but time spent waiting for others mustn't count.
+    connection.idle_timeout = if is_waiting {
+      forever
+    } else {
+      Clock.monotonic() - last_input + patience
+    }
 
     connection.mark_idle()
     line = connection.read_line_or(
@@ -75,6 +88,7 @@ fn serve_member(edit connection: Connection, member: Member) {
       () => shared_state.read(Shared, state => state.outboxes.has_output(member)),
     ) else continue
 
+    last_input = Clock.monotonic()
     request = command.parse(line) catch mistake {
       reply(member, sorry(mistake.reason))
       continue
