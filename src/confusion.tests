@@ -54,3 +54,17 @@ test "it agrees with chiming every list" (drawn: [ShortName; 5], count: u8) {
   expect (found.first + found.second).all(name => names.has(name))
   expect found.second.flat_map(name => name) == found.notes()
 }
+
+fn every_name_of(size: Int) -> List<Tune> {
+  if size == 0 { return [[]] }
+  every_name_of(size - 1).flat_map(name => Note.all.map(note => name + [note]))
+}
+
+test "the fullest rolls that a game allows" {
+  expect find(every_name_of(5)) is none
+  expect find(every_name_of(5) + tunes("CEGC")) is not none
+
+  names = [1, 2, 3, 4, 5].flat_map(size => every_name_of(size))
+  expect names.size == 363
+  expect find(names) == confusion_of("C C", "CC")
+}

@@ -1,0 +1,146 @@
+#!/usr/bin/env python3
+"""Bots play whole games against the built server, in many towns at once.
+
+They check each ruling and score from what the server prints, by a method that shares nothing with
+the server's.
+"""
+import itertools
+import os
+import random
+import re
+import socket
+import subprocess
+from concurrent.futures import ThreadPoolExecutor
+
+PORT = int(os.environ["PORT"])
+POINTS = {1: 8, 2: 5, 3: 3, 4: 2, 5: 1}
+FINE = 10
+
+
+def is_ambiguous(roll):
+    """Two listeners hear the same notes. Can they start on different names and finish together?"""
+    # A state is what's left of the name that each listener is hearing.
+    pending = [(a, b) for a in roll for b in roll if a != b]
+    seen = set(pending)
+    while pending:
+        a, b = pending.pop()
+        if not a and not b:
+            return True
+        for x in [a] if a else roll:
+            for y in [b] if b else roll:
+                state = (x[1:], y[1:])
+                if x[0] == y[0] and state not in seen:
+                    seen.add(state)
+                    pending.append(state)
+    return False
+
+
+class Bot:
+    def __init__(self, name, town):
+        self.name = name
+        self.socket = socket.create_connection(("127.0.0.1", PORT), timeout=60)
+        self.lines = self.socket.makefile()
+        self.say(f"join {name} {town}")
+        self.read_through("When everyone is here")
+
+    def say(self, line):
+        self.socket.sendall(f"{line}\n".encode())
+
+    def read_through(self, *beginnings):
+        text = ""
+        for line in self.lines:
+            assert not line.startswith("Sorry"), line
+            text += line
+            if line.startswith(beginnings):
+                return text
+        raise AssertionError(f"the server hung up after: {text}")
+
+
+def field(label, text):
+    return re.search(f"^{label}: (.*)$", text, re.M)[1]
+
+
+def new_names(cards, roll):
+    spelled = {"".join(notes) for size in POINTS for notes in itertools.permutations(cards, size)}
+    return sorted(spelled - set(roll), key=lambda name: (len(name), name))
+
+
+def choose_carelessly(cards, roll, may_challenge):
+    names = new_names(cards, roll)
+    if may_challenge and (not names or random.random() < 0.4):
+        return None
+    return random.choice(names)
+
+
+def choose_longest_round(cards, roll, _may_challenge):
+    names = new_names(cards, roll)
+    return names[-1] if names else None
+
+
+def check_ruling(text, roll):
+    """Returns whether the challenge succeeded."""
+    found = re.search(r"succeeds\. The run (\w+) .*\n  \|(.*)\|\n  \|(.*)\|\n", text)
+    assert bool(found) == is_ambiguous(roll), (roll, text)
+    if found:
+        first, second = (found[i].replace(" ", "").split("|") for i in (2, 3))
+        assert first != second and set(first + second) <= set(roll), (roll, text)
+        assert "".join(first) == "".join(second) == found[1], text
+    return bool(found)
+
+
+def play(town, player_count, choose):
+    """Plays one game. Returns each challenge's outcome, and the size of its roll."""
+    bots = [Bot(f"bot{i}", town) for i in range(player_count)]
+    scores = {bot.name: 0 for bot in bots}
+
+    def listen():
+        return {bot: bot.read_through("Your turn", "Waiting for") for bot in bots}
+
+    def listen_to_ending():
+        return {bot: bot.read_through("== Game over") + next(bot.lines) for bot in bots}
+
+    bots[0].say("start")
+    heard, defender, challenges = listen(), None, []
+    while len(challenges) < 5:
+        [mover] = [bot for bot in bots if "Your turn" in heard[bot]]
+        roll = field("Roll", heard[mover]).split()
+        name = choose(field("Your cards", heard[mover]).split(), roll, defender is not None)
+        if name:
+            mover.say(f"register {name}")
+            heard, defender = listen(), mover
+            scores[mover.name] += POINTS[len(name)]
+            assert sorted(field("Roll", heard[mover]).split()) == sorted(roll + [name])
+            continue
+
+        mover.say("challenge")
+        heard = listen() if len(challenges) < 4 else listen_to_ending()
+        [succeeded] = {check_ruling(text, roll) for text in heard.values()}
+        scores[(defender if succeeded else mover).name] -= FINE
+        expected = ", ".join(f"{player} {score}" for player, score in scores.items())
+        assert all(field("Scores", text) == expected for text in heard.values()), (expected, heard)
+        defender = None
+        challenges.append((succeeded, len(roll)))
+
+    winners = " and ".join(name for name in scores if scores[name] == max(scores.values()))
+    assert re.match(f"{winners} (wins|share the win)!", next(bots[0].lines))
+    for bot in bots:
+        bot.lines.close()
+        bot.socket.close()
+    return challenges
+
+
+command = [os.environ["PROGRAM"], "--listen", f"127.0.0.1:{PORT}"]
+with subprocess.Popen(command, stdout=subprocess.PIPE) as server:
+    try:
+        assert server.stdout.readline().startswith(b"listening")
+        with ThreadPoolExecutor(40) as pool:
+            games = pool.map(lambda i: play(f"town{i}", 2 + i % 5, choose_carelessly), range(200))
+            outcomes = [succeeded for game in games for succeeded, _ in game]
+        assert set(outcomes) == {True, False}
+        print(f"{sum(outcomes)} of {len(outcomes)} challenges succeeded")
+
+        longest = max(size for _, size in play("marathon", 6, choose_longest_round))
+        print(f"the longest roll had {longest} names")
+    finally:
+        server.terminate()
+assert server.returncode == 0
