@@ -173,6 +173,10 @@ pub fn Game.challenge(edit self, seat: Size) -> Verdict fails Refusal {
 pub fn Game.leave(edit self, seat: Size) {
   require seat < @players.size
 
+  // Leaving changes no score, and doesn't shift the blame for the roll to anyone else.
+  claim @roll == old @roll and @defender == old @defender
+  claim @players.map(player => player.score) == (old @players).map(player => player.score)
+
   @players[seat].is_present = false
   if seat == @turn { @turn = next_seat(@players, seat) }
 }
