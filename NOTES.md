@@ -18,3 +18,16 @@ SPEC.md is a short brief, so these are choices that the owner may want to change
 5. I can only move on my turn and with my own cards, and a move that's refused costs me nothing.
 6. A shorter name is always worth more than a longer one.
 7. Nobody else sees my cards.
+
+## Other rules that a player would notice
+- Commands, notes and names ignore case. A player's or a town's name is 1 to 16 letters or digits.
+- A mistyped command gets a line that begins "Sorry.", and the connection stays open. A line of over
+  256 bytes closes it.
+- A town holds six members. One who arrives during a game watches it, and plays in the next.
+- The first player is drawn at random. Hands carry over between rounds, and the deck never runs out.
+- There's no passing, and the founders alone can't be challenged.
+- Scores may go below zero, a fine is paid to nobody, and a tie shares the win.
+- A player who quits or disconnects can't rejoin that game or win it, but can still be fined. The
+  challenger then opens the next round. When only one player remains, they win.
+- A client is dropped after ten minutes in which it typed nothing and was told nothing, unless it's
+  waiting for somebody else's move. It's also dropped if it falls 64 KB behind in reading.
