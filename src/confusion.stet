@@ -70,7 +70,10 @@ pub fn find(names: [Tune]) -> Confusion? {
 
   var chases = openings(names), at: Size = 0
   while at < chases.size {
+    // Every chase is real, and none of the openings is missing.
     invariant at <= chases.size and are_sound(names, chases) and has_openings(names, chases)
+
+    // Each chase before `at` has been tried with every name.
     invariant every i in 0..at { is_explored(names, chases, chases[i].dangling) }
     decreases endings(names).size - at
 
@@ -90,7 +93,6 @@ pub fn find(names: [Tune]) -> Confusion? {
       if chase.extended(name) is some(next) { add_if_new(edit chases, next) }
     }
 
-    proof keeps_progress(names, before, chases, at)
     at += 1
   }
 
@@ -105,18 +107,12 @@ fn openings(names: [Tune]) -> List<Chase> {
 
   var chases = List<Chase>()
   for i, short in names {
-    invariant are_sound(names, chases)
     invariant every other in names[..i] {
       every long in names { has_overhang(chases, long, other) }
     }
 
-    for j, long in names {
+    for long in names {
       invariant are_sound(names, chases)
-      invariant every other in names[..i] {
-        every name in names { has_overhang(chases, name, other) }
-      }
-
-      invariant every name in names[..j] { has_overhang(chases, name, short) }
 
       if overhangs(long, short) {
         add_if_new(edit chases, Chase {

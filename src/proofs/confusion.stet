@@ -30,10 +30,6 @@ spec fn are_sound(names: [Tune], chases: [Chase]) -> Bool {
     and every chase in chases { is_sound(names, chase.behind, chase.ahead, chase.dangling) }
 }
 
-proof fn chimed_with(list: [Tune], name: Tune) {
-  claim chimed(list + [name]) == chimed(list) + name
-}
-
 proof fn extension_is_sound(names: [Tune], chase: Chase, name: Tune) {
   require is_sound(names, chase.behind, chase.ahead, chase.dangling), names.has(name)
   claim if extends(chase.dangling, name) {
@@ -43,15 +39,11 @@ proof fn extension_is_sound(names: [Tune], chase: Chase, name: Tune) {
   claim if extends(name, chase.dangling) {
     is_sound(names, chase.ahead, chase.behind + [name], name[chase.dangling.size..])
   }
-
-  chimed_with(chase.behind, name)
 }
 
 proof fn catching_up_confuses(names: [Tune], chase: Chase) {
   require is_sound(names, chase.behind, chase.ahead, chase.dangling), names.has(chase.dangling)
   claim are_confused(names, chase.behind + [chase.dangling], chase.ahead)
-
-  chimed_with(chase.behind, chase.dangling)
 }
 
 // ---- If it finds nothing, there's nothing to find.
@@ -79,23 +71,9 @@ spec fn is_explored(names: [Tune], chases: [Chase], notes: [Note]) -> Bool {
   every name in names { name != notes and has_remainder(chases, notes, name) }
 }
 
-proof fn keeps_progress(names: [Tune], before: [Chase], after: [Chase], at: Int) {
-  require before.is_prefix_of(after), 0 <= at <= before.size, has_openings(names, before)
-  require every i in 0..at { is_explored(names, before, before[i].dangling) }
-  claim has_openings(names, after)
-  claim every i in 0..at { is_explored(names, after, after[i].dangling) }
-}
-
 proof fn chimed_from_front(list: [Tune]) {
   require list.size > 0
   claim chimed(list) == list[0] + chimed(list[1..])
-}
-
-// If two runs are the same, then the longer of their first parts overhangs the shorter.
-proof fn overhang_remains(long: [Note], after_long: [Note], short: [Note], after_short: [Note]) {
-  require long + after_long == short + after_short, short.size <= long.size
-  claim long[..short.size] == short
-  claim long[short.size..] + after_long == after_short
 }
 
 // No list can make up the dangling notes of a finished search. Its first name would only leave
@@ -117,13 +95,9 @@ proof fn never_catches_up(
     name = behind[0]
     rest = behind[1..]
     chimed_from_front(behind)
-    prove is_explored(names, chases, dangling)
-    prove name != dangling and has_remainder(chases, dangling, name)
     if name.size <= dangling.size {
-      overhang_remains(dangling, chimed(ahead), name, chimed(rest))
       never_catches_up(names, chases, dangling[name.size..], rest, ahead)
     } else {
-      overhang_remains(name, chimed(rest), dangling, chimed(ahead))
       never_catches_up(names, chases, name[dangling.size..], ahead, rest)
     }
   }
@@ -141,11 +115,9 @@ proof fn never_confused(names: [Tune], chases: [Chase], first: [Tune], second: [
   if second.size > 0 { chimed_from_front(second) }
   if first.size > 0 and second.size > 0 and are_confused(names, first, second) {
     (long, short) = if first[0].size < second[0].size { (second, first) } else { (first, second) }
-    overhang_remains(long[0], chimed(long[1..]), short[0], chimed(short[1..]))
     if long[0].size == short[0].size {
       never_confused(names, chases, first[1..], second[1..])
     } else {
-      prove has_overhang(chases, long[0], short[0])
       never_catches_up(names, chases, long[0][short[0].size..], short[1..], long[1..])
     }
   }
@@ -196,31 +168,15 @@ proof fn chases_are_bounded(names: [Tune], chases: [Chase]) {
 
 // ---- If no name ends with another, a run can be read from its end.
 
-proof fn chimed_from_back(list: [Tune]) {
-  require list.size > 0
-  claim chimed(list) == chimed(list[..list.size - 1]) + list[list.size - 1]
-}
-
-proof fn endings_agree(before_long: [Note], long: [Note], before_short: [Note], short: [Note]) {
-  require before_long + long == before_short + short
-  claim if short.size <= long.size { ends_with(long, short) }
-  claim if short == long { before_long == before_short }
-}
-
 proof fn reads_backward(names: [Tune], first: [Tune], second: [Tune]) {
   require every name in names { name.size > 0 }
   require has_no_name_ending_another(names)
   claim not are_confused(names, first, second)
   decreases first.size
 
-  if first.size > 0 { chimed_from_back(first) }
-  if second.size > 0 { chimed_from_back(second) }
   if first.size > 0 and second.size > 0 and are_confused(names, first, second) {
     i = first.size - 1
     j = second.size - 1
-    endings_agree(chimed(first[..i]), first[i], chimed(second[..j]), second[j])
-    endings_agree(chimed(second[..j]), second[j], chimed(first[..i]), first[i])
-    prove first[i] == second[j]
     reads_backward(names, first[..i], second[..j])
   }
 }
