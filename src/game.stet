@@ -43,6 +43,7 @@ pub type Game {
   claim @turn < @players.size
   claim every name in @roll { name.size > 0 }
   claim @players.size >= min_players
+  claim every player in @players { player.hand.size == hand_size }
   // The game never waits for somebody who has left.
   claim @players[@turn].is_present or not @players.any(player => player.is_present)
   // Somebody answers for any roll that's ambiguous, and the next player along may challenge them.
@@ -112,6 +113,16 @@ pub fn Game.register(edit self, seat: Size, name: Tune) -> Int fails Refusal {
       and every other, player in @players { other == seat or player == (old @players)[other] }
   }
 
+  // The cards that spelled the name are spent, the others are kept, and new ones come off the deck.
+  claim if succeeds {
+    @deck == deck_after(old @deck, name.size) and every note: Note {
+      @players[seat].hand.count_of(note)
+        == (old @players)[seat].hand.count_of(note)
+          - name.count_of(note)
+          + top_cards(old @deck, name.size).count_of(note)
+    }
+  }
+
   @check_turn(seat)
   points = points_for(NameSize.of(name.size) else fail Refusal.bad_size)
   kept = cards_left(@players[seat].hand, name) else fail Refusal.missing_cards
@@ -150,6 +161,9 @@ pub fn Game.challenge(edit self, seat: Size) -> Verdict fails Refusal {
     }
   }
 
+  // Hands carry over to the next round.
+  claim @players.map(player => player.hand) == (old @players).map(player => player.hand)
+
   // Nobody ever has to challenge themselves.
   claim if succeeds { result.challenger == seat and result.defender != seat }
 
@@ -173,9 +187,10 @@ pub fn Game.challenge(edit self, seat: Size) -> Verdict fails Refusal {
 pub fn Game.leave(edit self, seat: Size) {
   require seat < @players.size
 
-  // Leaving changes no score, and doesn't shift the blame for the roll to anyone else.
+  // Leaving changes no score or hand, and doesn't shift the blame for the roll to anyone else.
   claim @roll == old @roll and @defender == old @defender
   claim @players.map(player => player.score) == (old @players).map(player => player.score)
+  claim @players.map(player => player.hand) == (old @players).map(player => player.hand)
 
   @players[seat].is_present = false
   if seat == @turn { @turn = next_seat(@players, seat) }
@@ -208,6 +223,11 @@ fn Game.check_turn(self, seat: Size) fails Refusal {
 // Returns what's left of a hand once it has spelled a name, or none if it can't.
 fn cards_left(hand: [Note], name: [Note]) -> Tune? {
   claim (result is not none) == can_spell(hand, name)
+  claim if result is some(kept) {
+    kept.size == hand.size - name.size and every note: Note {
+      kept.count_of(note) == hand.count_of(note) - name.count_of(note)
+    }
+  }
 
   var left = copy hand
   for at, note in name {
@@ -224,8 +244,37 @@ fn cards_left(hand: [Note], name: [Note]) -> Tune? {
 // The deck never runs out, and each card is as likely to be one note as another.
 fn draw(edit deck: Rng) -> Note { Note.all[deck.below(Note.all.size)] }
 
+// What `draw` returns and what it leaves, in a form that a claim can call.
+fn drawn(take deck: Rng) -> (Note, Rng) { (draw(edit deck), deck) }
+
+spec fn deck_after(deck: Rng, count: Int) -> Rng {
+  if count <= 0 { deck } else { drawn(deck_after(deck, count - 1)).1 }
+}
+
+spec fn top_cards(deck: Rng, count: Int) -> [Note] {
+  if count <= 0 {
+    []
+  } else {
+    top_cards(deck, count - 1) + [drawn(deck_after(deck, count - 1)).0]
+  }
+}
+
 fn refilled(take hand: Tune, edit deck: Rng) -> Tune {
-  while hand.size < hand_size { hand.push(draw(edit deck)) }
+  proved require hand.size <= hand_size
+  claim result.size == hand_size and deck == deck_after(old deck, hand_size - old hand.size)
+  claim every note: Note {
+    result.count_of(note)
+      == (old hand).count_of(note) + top_cards(old deck, hand_size - old hand.size).count_of(note)
+  }
+
+  while hand.size < hand_size {
+    invariant old hand.size <= hand.size <= hand_size
+    invariant deck == deck_after(old deck, hand.size - old hand.size)
+    invariant hand == old hand + top_cards(old deck, hand.size - old hand.size)
+
+    hand.push(draw(edit deck))
+  }
+
   hand.sort_by(note => Int(note))
   hand
 }

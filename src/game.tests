@@ -34,6 +34,17 @@ test "spent cards are replaced, and the others are kept" (seed: Int) {
   expect Note.all.all(note => hand.has(note))
 }
 
+test "a spent card is only back in the hand if the deck deals it again" {
+  var seen = Set<Tune>()
+  for seed in 0..100 {
+    var game = Game { ..game_with("GG", "CCCCC"), deck: random.new(seed) }
+    _ = game.register(0, notes("CC"))
+    seen.add(game.players[0].hand)
+  }
+
+  expect seen == Set.of(tunes("CCCCC CCCCE CCCCG CCCEE CCCEG CCCGG"))
+}
+
 test "a refused name changes nothing" {
   before = game_with("CE", "CCEEG")
   var game = copy before
