@@ -60,12 +60,26 @@ spec fn have_left_between(players: [Player], from: Int, to: Int) -> Bool {
   }
 }
 
+spec fn two_remain(players: [Player]) -> Bool {
+  any i in 0..players.size {
+    any j in 0..i { players[i].is_present and players[j].is_present }
+  }
+}
+
+// A game ends after its fifth round, or as soon as no two of its players remain.
 pub fn Game.is_over(self) -> Bool {
+  claim result == (@rounds_played >= 5 or not two_remain(@players))
+
   @rounds_played >= round_count or @players.count(player => player.is_present) < min_players
 }
 
 // Returns none for somebody who isn't playing, even if a player who has left had the same name.
 pub fn Game.seat_of(self, name: Str) -> Size? {
+  claim match result {
+    some(seat) => seat < @players.size and @players[seat].is_present and @players[seat].name == name
+    none => every player in @players { not player.is_present or player.name != name }
+  }
+
   @players.find_where(player => player.is_present and player.name == name)
 }
 
@@ -81,13 +95,22 @@ pub table Refusal | reason: Str {
 // The seed decides the founders, the cards and who goes first.
 pub fn Game.new(names: [Text], seed: Int) -> Game {
   require names.size >= min_players
-  claim not is_ambiguous(result.roll)
+  claim not is_ambiguous(result.roll) and result.defender is none and result.rounds_played == 0
+  claim result.players.map(player => player.name) == names
+  claim every player in result.players { player.is_present and player.score == 0 }
 
   var deck = random.new(seed)
   players = names.map(name => Player { name, hand: refilled([], edit deck) })
   roll = draw_founders(edit deck)
   turn = deck.below(names.size)
   Game { players, roll, turn, deck }
+}
+
+// Nobody has come, gone or changed their name.
+spec fn keeps_seats(before: [Player], after: [Player]) -> Bool {
+  after.size == before.size and every seat, player in after {
+    player.name == before[seat].name and player.is_present == before[seat].is_present
+  }
 }
 
 spec fn can_spell(hand: [Note], name: [Note]) -> Bool {
@@ -112,6 +135,11 @@ pub fn Game.register(edit self, seat: Size, name: Tune) -> Int fails Refusal {
       and @players[seat].score == (old @players)[seat].score + result
       and every other, player in @players { other == seat or player == (old @players)[other] }
   }
+
+  // A name never ends a round or a game, and the turn passes to the next player who remains.
+  claim @rounds_played == old @rounds_played and @is_over() == (old self).is_over()
+  claim if succeeds { @turn != seat and have_left_between(@players, seat, @turn) }
+  claim keeps_seats(old @players, @players)
 
   // The cards that spelled the name are spent, the others are kept, and new ones come off the deck.
   claim if succeeds {
@@ -161,11 +189,18 @@ pub fn Game.challenge(edit self, seat: Size) -> Verdict fails Refusal {
     }
   }
 
-  // Hands carry over to the next round.
+  // The loser opens the next round. If they have left, the challenger does.
+  claim if succeeds {
+    @turn == if (old @players)[result.loser()].is_present { result.loser() } else { seat }
+  }
+
+  // Seats and hands carry over to the next round.
+  claim keeps_seats(old @players, @players)
   claim @players.map(player => player.hand) == (old @players).map(player => player.hand)
 
   // Nobody ever has to challenge themselves.
   claim if succeeds { result.challenger == seat and result.defender != seat }
+  claim if succeeds { old @defender == result.defender }
 
   // Nobody can be fined a second time for the same roll.
   claim if succeeds {
@@ -192,14 +227,39 @@ pub fn Game.leave(edit self, seat: Size) {
   claim @players.map(player => player.score) == (old @players).map(player => player.score)
   claim @players.map(player => player.hand) == (old @players).map(player => player.hand)
 
+  // Only this player goes, the round goes on, and nobody else loses their turn.
+  claim @players.size == (old @players).size and every other, player in @players {
+    player.name == (old @players)[other].name
+      and player.is_present == ((old @players)[other].is_present and other != seat)
+  }
+
+  claim @rounds_played == old @rounds_played
+  claim if seat == old @turn {
+    have_left_between(@players, seat, @turn)
+  } else {
+    @turn == old @turn
+  }
+
   @players[seat].is_present = false
   if seat == @turn { @turn = next_seat(@players, seat) }
 }
 
+// This player remains, and nobody who remains has more points.
+spec fn is_unbeaten(player: Player, players: [Player]) -> Bool {
+  player.is_present and not any other in players { other.is_present and other.score > player.score }
+}
+
 // Returns those of the remaining players who have the highest score.
 pub fn Game.leaders(self) -> List<Player> {
+  claim result == @players.filter(player => is_unbeaten(player, @players))
+
+  // A game is never left without a winner while somebody is there to win it.
+  claim result.is_empty() == every player in @players { not player.is_present }
+
   remaining = @players.filter(player => player.is_present)
-  remaining.filter(player => remaining.all(other => other.score <= player.score))
+  best = remaining.max_by(player => player.score) else return []
+  prove is_unbeaten(best, @players)
+  @players.filter(player => player.is_present and player.score == best.score)
 }
 
 // Returns `seat` itself if everyone else has left.

@@ -122,3 +122,30 @@ test "the last player to stay wins, whatever the scores" {
   expect game.is_over()
   expect game.leaders().map(player => player.name) == ["cat"]
 }
+
+test "a game ends with its fifth round, and each loser opens the next" (seed: Int) {
+  var game = Game(["ann", "bob", "cat"], seed)
+  for _ in 0..5 {
+    expect not game.is_over()
+    opener = game.turn
+    _ = game.register(opener, [game.players[opener].hand[0]])
+    challenger = (opener + 1) % 3
+    has_succeeded = game.challenge(challenger).confusion is not none
+    expect game.turn == if has_succeeded { opener } else { challenger }
+  }
+
+  expect game.is_over()
+  expect game.challenge(game.turn) fails :game_over
+}
+
+test "the best of those who remain wins, even with a score below zero" {
+  var game = game_with("CE", "CCEEG")
+  for seat, score in [20, -7, -2] { game.players[seat].score = score }
+  game.leave(0)
+  expect game.leaders().map(player => player.name) == ["cat"]
+}
+
+test "anyone may be drawn to go first" {
+  first_seats = List.filled_by(50, seed => Game(["ann", "bob", "cat"], seed).turn)
+  expect [0, 1, 2].all(seat => first_seats.has(seat))
+}
