@@ -237,3 +237,69 @@ test "half a line doesn't hold up a game for ever" with scenarios {
     expect receive("bob").contains("bob wins!")
   })
 }
+
+test "half a line doesn't drop a player who is waiting for another's move" with scenarios {
+  with_game(() => {
+    _ = send("bob", "chall")
+    wait(9m)
+    _ = send("ann", "look\n")
+    wait(9m)
+    _ = send("ann", "register G\n")
+    expect receive("bob").ends_with("Your turn: register NOTES, or challenge.\n")
+    expect send("bob", "enge\n").contains("bob challenges ann!")
+  })
+}
+
+test "half a line doesn't cost a player their ten minutes" with scenarios {
+  with_game(() => {
+    _ = send("bob", "chall")
+    wait(9m)
+    _ = send("ann", "register G\n")
+    wait(9m)
+    expect receive("bob").ends_with("Your turn: register NOTES, or challenge.\n")
+    wait(2m)
+    expect receive("bob") == "You were silent for too long. Goodbye.\n"
+  })
+}
+
+test "half a line earns ten minutes more, however long its player has waited" with scenarios {
+  with_game(() => {
+    for _ in 0..3 {
+      wait(9m)
+      _ = send("ann", "look\n")
+    }
+
+    _ = send("ann", "register G\n")
+    wait(9m)
+    _ = send("bob", "chall")
+    wait(9m)
+    expect receive("bob") == ""
+    wait(2m)
+    expect receive("bob") == "You were silent for too long. Goodbye.\n"
+  })
+}
+
+test "outside a game, a silent client is dropped after ten minutes" with scenarios {
+  with_server(() => {
+    _ = receive("stranger")
+    _ = send("ann", "join ann\n")
+    wait(9m)
+    expect receive("stranger") == "" and receive("ann") == ""
+    wait(2m)
+    for name in ["stranger", "ann"] {
+      expect receive(name) == "You were silent for too long. Goodbye.\n"
+    }
+  })
+}
+
+test "a member's line may have 256 bytes, in any pieces, and no more" with scenarios {
+  with_server(() => {
+    _ = send("ann", "join ann\n")
+    expect send("ann", "{"look".pad_end(256)}\r") == ""
+    expect send("ann", "\n").starts_with("Here now: ann.\n")
+
+    reply = write_bytes("ann", each("{"look".pad_end(257)}\n", "look".pad_end(258)), 1s)
+    expect reply.bytes() == "That line is too long. Goodbye.\n"
+    expect reply.is_closed()
+  })
+}

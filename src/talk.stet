@@ -65,7 +65,9 @@ fn admit(edit connection: Connection) -> Visit? {
 
 // Returns when the member quits, or has fallen too far behind.
 fn serve_member(edit connection: Connection, member: Member) {
-  var last_input = Clock.monotonic()
+  // The listener would count from the last input, but time spent waiting for others mustn't count,
+  // even in the middle of a line. So `next_line` keeps the time instead.
+  connection.read_timeout = forever
   loop {
     (pending, is_waiting) = shared_state.change(Shared, (state, _) => {
       (state.outboxes.collect(member), state.is_waiting(member))
@@ -74,21 +76,9 @@ fn serve_member(edit connection: Connection, member: Member) {
     connection.send(pending.text)
     if pending.is_last { return }
 
-    // The listener counts from the last input, but time spent waiting for others mustn't count.
-    connection.idle_timeout = if is_waiting {
-      forever
-    } else {
-      Clock.monotonic() - last_input + patience
-    }
-
     connection.mark_idle()
-    line = connection.read_line_or(
-      max_line_size,
-      member.bell(),
-      () => shared_state.read(Shared, state => state.outboxes.has_output(member)),
-    ) else continue
-
-    last_input = Clock.monotonic()
+    line =
+      next_line(edit connection, member, if is_waiting { forever } else { patience }) else continue
     request = command.parse(line) catch mistake {
       reply(member, sorry(mistake.reason))
       continue
@@ -102,6 +92,27 @@ fn serve_member(edit connection: Connection, member: Member) {
       :blank => {}
     }
   }
+}
+
+// Returns none if there's something to send first. Fails if nothing happens for `timeout`.
+fn next_line(edit connection: Connection, member: Member, timeout: Duration) -> List<u8>? {
+  while not is_whole_line(connection.buffered()) {
+    match connection.wait_for_more_input_or(member.bell(), timeout, () => has_output(member)) {
+      :input => {}
+      :condition_met => return none
+      :timed_out => fail listener.EndReason.idle
+    }
+  }
+
+  // Unlike read_line, this lets the other members' tasks run between the lines of a burst.
+  connection.read_line_or(max_line_size, member.bell(), () => has_output(member))
+}
+
+// Whether a line can be read, or refused as too long, with no more input. The 1 allows for a CR.
+fn is_whole_line(input: [u8]) -> Bool { input.has('\n') or input.size > max_line_size + 1 }
+
+fn has_output(member: Member) -> Bool {
+  shared_state.read(Shared, state => state.outboxes.has_output(member))
 }
 
 fn act(member: Member, action: Action) {
