@@ -303,3 +303,45 @@ test "a member's line may have 256 bytes, in any pieces, and no more" with scena
     expect reply.is_closed()
   })
 }
+
+// Each visit tells the town about 300 bytes, and takes a tenth of a second. The network holds 64 KB
+// for a client that isn't reading, and its outbox holds as much again.
+fn make_noise(visits: Int) {
+  for _ in 0..visits {
+    expect send("visitor", "join anoisyvisitor\nstart\nquit\n").ends_with("Goodbye.\n")
+    close("visitor")
+  }
+}
+
+test "a client that's less than 64 KB behind misses nothing" with scenarios {
+  with_server(() => {
+    _ = send("ann", "join ann\n")
+    make_noise(400)
+    heard = receive("ann")
+    expect heard.size > 110_000
+    expect heard.count("== Game over ==") == 400
+    expect send("ann", "look\n").starts_with("Here now: ann.\n")
+  })
+}
+
+test "a client that falls too far behind is told so, closed and taken out of its town"
+    with scenarios {
+  with_server(() => {
+    _ = send("ann", "join ann\n")
+    make_noise(500)
+    reply = write_bytes("ann", "", 1s)
+    expect reply.bytes().ends_with("You fell too far behind.\nGoodbye.\n")
+    expect reply.is_closed()
+    expect send("bob", "join bob\n").contains("Here now: bob.\n")
+  })
+}
+
+test "a client that never reads again is dropped a minute after the network fills" with scenarios {
+  with_server(() => {
+    _ = send("ann", "join ann\n")
+    make_noise(250)
+    expect send("bob", "join bob\n").contains("Here now: ann, bob.\n")
+    wait(61s)
+    expect receive("bob") == "ann leaves.\n"
+  })
+}

@@ -5,7 +5,7 @@ import tasks
 import server/listener { Connection }
 import ./command { Action }
 import ./game { Refusal }
-import ./outbox { Member }
+import ./outbox { Member, Outbox }
 import ./state { Shared, TownRefusal }
 import ./wording
 
@@ -63,16 +63,28 @@ fn admit(edit connection: Connection) -> Visit? {
   }
 }
 
+spec fn has_fallen_behind() -> Bool {
+  any collect(_) returned (pending, _) { pending.is_last }
+}
+
 // Returns when the member quits, or has fallen too far behind.
 fn serve_member(edit connection: Connection, member: Member) {
+  // A client is sent what was in its own outbox, and all of it.
+  claim before Connection.send(_, bytes) {
+    last collect(owner) returned (pending, _) and owner == member and bytes == pending.text
+  }
+
+  claim after collect(_) returned (pending, _) { Connection.send(_, pending.text) called }
+
+  // Once it has fallen too far behind, nothing more is read from it or collected for it.
+  claim before next_line(_, _, _) { not has_fallen_behind() }
+  claim before collect(_) { not has_fallen_behind() }
+
   // The listener would count from the last input, but time spent waiting for others mustn't count,
   // even in the middle of a line. So `next_line` keeps the time instead.
   connection.read_timeout = forever
   loop {
-    (pending, is_waiting) = shared_state.change(Shared, (state, _) => {
-      (state.outboxes.collect(member), state.is_waiting(member))
-    })
-
+    (pending, is_waiting) = collect(member)
     connection.send(pending.text)
     if pending.is_last { return }
 
@@ -92,6 +104,13 @@ fn serve_member(edit connection: Connection, member: Member) {
       :blank => {}
     }
   }
+}
+
+// Empties a member's outbox. Also returns whether they're waiting for somebody else's move.
+fn collect(member: Member) -> (Outbox, Bool) {
+  shared_state.change(Shared, (state, _) => {
+    (state.outboxes.collect(member), state.is_waiting(member))
+  })
 }
 
 // Returns none if there's something to send first. Fails if nothing happens for `timeout`.
