@@ -1,4 +1,5 @@
 // Notes and tunes, and how players write them.
+import ./notation { written_run }
 
 pub table Note | letter: Str {
   c            | "C"
@@ -16,7 +17,11 @@ pub fn parse(word: Str) -> Tune? {
   notes
 }
 
-pub fn text(notes: [Note]) -> Text { notes.map(note => note.letter).join("") }
+pub fn text(notes: [Note]) -> Text {
+  claim result.bytes == written_run(notes)
+
+  notes.map(note => note.letter).join("")
+}
 
 expect parse("GeC") == [Note.g, Note.e, Note.c]
 expect parse("CD") is none

@@ -1,6 +1,9 @@
 // Puts a game into words for its players.
+part proofs/wording
+
 import ./confusion { Confusion }
 import ./game { Game, Verdict, fine, hand_size, points_for, round_count }
+import ./notation { shows_confusion, written_confusion, written_list, written_name }
 import ./tune { Tune }
 
 pub const greeting = """
@@ -61,6 +64,10 @@ pub fn registration(player: Str, name: Tune, points: Int) -> Text {
 }
 
 pub fn ruling(game: Game, verdict: Verdict) -> Text {
+  claim if verdict.confusion is some(found) and found.first.size > 0 and found.second.size > 0 {
+    shows_confusion(result, found.first, found.second)
+  }
+
   challenger = game.players[verdict.challenger].name
   defender = game.players[verdict.defender].name
   loser = game.players[verdict.loser()].name
@@ -73,6 +80,10 @@ pub fn ruling(game: Game, verdict: Verdict) -> Text {
 }
 
 fn evidence(found: Confusion) -> Text {
+  claim if found.first.size > 0 and found.second.size > 0 {
+    result.bytes == written_confusion(found.first, found.second)
+  }
+
   """
     The run {tune.text(found.notes())} can be read in two ways:
       {reading(found.first)}
@@ -81,9 +92,19 @@ fn evidence(found: Confusion) -> Text {
 }
 
 // Each note gets two columns, so the notes of two readings line up and only their bars differ.
-fn reading(names: [Tune]) -> Text { "|{names.map(name => spaced(name)).join("|")}|" }
+fn reading(names: [Tune]) -> Text {
+  claim if names.size > 0 { result.bytes == written_list(names) }
 
-fn spaced(notes: Tune) -> Text { notes.map(note => note.letter).join(" ") }
+  parts = names.map(name => spaced(name))
+  proof names_join(names, parts)
+  "|{parts.join("|")}|"
+}
+
+fn spaced(notes: Tune) -> Text {
+  claim result.bytes == written_name(notes)
+
+  notes.map(note => note.letter).join(" ")
+}
 
 pub fn ending(game: Game) -> Text {
   winners = game.leaders().map(player => player.name)
