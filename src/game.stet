@@ -117,15 +117,15 @@ spec fn can_spell(hand: [Note], name: [Note]) -> Bool {
   every note: Note { name.count_of(note) <= hand.count_of(note) }
 }
 
+// The name is new, and the player whose turn it is holds the cards for it.
+pub spec fn Game.accepts(self, name: Tune) -> Bool {
+  1 <= name.size <= hand_size and can_spell(@players[@turn].hand, name) and not @roll.has(name)
+}
+
 // Returns the points that the name earned. A name that confuses the roll is accepted like any
 // other.
 pub fn Game.register(edit self, seat: Size, name: Tune) -> Int fails Refusal {
-  claim succeeds
-    == (not (old self).is_over()
-      and seat == old @turn
-      and 1 <= name.size <= hand_size
-      and can_spell((old @players)[seat].hand, name)
-      and not (old @roll).has(name))
+  claim succeeds == (not (old self).is_over() and seat == old @turn and (old self).accepts(name))
   claim if fails { identical(self, old self) }
   claim if succeeds {
     @roll == old @roll + [name]

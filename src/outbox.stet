@@ -25,8 +25,33 @@ pub fn Outboxes.open(edit self, member: Member) { @by_member.put(member, Outbox 
 
 pub fn Outboxes.close(edit self, member: Member) { @by_member.remove(member) }
 
+pub spec fn Outboxes.of(self, member: Member) -> Outbox? { @by_member.get(member) }
+
+// These lines are waiting for the member, unless they have fallen too far behind.
+pub spec fn Outboxes.holds(self, member: Member, lines: [u8]) -> Bool {
+  @of(member) is some(outbox) and (outbox.is_last or outbox.text.bytes.contains(lines))
+}
+
+// Nothing that was waiting has been lost.
+pub spec fn Outboxes.keeps(self, before: Outboxes) -> Bool {
+  every member: Member {
+    every lines: Text {
+      if before.holds(member, lines) { @holds(member, lines) }
+    }
+  }
+}
+
 // Queues one or more lines, and ends the last of them.
 pub fn Outboxes.tell(edit self, edit tx: Tx, member: Member, lines: Str) {
+  claim @holds(member, lines) and @keeps(old self)
+  claim every other: Member { other == member or @of(other) == (old self).of(other) }
+
+  // A member is cut off exactly when they would be over 64 KB behind, counting the last newline.
+  claim (old self).of(member) is some(before)
+    and @of(member) is some(after)
+    and after.is_last == (before.is_last or before.text.size + lines.size + 1 > 65_536)
+    and (after.is_last or after.text.bytes == before.text.bytes + lines.bytes + ['\n'])
+
   edit outbox = @by_member.at_to_edit(member)
   if outbox.is_last { return }
   outbox.is_last = outbox.text.size + lines.size >= max_size
@@ -37,6 +62,10 @@ pub fn Outboxes.tell(edit self, edit tx: Tx, member: Member, lines: Str) {
 pub fn Outboxes.has_output(self, member: Member) -> Bool { @by_member.at(member).text != "" }
 
 pub fn Outboxes.collect(edit self, member: Member) -> Outbox {
+  claim (old self).of(member) == result
+  claim @of(member) is some(left) and left.text == ""
+  claim every other: Member { other == member or @of(other) == (old self).of(other) }
+
   replace(edit @by_member.at_to_edit(member), Outbox {})
 }
 

@@ -1,8 +1,12 @@
 // The state that all connections share: the towns, and their games. A change runs on a draft, so
 // if it fails or panics, the state stays as it was and the other connections carry on.
+part state_terms
+
 import shared_state { SharedState, Table, Tx, Visitor }
 import ./command { Action }
+import ./confusion { are_confused, is_ambiguous }
 import ./game { Game }
+import ./notation { shows_confusion }
 import ./outbox { Member, Outboxes }
 import ./tune { Tune }
 import ./wording
@@ -71,6 +75,17 @@ pub fn State.is_waiting(self, member: Member) -> Bool {
 }
 
 pub fn State.act(edit self, edit tx: Tx, member: Member, action: Action) {
+  // A move is accepted exactly when it's a legal one for this member's own seat.
+  claim if action is :register(name) and (old @towns).get(member.town) is some(town) {
+    succeeds == may_register(town, member.name, name)
+  }
+
+  // The same goes for a challenge, and the whole town is then sent the right ruling.
+  claim if action is :challenge and (old @towns).get(member.town) is some(town) {
+    succeeds == may_challenge(town, member.name)
+      and (fails or has_ruled(@outboxes, member.town, town))
+  }
+
   match action {
     :start => @start(edit tx, member)
     :register(name) => @register(edit tx, member, name)
@@ -100,11 +115,17 @@ fn State.register(edit self, edit tx: Tx, member: Member, name: Tune) {
 }
 
 fn State.challenge(edit self, edit tx: Tx, member: Member) {
+  claim if succeeds and (old @towns).get(member.town) is some(town) {
+    has_ruled(@outboxes, member.town, town)
+  }
+
   edit current = @towns.at_to_edit(member.town).game else fail TownRefusal.no_game
   seat = current.seat_of(member.name) else fail TownRefusal.only_watching
+  spec roll = current.roll
   verdict = current.challenge(seat)
   var news = wording.ruling(current, verdict)
   if not current.is_over() { news.add("\n{wording.round_heading(current)}") }
+  prove is_right_ruling(news, roll)
   @announce(edit tx, member.town, news)
   @move_on(edit tx, member.town)
 }
@@ -120,6 +141,8 @@ fn State.look(edit self, edit tx: Tx, member: Member) {
 
 // After a game has changed, this tells each member what comes next, or else ends it.
 fn State.move_on(edit self, edit tx: Tx, town_name: Str) {
+  claim @outboxes.keeps(old @outboxes)
+
   town = @towns.at(town_name)
   current = town.game else panic("the game that changed is gone")
   if current.is_over() {
@@ -129,10 +152,20 @@ fn State.move_on(edit self, edit tx: Tx, town_name: Str) {
   }
 
   for name in town.members {
+    invariant @outboxes.keeps(old @outboxes)
+
     @outboxes.tell(edit tx, Member { town: town_name, name }, wording.situation(current, name))
   }
 }
 
 fn State.announce(edit self, edit tx: Tx, town: Str, lines: Str) {
-  for name in @towns.at(town).members { @outboxes.tell(edit tx, Member { town, name }, lines) }
+  claim @outboxes.keeps(old @outboxes) and identical(@towns, old @towns)
+  claim @towns.get(town) is some(found) and has_reached(@outboxes, town, found.members, lines)
+
+  members = @towns.at(town).members
+  for at, name in members {
+    invariant @outboxes.keeps(old @outboxes) and has_reached(@outboxes, town, members[..at], lines)
+
+    @outboxes.tell(edit tx, Member { town, name }, lines)
+  }
 }

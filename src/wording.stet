@@ -68,6 +68,8 @@ pub fn ruling(game: Game, verdict: Verdict) -> Text {
     shows_confusion(result, found.first, found.second)
   }
 
+  claim if verdict.confusion is none { result.bytes.contains("\nThe challenge fails. ") }
+
   challenger = game.players[verdict.challenger].name
   defender = game.players[verdict.defender].name
   loser = game.players[verdict.loser()].name
@@ -76,7 +78,10 @@ pub fn ruling(game: Game, verdict: Verdict) -> Text {
     none => "The challenge fails. No run of notes, however long, can be read in two ways."
   }
 
-  "\n{challenger} challenges {defender}!\n{finding}\n{loser} is fined {fine} points."
+  opening = "\n{challenger} challenges {defender}!"
+  text = "{opening}\n{finding}\n{loser} is fined {fine} points."
+  prove if verdict.confusion is none { appears_at(text, "\nThe challenge fails. ", opening.size) }
+  text
 }
 
 fn evidence(found: Confusion) -> Text {

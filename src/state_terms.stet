@@ -1,0 +1,35 @@
+// The terms that the claims in state.stet use.
+part of state
+
+spec fn has_turn(current: Game, name: Str) -> Bool {
+  not current.is_over() and current.seat_of(name) == current.turn
+}
+
+spec fn may_challenge(town: Town, name: Str) -> Bool {
+  town.game is some(current) and has_turn(current, name) and current.defender is not none
+}
+
+spec fn may_register(town: Town, name: Str, notes: Tune) -> Bool {
+  town.game is some(current) and has_turn(current, name) and current.accepts(notes)
+}
+
+// It shows two lists that confuse the roll if there are any, and otherwise says that it failed.
+spec fn is_right_ruling(news: [u8], roll: [Tune]) -> Bool {
+  if not is_ambiguous(roll) { return news.contains("\nThe challenge fails. ") }
+  any first: List<Tune> {
+    any second: List<Tune> {
+      are_confused(roll, first, second) and shows_confusion(news, first, second)
+    }
+  }
+}
+
+spec fn has_reached(outboxes: Outboxes, town: Text, names: [Text], lines: [u8]) -> Bool {
+  every name in names { outboxes.holds(Member { town, name }, lines) }
+}
+
+// Everyone in the town, whether playing or watching, has been sent the right ruling on its roll.
+spec fn has_ruled(outboxes: Outboxes, name: Text, town: Town) -> Bool {
+  town.game is some(current) and any news: Text {
+    is_right_ruling(news, current.roll) and has_reached(outboxes, name, town.members, news)
+  }
+}
