@@ -29,7 +29,7 @@ claim every short: NameSize {
 }
 
 // A player who has left keeps their seat, and can still be fined, but has no turns and can't win.
-pub data Player { name: Text, hand: Tune, score: Int = 0, is_present: Bool = true }
+pub data Player { name: Text, score: Int = 0, is_present: Bool = true }
 
 pub type Game {
   pub readonly players: List<Player>,
@@ -38,12 +38,14 @@ pub type Game {
   pub readonly rounds_played: Size = 0,
   // Whoever registered the latest name, and so vouched for the whole roll.
   pub readonly defender: Size? = none,
+  // The cards at each seat. They're kept apart from `players`, which anyone may see.
+  hands: List<Tune>,
   deck: Rng,
 }
   claim @turn < @players.size
   claim every name in @roll { name.size > 0 }
   claim @players.size >= min_players
-  claim every player in @players { player.hand.size == hand_size }
+  claim @hands.size == @players.size and every hand in @hands { hand.size == hand_size }
   // The game never waits for somebody who has left.
   claim @players[@turn].is_present or not @players.any(player => player.is_present)
   // Somebody answers for any roll that's ambiguous, and the next player along may challenge them.
@@ -83,6 +85,16 @@ pub fn Game.seat_of(self, name: Str) -> Size? {
   @players.find_where(player => player.is_present and player.name == name)
 }
 
+// Returns none for somebody who isn't playing.
+pub fn Game.cards_of(self, name: Str) -> Tune? {
+  claim match @seat_of(name) {
+    some(seat) => result == @hands[seat]
+    none => result is none
+  }
+
+  @hands[try @seat_of(name)]
+}
+
 pub table Refusal | reason: Str {
   game_over       | "The game is over."
   not_your_turn   | "It isn't your turn."
@@ -100,10 +112,11 @@ pub fn Game.new(names: [Text], seed: Int) -> Game {
   claim every player in result.players { player.is_present and player.score == 0 }
 
   var deck = random.new(seed)
-  players = names.map(name => Player { name, hand: refilled([], edit deck) })
+  players = names.map(name => Player { name })
+  hands = names.map(_ => refilled([], edit deck))
   roll = draw_founders(edit deck)
   turn = deck.below(names.size)
-  Game { players, roll, turn, deck }
+  Game { players, roll, turn, hands, deck }
 }
 
 // Nobody has come, gone or changed their name.
@@ -119,7 +132,7 @@ spec fn can_spell(hand: [Note], name: [Note]) -> Bool {
 
 // The name is new, and the player whose turn it is holds the cards for it.
 pub spec fn Game.accepts(self, name: Tune) -> Bool {
-  1 <= name.size <= hand_size and can_spell(@players[@turn].hand, name) and not @roll.has(name)
+  1 <= name.size <= hand_size and can_spell(@hands[@turn], name) and not @roll.has(name)
 }
 
 // Returns the points that the name earned. A name that confuses the roll is accepted like any
@@ -144,20 +157,22 @@ pub fn Game.register(edit self, seat: Size, name: Tune) -> Int fails Refusal {
   // The cards that spelled the name are spent, the others are kept, and new ones come off the deck.
   claim if succeeds {
     @deck == deck_after(old @deck, name.size) and every note: Note {
-      @players[seat].hand.count_of(note)
-        == (old @players)[seat].hand.count_of(note)
+      @hands[seat].count_of(note)
+        == (old @hands)[seat].count_of(note)
           - name.count_of(note)
           + top_cards(old @deck, name.size).count_of(note)
     }
   }
 
+  claim every other, hand in @hands { other == seat or hand == (old @hands)[other] }
+
   @check_turn(seat)
   points = points_for(NameSize.of(name.size) else fail Refusal.bad_size)
-  kept = cards_left(@players[seat].hand, name) else fail Refusal.missing_cards
+  kept = cards_left(@hands[seat], name) else fail Refusal.missing_cards
   if @roll.has(name) { fail Refusal.on_the_roll }
 
   @roll.push(name)
-  @players[seat].hand = refilled(kept, edit @deck)
+  @hands[seat] = refilled(kept, edit @deck)
   @players[seat].score += points
   @defender = seat
   @turn = next_seat(@players, seat)
@@ -196,7 +211,7 @@ pub fn Game.challenge(edit self, seat: Size) -> Verdict fails Refusal {
 
   // Seats and hands carry over to the next round.
   claim keeps_seats(old @players, @players)
-  claim @players.map(player => player.hand) == (old @players).map(player => player.hand)
+  claim @hands == old @hands
 
   // Nobody ever has to challenge themselves.
   claim if succeeds { result.challenger == seat and result.defender != seat }
@@ -225,7 +240,7 @@ pub fn Game.leave(edit self, seat: Size) {
   // Leaving changes no score or hand, and doesn't shift the blame for the roll to anyone else.
   claim @roll == old @roll and @defender == old @defender
   claim @players.map(player => player.score) == (old @players).map(player => player.score)
-  claim @players.map(player => player.hand) == (old @players).map(player => player.hand)
+  claim @hands == old @hands
 
   // Only this player goes, the round goes on, and nobody else loses their turn.
   claim @players.size == (old @players).size and every other, player in @players {

@@ -3,15 +3,16 @@ import ./helpers { notes, tunes }
 // It's ann's turn, and bob and cat follow her. They all hold the given cards.
 fn game_with(roll: Str, hand: Str) -> Game {
   names: List<Text> = ["ann", "bob", "cat"]
-  players = names.map(name => Player { name, hand: notes(hand) })
-  Game { players, roll: tunes(roll), turn: 0, deck: random.new(1) }
+  players = names.map(name => Player { name })
+  hands = names.map(_ => notes(hand))
+  Game { players, roll: tunes(roll), turn: 0, hands, deck: random.new(1) }
 }
 
 fn Game.scores(self) -> List<Int> { @players.map(player => player.score) }
 
 test "a game begins with full hands and three founders" (seed: Int) {
   game = Game(["ann", "bob"], seed)
-  expect game.players.map(player => player.hand.size) == [5, 5]
+  expect game.hands.map(hand => hand.size) == [5, 5]
   expect game.roll.map(name => name.size) == [2, 3, 4]
   expect game.scores() == [0, 0]
 }
@@ -29,7 +30,7 @@ test "names score by their length, and the turn goes around" {
 test "spent cards are replaced, and the others are kept" (seed: Int) {
   var game = Game { ..game_with("GG", "CCEEG"), deck: random.new(seed) }
   _ = game.register(0, notes("EC"))
-  hand = game.players[0].hand
+  hand = game.hands[0]
   expect hand.size == 5
   expect Note.all.all(note => hand.has(note))
 }
@@ -39,7 +40,7 @@ test "a spent card is only back in the hand if the deck deals it again" {
   for seed in 0..100 {
     var game = Game { ..game_with("GG", "CCCCC"), deck: random.new(seed) }
     _ = game.register(0, notes("CC"))
-    seen.add(game.players[0].hand)
+    seen.add(game.hands[0])
   }
 
   expect seen == Set.of(tunes("CCCCC CCCCE CCCCG CCCEE CCCEG CCCGG"))
@@ -54,6 +55,7 @@ test "a refused name changes nothing" {
   expect game.register(0, notes("GG")) fails :missing_cards
   expect game.register(0, notes("CE")) fails :on_the_roll
   expect game.players == before.players and game.roll == before.roll and game.turn == 0
+  expect game.hands == before.hands
 }
 
 test "a successful challenge fines whoever registered last, even if it was confusing before" {
@@ -128,7 +130,7 @@ test "a game ends with its fifth round, and each loser opens the next" (seed: In
   for _ in 0..5 {
     expect not game.is_over()
     opener = game.turn
-    _ = game.register(opener, [game.players[opener].hand[0]])
+    _ = game.register(opener, [game.hands[opener][0]])
     challenger = (opener + 1) % 3
     has_succeeded = game.challenge(challenger).confusion is not none
     expect game.turn == if has_succeeded { opener } else { challenger }

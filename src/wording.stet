@@ -41,7 +41,7 @@ pub fn situation(game: Game, viewer: Str) -> Text {
   seat = game.seat_of(viewer)
   names = game.roll.sorted_by(name => (name.size, tune.text(name))).map(name => tune.text(name))
   var text = "Roll: {names.join(" ")}\n"
-  if seat is some(own) { text.add("Your cards: {spaced(game.players[own].hand)}\n") }
+  if game.cards_of(viewer) is some(cards) { text.add("Your cards: {spaced(cards)}\n") }
 
   if seat != game.turn { return "{text}Waiting for {game.players[game.turn].name}." }
   "{text}Your turn: register NOTES{if game.defender is none { "" } else { ", or challenge" }}."
