@@ -365,3 +365,20 @@ fn draw_founders(edit deck: Rng) -> List<Tune> {
     if confusion.find(founders) is none { return founders }
   }
 }
+
+// The two games are the same in everything but the players' cards.
+pub spec fn Game.looks_like(self, other: Game) -> Bool {
+  @players == other.players
+    and @roll == other.roll
+    and @turn == other.turn
+    and @rounds_played == other.rounds_played
+    and @defender == other.defender
+    and @deck == other.deck
+}
+
+// Whoever has this name holds the same cards in both games.
+pub spec fn Game.deals_alike(self, other: Game, name: Str) -> Bool {
+  every seat, player in @players {
+    if player.is_present and player.name == name { @hands.get(seat) == other.hands.get(seat) }
+  }
+}

@@ -6,8 +6,32 @@ import cli
 import net
 import tasks
 import server/listener
-import ./state { Shared }
+import ./game { Game }
+import ./outbox { Outboxes }
+import ./state { Shared, State }
 import ./talk
+
+// Cards are only read, and members only told of a game, in the steps that privacy.stet covers. Give
+// a new step its proof there before you list it here. talk.reply can't see a game.
+claim never uses Game.cards_of except [
+  State.join,
+  State.give_up_seat,
+  State.begin,
+  State.look,
+  State.challenge,
+  State.register,
+]
+
+claim never uses Outboxes.tell except [
+  State.join,
+  State.depart,
+  State.give_up_seat,
+  State.begin,
+  State.look,
+  State.challenge,
+  State.register,
+  talk.reply,
+]
 
 data Options is cli.Cli {
   listen: net.Address,  // where players connect

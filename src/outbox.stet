@@ -23,13 +23,37 @@ pub fn Outboxes.visit(edit self, edit visitor: Visitor) { @by_member.visit(edit 
 
 pub fn Outboxes.open(edit self, member: Member) { @by_member.put(member, Outbox {}) }
 
-pub fn Outboxes.close(edit self, member: Member) { @by_member.remove(member) }
+pub fn Outboxes.close(edit self, member: Member) {
+  claim @of(member) is none
+  claim every other: Member { other == member or @of(other) == (old self).of(other) }
 
-pub spec fn Outboxes.of(self, member: Member) -> Outbox? { @by_member.get(member) }
+  @by_member.remove(member)
+}
+
+// An outbox, as claims see it.
+pub spec data Backlog { text: List<u8>, is_last: Bool }
+
+pub spec fn Outboxes.of(self, member: Member) -> Backlog? {
+  outbox = try @by_member.get(member)
+  Backlog { text: outbox.text.bytes, is_last: outbox.is_last }
+}
 
 // These lines are waiting for the member, unless they have fallen too far behind.
 pub spec fn Outboxes.holds(self, member: Member, lines: [u8]) -> Bool {
-  @of(member) is some(outbox) and (outbox.is_last or outbox.text.bytes.contains(lines))
+  @of(member) is some(outbox) and (outbox.is_last or outbox.text.contains(lines))
+}
+
+// What a backlog becomes when its member is told some lines. They're cut off exactly when they
+// would be over 64 KB behind, counting the last newline.
+pub spec fn after_telling(backlog: Backlog?, lines: [u8]) -> Backlog? {
+  opaque
+  before = try backlog
+  if before.is_last { return before }
+  if before.text.size + lines.size + 1 > 65_536 {
+    return Backlog { text: before.text + "You fell too far behind.\n".bytes, is_last: true }
+  }
+
+  Backlog { text: before.text + lines + ['\n'], is_last: false }
 }
 
 // Nothing that was waiting has been lost.
@@ -45,12 +69,7 @@ pub spec fn Outboxes.keeps(self, before: Outboxes) -> Bool {
 pub fn Outboxes.tell(edit self, edit tx: Tx, member: Member, lines: Str) {
   claim @holds(member, lines) and @keeps(old self)
   claim every other: Member { other == member or @of(other) == (old self).of(other) }
-
-  // A member is cut off exactly when they would be over 64 KB behind, counting the last newline.
-  claim (old self).of(member) is some(before)
-    and @of(member) is some(after)
-    and after.is_last == (before.is_last or before.text.size + lines.size + 1 > 65_536)
-    and (after.is_last or after.text.bytes == before.text.bytes + lines.bytes + ['\n'])
+  claim @of(member) == after_telling((old self).of(member), lines)
 
   edit outbox = @by_member.at_to_edit(member)
   if outbox.is_last { return }
@@ -62,8 +81,8 @@ pub fn Outboxes.tell(edit self, edit tx: Tx, member: Member, lines: Str) {
 pub fn Outboxes.has_output(self, member: Member) -> Bool { @by_member.at(member).text != "" }
 
 pub fn Outboxes.collect(edit self, member: Member) -> Outbox {
-  claim (old self).of(member) == result
-  claim @of(member) is some(left) and left.text == ""
+  claim (old self).of(member) == Backlog { text: result.text.bytes, is_last: result.is_last }
+  claim @of(member) is some(left) and left.text.size == 0
   claim every other: Member { other == member or @of(other) == (old self).of(other) }
 
   replace(edit @by_member.at_to_edit(member), Outbox {})

@@ -1,13 +1,13 @@
 // The state that all connections share: the towns, and their games. A change runs on a draft, so
 // if it fails or panics, the state stays as it was and the other connections carry on.
-part state_terms
+part state_terms, privacy
 
 import shared_state { SharedState, Table, Tx, Visitor }
 import ./command { Action }
 import ./confusion { are_confused, is_ambiguous }
 import ./game { Game }
 import ./notation { shows_confusion }
-import ./outbox { Member, Outboxes }
+import ./outbox { Member, Outboxes, after_telling }
 import ./tune { Tune }
 import ./wording
 
@@ -17,7 +17,8 @@ pub shared port Shared = SharedState<State>
 
 // A town exists for as long as it has members, so the listener's limit on connections bounds these.
 // Members who arrive during a game watch it, and play in the next.
-data Town { members: List<Text> = [], game: Game? = none }
+type Town { members: List<Text> = [], game: Game? = none }
+  claim @members.all_distinct(name => name)
 
 pub type State {
   towns: Table<Text, Town> = Table(),
@@ -56,14 +57,22 @@ pub fn State.join(edit self, edit tx: Tx, member: Member) {
 }
 
 pub fn State.leave(edit self, edit tx: Tx, member: Member) {
+  @depart(edit tx, member)
+  @give_up_seat(edit tx, member)
+}
+
+fn State.depart(edit self, edit tx: Tx, member: Member) {
   @outboxes.close(member)
   edit town = @towns.at_to_edit(member.town)
   town.members.retain(name => name != member.name)
   if town.members.is_empty() { return @towns.remove(member.town) }
 
   @announce(edit tx, member.town, "{member.name} leaves.")
-  if edit @towns.at_to_edit(member.town).game is some(current)
-      and current.seat_of(member.name) is some(seat) {
+}
+
+fn State.give_up_seat(edit self, edit tx: Tx, member: Member) {
+  edit town = @towns.get_to_edit(member.town) else return
+  if edit town.game is some(current) and current.seat_of(member.name) is some(seat) {
     current.leave(seat)
     @move_on(edit tx, member.town)
   }
@@ -95,12 +104,16 @@ pub fn State.act(edit self, edit tx: Tx, member: Member, action: Action) {
 }
 
 fn State.start(edit self, edit tx: Tx, member: Member) {
-  edit town = @towns.at_to_edit(member.town)
+  town = @towns.at(member.town)
   if town.game is not none { fail TownRefusal.under_way }
   if town.members.size < game.min_players { fail TownRefusal.too_few }
 
   started = Game(town.members, @fixed_seed else Random.below(Int.max_value()))
-  town.game = started
+  @begin(edit tx, member, started)
+}
+
+fn State.begin(edit self, edit tx: Tx, member: Member, started: Game) {
+  @towns.at_to_edit(member.town).game = started
   @announce(edit tx, member.town, "{member.name} starts a game.")
   @announce(edit tx, member.town, wording.round_heading(started))
   @move_on(edit tx, member.town)
@@ -115,17 +128,10 @@ fn State.register(edit self, edit tx: Tx, member: Member, name: Tune) {
 }
 
 fn State.challenge(edit self, edit tx: Tx, member: Member) {
-  claim if succeeds and (old @towns).get(member.town) is some(town) {
-    has_ruled(@outboxes, member.town, town)
-  }
-
   edit current = @towns.at_to_edit(member.town).game else fail TownRefusal.no_game
   seat = current.seat_of(member.name) else fail TownRefusal.only_watching
-  spec roll = current.roll
   verdict = current.challenge(seat)
-  var news = wording.ruling(current, verdict)
-  if not current.is_over() { news.add("\n{wording.round_heading(current)}") }
-  prove is_right_ruling(news, roll)
+  news = wording.end_of_round(current, verdict)
   @announce(edit tx, member.town, news)
   @move_on(edit tx, member.town)
 }
@@ -139,32 +145,42 @@ fn State.look(edit self, edit tx: Tx, member: Member) {
   })
 }
 
-// After a game has changed, this tells each member what comes next, or else ends it.
+// After a game has changed, this tells each member what comes next. If it's over, it's put away.
 fn State.move_on(edit self, edit tx: Tx, town_name: Str) {
   claim @outboxes.keeps(old @outboxes)
+  claim every other: Text {
+    other == town_name or identical(@towns.get(other), (old @towns).get(other))
+  }
+
+  claim (old @towns).get(town_name) is some(town)
+    and town.game is some(current)
+    and has_briefed(@outboxes, old @outboxes, town_name, town.members, current)
+    and @towns.get(town_name) is some(after)
+    and after.members == town.members
+    and if current.is_over() { after.game is none } else { identical(after.game, town.game) }
 
   town = @towns.at(town_name)
   current = town.game else panic("the game that changed is gone")
-  if current.is_over() {
-    @announce(edit tx, town_name, wording.ending(current))
-    @towns.at_to_edit(town_name).game = none
-    return
-  }
-
-  for name in town.members {
+  for at, name in town.members {
     invariant @outboxes.keeps(old @outboxes)
+    invariant has_briefed(@outboxes, old @outboxes, town_name, town.members[..at], current)
 
-    @outboxes.tell(edit tx, Member { town: town_name, name }, wording.situation(current, name))
+    @outboxes.tell(edit tx, Member { town: town_name, name }, wording.what_follows(current, name))
   }
+
+  if current.is_over() { @towns.at_to_edit(town_name).game = none }
 }
 
 fn State.announce(edit self, edit tx: Tx, town: Str, lines: Str) {
   claim @outboxes.keeps(old @outboxes) and identical(@towns, old @towns)
   claim @towns.get(town) is some(found) and has_reached(@outboxes, town, found.members, lines)
+  claim @towns.get(town) is some(found)
+    and has_told_only(@outboxes, old @outboxes, town, found.members, lines)
 
   members = @towns.at(town).members
   for at, name in members {
     invariant @outboxes.keeps(old @outboxes) and has_reached(@outboxes, town, members[..at], lines)
+    invariant has_told_only(@outboxes, old @outboxes, town, members[..at], lines)
 
     @outboxes.tell(edit tx, Member { town, name }, lines)
   }

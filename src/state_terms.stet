@@ -15,12 +15,25 @@ spec fn may_register(town: Town, name: Str, notes: Tune) -> Bool {
 
 // It shows two lists that confuse the roll if there are any, and otherwise says that it failed.
 spec fn is_right_ruling(news: [u8], roll: [Tune]) -> Bool {
+  opaque
   if not is_ambiguous(roll) { return news.contains("\nThe challenge fails. ") }
   any first: List<Tune> {
     any second: List<Tune> {
       are_confused(roll, first, second) and shows_confusion(news, first, second)
     }
   }
+}
+
+proof fn showing_the_verdict_is_right(news: Text, verdict: game.Verdict, roll: [Tune]) {
+  about wording.shows_verdict(news, verdict), is_right_ruling(news, roll)
+
+  require wording.shows_verdict(news, verdict), every name in roll { name.size > 0 }
+  require match verdict.confusion {
+    some(found) => are_confused(roll, found.first, found.second)
+    none => not is_ambiguous(roll)
+  }
+
+  claim is_right_ruling(news, roll)
 }
 
 spec fn has_reached(outboxes: Outboxes, town: Text, names: [Text], lines: [u8]) -> Bool {
@@ -31,5 +44,41 @@ spec fn has_reached(outboxes: Outboxes, town: Text, names: [Text], lines: [u8]) 
 spec fn has_ruled(outboxes: Outboxes, name: Text, town: Town) -> Bool {
   town.game is some(current) and any news: Text {
     is_right_ruling(news, current.roll) and has_reached(outboxes, name, town.members, news)
+  }
+}
+
+// Each of these members has been told the lines once, and nobody else has been told anything.
+spec fn has_told_only(
+  after: Outboxes,
+  before: Outboxes,
+  town: Text,
+  names: [Text],
+  lines: [u8],
+) -> Bool {
+  every member: Member {
+    if member.town == town and names.has(member.name) {
+      after.of(member) == after_telling(before.of(member), lines)
+    } else {
+      after.of(member) == before.of(member)
+    }
+  }
+}
+
+// The same, where each member is told what follows for them in a game.
+spec fn has_briefed(
+  after: Outboxes,
+  before: Outboxes,
+  town: Text,
+  names: [Text],
+  current: Game,
+) -> Bool {
+  every member: Member {
+    if member.town == town and names.has(member.name) {
+      wording.what_follows(current, member.name) returns _
+        and after.of(member)
+          == after_telling(before.of(member), wording.what_follows(current, member.name))
+    } else {
+      after.of(member) == before.of(member)
+    }
   }
 }

@@ -5,8 +5,8 @@ import tasks
 import server/listener { Connection }
 import ./command { Action }
 import ./game { Refusal }
-import ./outbox { Member, Outbox }
-import ./state { Shared, TownRefusal }
+import ./outbox { Member, Outbox, Outboxes }
+import ./state { Shared, State, TownRefusal }
 import ./wording
 
 const max_line_size = 256
@@ -76,6 +76,9 @@ fn serve_member(edit connection: Connection, member: Member) {
 
   claim after collect(_) returned (pending, _) { Connection.send(_, pending.text) called }
 
+  // It only ever acts as itself.
+  claim before State.act(_, _, actor, _) { actor == member }
+
   // Once it has fallen too far behind, nothing more is read from it or collected for it.
   claim before next_line(_, _, _) { not has_fallen_behind() }
   claim before collect(_) { not has_fallen_behind() }
@@ -108,6 +111,8 @@ fn serve_member(edit connection: Connection, member: Member) {
 
 // Empties a member's outbox. Also returns whether they're waiting for somebody else's move.
 fn collect(member: Member) -> (Outbox, Bool) {
+  claim before Outboxes.collect(_, owner) { owner == member }
+
   shared_state.change(Shared, (state, _) => {
     (state.outboxes.collect(member), state.is_waiting(member))
   })

@@ -36,6 +36,10 @@ pub fn help() -> Text {
     """
 }
 
+pub fn what_follows(game: Game, viewer: Str) -> Text {
+  if game.is_over() { ending(game) } else { situation(game, viewer) }
+}
+
 // What happens next, as one member of the town sees it. This is the only place that shows cards.
 pub fn situation(game: Game, viewer: Str) -> Text {
   seat = game.seat_of(viewer)
@@ -63,12 +67,25 @@ pub fn registration(player: Str, name: Tune, points: Int) -> Text {
   "\n{player} registers {tune.text(name)} for {points.with_noun("point", "points")}."
 }
 
-pub fn ruling(game: Game, verdict: Verdict) -> Text {
-  claim if verdict.confusion is some(found) and found.first.size > 0 and found.second.size > 0 {
-    shows_confusion(result, found.first, found.second)
+// The text gives the verdict's finding, with any confusion written out in full.
+pub spec fn shows_verdict(text: [u8], verdict: Verdict) -> Bool {
+  opaque
+  found = verdict.confusion else return text.contains("\nThe challenge fails. ")
+  if found.first.size > 0 and found.second.size > 0 {
+    shows_confusion(text, found.first, found.second)
   }
+}
 
-  claim if verdict.confusion is none { result.bytes.contains("\nThe challenge fails. ") }
+pub fn end_of_round(game: Game, verdict: Verdict) -> Text {
+  claim shows_verdict(result, verdict)
+
+  var news = ruling(game, verdict)
+  if not game.is_over() { news.add("\n{round_heading(game)}") }
+  news
+}
+
+fn ruling(game: Game, verdict: Verdict) -> Text {
+  claim shows_verdict(result, verdict)
 
   challenger = game.players[verdict.challenger].name
   defender = game.players[verdict.defender].name
@@ -111,7 +128,7 @@ fn spaced(notes: Tune) -> Text {
   notes.map(note => note.letter).join(" ")
 }
 
-pub fn ending(game: Game) -> Text {
+fn ending(game: Game) -> Text {
   winners = game.leaders().map(player => player.name)
   outcome = if winners.size == 1 { "wins" } else { "share the win" }
   "\n== Game over ==\n{scores(game)}\n{winners.join(" and ")} {outcome}! To play again, type: start"

@@ -1,0 +1,111 @@
+// Proves that nobody else sees a player's cards. Nothing calls this code.
+//
+// Take two servers that differ only in cards that aren't the viewer's, and in what other members
+// have been told. Each method below takes one step on both, and has to leave them just as alike. So
+// the viewer is told the same on both, however long the game goes on. main.stet claims that these
+// steps are the only ones that can read cards and tell anybody.
+part of state
+
+pub type Twins { left: State, right: State, viewer: Member }
+  claim @left.outboxes.of(@viewer) == @right.outboxes.of(@viewer)
+  claim every town: Text {
+    are_alike(@left.towns.get(town), @right.towns.get(town), town, @viewer)
+  }
+
+spec fn are_alike(left: Town?, right: Town?, town: Text, viewer: Member) -> Bool {
+  first = left else return right is none
+  second = right else return false
+  first.members == second.members and match first.game {
+    some(current) => second.game is some(other) and are_games_alike(current, other, town, viewer)
+    none => second.game is none
+  }
+}
+
+spec fn are_games_alike(left: Game, right: Game, town: Text, viewer: Member) -> Bool {
+  left.looks_like(right) and (town != viewer.town or left.deals_alike(right, viewer.name))
+}
+
+// A refusal could give cards away too, so a step that can be refused returns whether both agreed.
+type Outcome = done | town_refused(TownRefusal) | game_refused(game.Refusal)
+
+inline fn outcome(step: fn() fails TownRefusal | game.Refusal) -> Outcome {
+  step() catch e {
+    return match e {
+      TownRefusal(refusal) => :town_refused(refusal)
+      game.Refusal(refusal) => :game_refused(refusal)
+    }
+  }
+
+  :done
+}
+
+pub fn Twins.join(edit self, edit tx: Tx, member: Member) -> Bool fails nothing {
+  claim result
+
+  prove are_alike(@left.towns.get(member.town), @right.towns.get(member.town), member.town, @viewer)
+  outcome(() => @left.join(edit tx, member)) == outcome(() => @right.join(edit tx, member))
+}
+
+pub fn Twins.depart(edit self, edit tx: Tx, member: Member) fails nothing {
+  prove are_alike(@left.towns.get(member.town), @right.towns.get(member.town), member.town, @viewer)
+  @left.depart(edit tx, member)
+  @right.depart(edit tx, member)
+  prove are_alike(@left.towns.get(member.town), @right.towns.get(member.town), member.town, @viewer)
+}
+
+pub fn Twins.give_up_seat(edit self, edit tx: Tx, member: Member) fails nothing {
+  prove are_alike(@left.towns.get(member.town), @right.towns.get(member.town), member.town, @viewer)
+  @left.give_up_seat(edit tx, member)
+  @right.give_up_seat(edit tx, member)
+  prove are_alike(@left.towns.get(member.town), @right.towns.get(member.town), member.town, @viewer)
+}
+
+// The others may be dealt anything.
+pub fn Twins.begin(edit self, edit tx: Tx, member: Member, left: Game, right: Game) fails nothing {
+  proved require are_games_alike(left, right, member.town, @viewer)
+
+  prove are_alike(@left.towns.get(member.town), @right.towns.get(member.town), member.town, @viewer)
+  @left.begin(edit tx, member, left)
+  @right.begin(edit tx, member, right)
+  prove are_alike(@left.towns.get(member.town), @right.towns.get(member.town), member.town, @viewer)
+}
+
+pub fn Twins.look(edit self, edit tx: Tx, member: Member) fails nothing {
+  prove are_alike(@left.towns.get(member.town), @right.towns.get(member.town), member.town, @viewer)
+  @left.look(edit tx, member)
+  @right.look(edit tx, member)
+  prove are_alike(@left.towns.get(member.town), @right.towns.get(member.town), member.town, @viewer)
+}
+
+pub fn Twins.challenge(edit self, edit tx: Tx, member: Member) -> Bool fails nothing {
+  claim result
+
+  prove are_alike(@left.towns.get(member.town), @right.towns.get(member.town), member.town, @viewer)
+  first = outcome(() => @left.challenge(edit tx, member))
+  second = outcome(() => @right.challenge(edit tx, member))
+  prove are_alike(@left.towns.get(member.town), @right.towns.get(member.town), member.town, @viewer)
+  first == second
+}
+
+// A name does show that its player held the cards for it, so this covers one that's accepted on
+// both servers. One that's refused is dropped with its draft, and only its player hears why.
+pub fn Twins.register(edit self, edit tx: Tx, member: Member, name: Tune) -> Bool fails nothing {
+  claim result or member != @viewer
+
+  prove are_alike(@left.towns.get(member.town), @right.towns.get(member.town), member.town, @viewer)
+  var left = copy @left, right = copy @right
+  first = outcome(() => left.register(edit tx, member, name))
+  second = outcome(() => right.register(edit tx, member, name))
+  if first is :done and second is :done {
+    @left = left
+    @right = right
+    prove are_alike(
+      @left.towns.get(member.town),
+      @right.towns.get(member.town),
+      member.town,
+      @viewer,
+    )
+  }
+
+  first == second
+}
