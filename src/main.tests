@@ -1,6 +1,7 @@
 // These tests run the real main on a simulated network and clock.
 import tasks
 import server/scenarios { checkpoint, close, send_sigterm, wait, write_bytes }
+import ./town_model { Model, Step }
 
 fn with_server(scenario: fn()) {
   scenarios.run(main, settings: ["--listen", "127.0.0.1:8090", "--seed", "7"], scenario)
@@ -343,5 +344,45 @@ test "a client that never reads again is dropped a minute after the network fill
     expect send("bob", "join bob\n").contains("Here now: ann, bob.\n")
     wait(61s)
     expect receive("bob") == "ann leaves.\n"
+  })
+}
+
+// Takes a step on the server and in the model, and compares every byte that anybody is sent.
+fn take_step(edit model: Model, step: Step) {
+  (person, line) = model.take_step(step) else return
+  expect send(person.name, "{line}\n") == model.hears(person)
+  if line == "quit" { close(person.name) }
+  for other in copy model.members {
+    if other != person { expect receive(other.name) == model.hears(other) }
+  }
+}
+
+type Steps = List<Step> where it.size <= 60
+
+test "a town is told just what a plain model says" (seed: u16, steps: Steps) with scenarios {
+  set_time_limit(120s)
+  scenarios.run(main, settings: ["--listen", "127.0.0.1:8090", "--seed", "{seed}"], () => {
+    var model = Model(seed)
+    opening: List<Step> = [:join(:ann), :join(:bob), :join(:cat), :start(:bob), :join(:dan)]
+    for step in opening + steps { take_step(edit model, step) }
+
+    // Few generated steps would reach the later rounds.
+    while model.game is not none {
+      take_step(edit model, :spend(0, 1))
+      take_step(edit model, :pounce)
+    }
+  })
+}
+
+test "without a seed, games are dealt differently" with scenarios {
+  scenarios.run(main, settings: ["--listen", "127.0.0.1:8090"], () => {
+    var deals = Set<Text>()
+    for i in 0..5 {
+      _ = send("ann{i}", "join ann town{i}\n")
+      (_, deal) = send("bob{i}", "join bob town{i}\nstart\n").cut_text("Roll: ")
+      deals.add(deal else panic("no game began"))
+    }
+
+    expect deals.size == 5
   })
 }

@@ -1,0 +1,223 @@
+// A plain model of one town, which says exactly what each client is sent. It plays by the proved
+// rules in game.stet, and shares nothing with the server's state, outboxes or wording.
+import ./game { Game, Refusal }
+import ./tune { Tune }
+
+pub type Person = ann | bob | cat | dan
+
+// Most moves by a chosen person are refused, so `spend` and `pounce` are made by whoever has the
+// turn. `spend` registers some of their cards, from a position in their hand.
+pub type Step =
+  | join(Person)
+  | quit(Person)
+  | start(Person)
+  | look(Person)
+  | register(Person, Name)
+  | challenge(Person)
+  | spend(Position, Count)
+  | pounce
+
+pub type Name = Tune where 1 <= it.size <= 6
+pub type Position = Int where 0 <= it <= 4
+pub type Count = Int where 1 <= it <= 5
+
+pub type Model {
+  seed: Int,
+  pub readonly members: List<Person> = [],
+  pub readonly game: Game? = none,
+  unheard: Map<Person, Text> = Map(),
+}
+
+pub fn Model.new(seed: Int) -> Model { Model { seed } }
+
+// Returns what a person has been sent since they were last asked.
+pub fn Model.hears(edit self, person: Person) -> Text { @unheard.swap_remove(person) else "" }
+
+// Returns who types what, or none if the step doesn't apply now.
+pub fn Model.take_step(edit self, step: Step) -> (Person, Text)? {
+  match step {
+    :join(person) if not @members.has(person) => (person, @join(person))
+    :quit(person) if @members.has(person) => (person, @quit(person))
+    :start(person) if @members.has(person) => (person, @start(person))
+    :look(person) if @members.has(person) => (person, @look(person))
+    :register(person, name) if @members.has(person) => (person, @register(person, name))
+    :challenge(person) if @members.has(person) => (person, @challenge(person))
+    :spend(from, count) => {
+      person = try @mover()
+      cards = try (try @game).cards_of(person.name)
+      @take_step(:register(person, (cards + cards)[from..from + count]))
+    }
+    :pounce => @take_step(:challenge(try @mover()))
+    else => none
+  }
+}
+
+fn Model.mover(self) -> Person? {
+  current = try @game
+  Person.from_name(current.players[current.turn].name)
+}
+
+fn Model.join(edit self, person: Person) -> Text {
+  @tell_all("{person.name} arrives.")
+  @members.push(person)
+  @tell(person, "Names Made of Chimes\nTo play, type: join NAME. For the rules, type: help")
+  @tell(person, "Welcome to belfry.")
+  _ = @look(person)
+  "join {person.name}"
+}
+
+fn Model.quit(edit self, person: Person) -> Text {
+  @members.retain(other => other != person)
+  @tell(person, "Goodbye.")
+  @tell_all("{person.name} leaves.")
+  if edit @game is some(current) and current.seat_of(person.name) is some(seat) {
+    current.leave(seat)
+    @carry_on()
+  }
+
+  "quit"
+}
+
+fn Model.start(edit self, person: Person) -> Text {
+  if @game is not none {
+    @tell(person, "Sorry. A game is under way.")
+  } else if @members.size < 2 {
+    @tell(person, "Sorry. A game needs at least 2 players.")
+  } else {
+    started = Game(@members.map(member => "{member.name}"), @seed)
+    @tell_all("{person.name} starts a game.\n{heading(started)}")
+    @game = started
+    @carry_on()
+  }
+
+  "start"
+}
+
+fn Model.look(edit self, person: Person) -> Text {
+  @tell(person, "Here now: {@members.map(member => member.name).join(", ")}.")
+  @tell(person, match @game {
+    some(current) => "{heading(current)}\n{view(current, person)}"
+    none => "When everyone is here, type: start"
+  })
+
+  "look"
+}
+
+// Returns none, and says why, unless the person is playing.
+fn Model.seat(edit self, person: Person) -> Size? {
+  seat = @game?.seat_of(person.name)
+  if @game is none {
+    @tell(person, "Sorry. No game is under way. To begin one, type: start")
+  } else if seat is none {
+    @tell(person, "Sorry. You're watching this game, and will play in the next.")
+  }
+
+  seat
+}
+
+fn Model.register(edit self, person: Person, name: Tune) -> Text {
+  line = "register {letters(name, "")}"
+  seat = @seat(person) else return line
+  edit current = @game else return line
+  points = current.register(seat, name) catch refusal {
+    @tell(person, "Sorry. {refusal.reason}")
+    return line
+  }
+
+  unit = if points == 1 { "point" } else { "points" }
+  @tell_all("\n{person.name} registers {letters(name, "")} for {points} {unit}.")
+  @carry_on()
+  line
+}
+
+fn Model.challenge(edit self, person: Person) -> Text {
+  seat = @seat(person) else return "challenge"
+  var current = copy @game else return "challenge"
+  verdict = current.challenge(seat) catch refusal {
+    @tell(person, "Sorry. {refusal.reason}")
+    return "challenge"
+  }
+
+  defender = current.players[verdict.defender].name
+  @tell_all("\n{person.name} challenges {defender}!")
+  if verdict.confusion is some(found) {
+    run = letters(found.second.flatten(), "")
+    @tell_all("The challenge succeeds. The run {run} can be read in two ways:")
+    for list in [found.first, found.second] {
+      @tell_all("  |{list.map(name => "{letters(name, " ")}|").join("")}")
+    }
+
+    @tell_all("{defender} is fined 10 points.")
+  } else {
+    @tell_all("The challenge fails. No run of notes, however long, can be read in two ways.")
+    @tell_all("{person.name} is fined 10 points.")
+  }
+
+  if current.rounds_played < 5 { @tell_all(heading(current)) }
+  @game = current
+  @carry_on()
+  "challenge"
+}
+
+fn Model.carry_on(edit self) {
+  current = copy @game else return
+  remaining = current.players.filter(player => player.is_present)
+  if current.rounds_played < 5 and remaining.size > 1 {
+    for member in copy @members { @tell(member, view(current, member)) }
+    return
+  }
+
+  best = remaining.map(player => player.score).max()
+  winners = remaining.filter(player => player.score == best).map(player => player.name)
+  outcome = if winners.size > 1 { "share the win" } else { "wins" }
+  @tell_all("\n== Game over ==\n{scores(current)}")
+  @tell_all("{winners.join(" and ")} {outcome}! To play again, type: start")
+  @game = none
+}
+
+fn Model.tell(edit self, person: Person, lines: Str) {
+  @unheard.get_or_insert(person, "").add("{lines}\n")
+}
+
+fn Model.tell_all(edit self, lines: Str) {
+  for member in copy @members { @tell(member, lines) }
+}
+
+fn letters(notes: Tune, between: Str) -> Text {
+  notes.map(note => note.name.upper_ascii()).join(between)
+}
+
+fn heading(current: Game) -> Text {
+  "\n== Round {current.rounds_played + 1} of 5 ==\n{scores(current)}"
+}
+
+fn scores(current: Game) -> Text {
+  var entries = List<Text>()
+  for player in current.players {
+    entries.push("{player.name} {player.score}{if player.is_present { "" } else { " (left)" }}")
+  }
+
+  "Scores: {entries.join(", ")}"
+}
+
+fn view(current: Game, person: Person) -> Text {
+  names = current.roll.map(name => letters(name, "")).sorted().sorted_by(name => name.size)
+  var lines: List<Text> = ["Roll: {names.join(" ")}"]
+  cards = current.cards_of(person.name)
+  if cards is some(own) {
+    lines.push("Your cards: {letters(own.sorted_by(note => note.name), " ")}")
+  }
+
+  mover = current.players[current.turn].name
+  lines.push(
+    if cards is none or mover != person.name {
+      "Waiting for {mover}."
+    } else if current.defender is none {
+      "Your turn: register NOTES."
+    } else {
+      "Your turn: register NOTES, or challenge."
+    }
+  )
+
+  lines.join("\n")
+}
