@@ -2,6 +2,8 @@ import ./helpers { notes, tunes }
 
 // It's ann's turn, and bob and cat follow her. They all hold the given cards.
 fn game_with(roll: Str, hand: Str) -> Game {
+  require hand.size == hand_size
+
   names: List<Text> = ["ann", "bob", "cat"]
   players = names.map(name => Player { name })
   hands = names.map(_ => notes(hand))

@@ -27,6 +27,18 @@ test "a client is greeted, survives a typing mistake, joins and quits" with scen
   })
 }
 
+test "a stranger can quit, and a member survives a typing mistake" with scenarios {
+  with_server(() => {
+    reply = write_bytes("stranger", "quit\n", 1s)
+    expect reply.bytes().ends_with("help\nGoodbye.\n")
+    expect reply.is_closed()
+
+    _ = send("ann", "join ann\n")
+    expect send("ann", "lok\n") == "Sorry. That isn't a command. For a list, type: help\n"
+    expect send("ann", "look\n").starts_with("Here now: ann.\n")
+  })
+}
+
 test "help gives the rules, before and after joining" with scenarios {
   with_server(() => {
     _ = receive("ann")
@@ -215,6 +227,22 @@ test "when everyone challenges twice at once, one fine is paid" with scenarios {
       () => tasks.map(["ann", "bob"], name => send(name, "challenge\nchallenge\n")),
     )
     expect send("ann", "look\n").contains("== Round 2 of 5 ==\nScores: ann -2, bob 0\n")
+  })
+}
+
+test "quitting just as one is challenged doesn't dodge the fine" with scenarios {
+  with_server(() => {
+    for name in ["ann", "bob", "cat"] { _ = send(name, "join {name}\n") }
+    _ = send("ann", "start\n")
+    _ = send("cat", "register G\n")
+    expect send("ann", "register C\n").contains("Roll: C G EC ECC CEGC\n")
+    moves = [("ann", "quit\n"), ("bob", "challenge\n")]
+    _ = simulate(only: [], () => tasks.map(moves, ((name, line)) => send(name, line)))
+
+    heard = send("cat", "look\n")
+    expect heard.count("The run ECC can be read in two ways:\n  |E C|C|\n  |E C C|\n") == 1
+    expect heard.contains("== Round 2 of 5 ==\nScores: ann -2 (left), bob 0, cat 8\n")
+    expect heard.ends_with("Waiting for bob.\n")
   })
 }
 
