@@ -343,7 +343,6 @@ fn refilled(take hand: Tune, edit deck: Rng) -> Tune {
   }
 
   while hand.size < hand_size {
-    invariant old hand.size <= hand.size <= hand_size
     invariant deck == deck_after(old deck, hand.size - old hand.size)
     invariant hand == old hand + top_cards(old deck, hand.size - old hand.size)
 

@@ -62,13 +62,7 @@ pub proof fn list_reads_back(list: [Tune]) {
     name_reads_back(last)
     line = written_list(rest)
     open = line[..line.size - 1]
-    prove line == open + ['|']
-    parts_join(open, '|', [])
-    parts_join(open, '|', written_name(last))
-    parts_join(open + ['|'] + written_name(last), '|', [])
     prove written_list(list).parts('|') == open.parts('|') + [written_name(last)] + [[]]
-    prove line.parts('|') == open.parts('|') + [[]]
-    prove open.parts('|').map(part => notes_in(part)) == [[]] + rest
   }
 }
 

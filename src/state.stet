@@ -162,7 +162,6 @@ fn State.move_on(edit self, edit tx: Tx, town_name: Str) {
   town = @towns.at(town_name)
   current = town.game else panic("the game that changed is gone")
   for at, name in town.members {
-    invariant @outboxes.keeps(old @outboxes)
     invariant has_briefed(@outboxes, old @outboxes, town_name, town.members[..at], current)
 
     @outboxes.tell(edit tx, Member { town: town_name, name }, wording.what_follows(current, name))
