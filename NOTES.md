@@ -18,6 +18,9 @@ SPEC.md is a short brief, so these are choices that the owner may want to change
 5. I can only move on my turn and with my own cards, and a move that's refused costs me nothing.
 6. A shorter name is always worth more than a longer one.
 7. Nobody else sees my cards.
+8. A name spends the cards that spell it, and the deck replaces them.
+9. A game ends after five rounds, or when fewer than two players remain, and the best score among
+   those who remain wins. The loser of a challenge opens the next round, unless they have left.
 
 ## Other rules that a player would notice
 - Commands, notes and names ignore case. A player's or a town's name is 1 to 16 letters or digits.
@@ -30,4 +33,5 @@ SPEC.md is a short brief, so these are choices that the owner may want to change
 - A player who quits or disconnects can't rejoin that game or win it, but can still be fined. The
   challenger then opens the next round. When only one player remains, they win.
 - A client is dropped after ten minutes in which it typed nothing and was told nothing, unless it's
-  waiting for somebody else's move. It's also dropped if it falls 64 KB behind in reading.
+  waiting for somebody else's move, even with half a line typed. It's also dropped if it falls 64 KB
+  behind in reading, or reads nothing for a minute once the network's buffers are full.

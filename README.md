@@ -10,7 +10,8 @@ when one run of notes could mean two different lists of citizens.
     tmp/main --listen 127.0.0.1:9000
 
 Each player connects with a line-by-line client, such as `nc 127.0.0.1 9000`. Add `--seed NUMBER` to
-deal every game the same way. Games are kept in memory, and there are no passwords.
+deal every game the same way, though anyone who knows the seed can then work out the cards. Games are
+kept in memory, and there are no passwords.
 
 | Type | To |
 |-|-|
@@ -48,20 +49,55 @@ Had she registered GG, he would have lost, even though GGE begins with it.
 
 ## What's proved, and what's tested
 
-Proved of the rules, in src/confusion.stet and src/game.stet:
+The proofs are about calls that return. A panic drops its change, and ends that one connection.
+
+**Challenges** (src/confusion.stet, src/game.stet)
 
 - A challenge succeeds exactly when two different lists of the roll's names, of any length, make the
-  same notes, and its verdict then holds two such lists. The Sardinas-Patterson search always ends.
+  same notes. The Sardinas-Patterson search always ends.
 - Names beginning with others are never enough: unless some name also ends with another, the roll
   can't be read in two ways.
 - A challenge takes the fine from its loser and changes no other score. The loser is the latest
   registrant if it succeeds, and otherwise the challenger. Nobody challenges themselves, and there's
   no second challenge until another name is registered.
+
+**Moves and games** (src/game.stet, src/state.stet)
+
 - While a game lasts, a name is accepted exactly when it's your turn, it's new, and your cards spell
-  it. A shorter name earns more. A refused move changes nothing, and leaving changes no score.
+  it. A shorter name earns more. A refused move changes nothing in the game.
+- A name spends its cards, your others stay, and as many new ones come off the deck. No other hand
+  changes, and a challenge or a departure changes none. That the deck is random is only tested.
+- The turn passes to the next player who remains. The loser opens the next round, or the challenger
+  does if the loser has left. Leaving changes no score.
+- A game is over exactly when five rounds have been played or fewer than two players remain. Its
+  winners are exactly those of the remaining players who have the best score. Printing their names
+  is only tested.
 
-That the founders can't be confused is checked each time they're drawn, by the proved search.
+**What players read** (src/state.stet, src/notation.stet, src/outbox.stet, src/talk.stet)
 
-Only tested: reading commands, printing the run and both lists, dealing and replacing cards, keeping
-them private, naming the winner, matching connections to seats, and towns and timeouts. Bots also
-play 200 games against the built server, and check every ruling by a different method.
+- Each challenge puts the right ruling in the outbox of everyone in the town, playing or watching,
+  unless they have fallen too far behind. If the roll can be read in two ways, the text says that the
+  challenge succeeds, and spells out the run and two different lists of the roll's names that make
+  it. A printed list reads back as the names in it. Otherwise the text says that the challenge fails.
+- A member's connection moves only as that member, collects only their outbox, and is handed all that
+  it collects. That it wakes up to collect, and that the bytes arrive, is only tested.
+- An outbox is cut off exactly when it would pass 64 KB. Once that has been collected, no more
+  commands are read. Closing the connection and freeing the seat are only tested.
+
+**Private cards** (src/privacy.stet, src/main.stet)
+
+- Change the cards of everyone but you, and you're told just the same when anybody joins, starts,
+  looks, registers, challenges or leaves. Your own moves get the same refusals. Outside the game's
+  own rules, no other step can look up cards.
+- The proof takes one step at a time, and leaves out what a registered name itself shows: that its
+  player held those cards. It says nothing of timing, or of guessing the deck from what it has dealt.
+  That a refusal goes only to whoever made the move is only tested.
+
+**Checked at run time.** Each time founders are drawn, the proved search checks that they can't be
+confused.
+
+**Only tested.** Reading commands; the first deal; the numbers of points, cards and the fine; that a
+town keeps each move's result and takes a leaver out of their game; the rest of the wording, including
+who is named in a ruling; full towns; and timeouts. Generated games compare every byte that players
+and watchers are sent with a plain model of a town (src/town_model.tests). Bots also play 200 games
+against the built server, and check every ruling by a different method.
