@@ -112,6 +112,7 @@ fn serve_member(edit connection: Connection, member: Member) {
 // Empties a member's outbox. Also returns whether they're waiting for somebody else's move.
 fn collect(member: Member) -> (Outbox, Bool) {
   claim before Outboxes.collect(_, owner) { owner == member }
+  claim last Outboxes.collect(_, _) returned pending and result.0 == pending
 
   shared_state.change(Shared, (state, _) => {
     (state.outboxes.collect(member), state.is_waiting(member))
