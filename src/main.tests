@@ -259,6 +259,16 @@ test "only the player who holds up a game is dropped, ten minutes into their tur
   })
 }
 
+test "visitors don't keep a silent player in their turn" with scenarios {
+  with_game(() => {
+    wait(6m)
+    _ = send("cat", "join cat\nquit\n")
+    wait(5m)
+    expect receive("ann") == "cat arrives.\ncat leaves.\nYou were silent for too long. Goodbye.\n"
+    expect receive("bob").contains("bob wins!")
+  })
+}
+
 test "half a line doesn't hold up a game for ever" with scenarios {
   with_game(() => {
     _ = send("ann", "regis")
