@@ -1,7 +1,7 @@
 // These tests run the real main on a simulated network and clock.
 import tasks
 import server/scenarios { checkpoint, close, send_sigterm, wait, write_bytes }
-import ./town_model { Model, Step }
+import ./town_model { Model, Person, Step }
 
 fn with_server(scenario: fn()) {
   scenarios.run(main, settings: ["--listen", "127.0.0.1:8090", "--seed", "7"], scenario)
@@ -386,13 +386,21 @@ test "a client that never reads again is dropped a minute after the network fill
 }
 
 // Takes a step on the server and in the model, and compares every byte that anybody is sent.
-fn take_step(edit model: Model, step: Step) {
-  (person, line) = model.take_step(step) else return
+// Returns who typed, if anybody did.
+fn take_step(edit model: Model, step: Step) -> Person? {
+  (person, line) = try model.take_step(step)
   expect send(person.name, "{line}\n") == model.hears(person)
   if line == "quit" { close(person.name) }
   for other in copy model.members {
     if other != person { expect receive(other.name) == model.hears(other) }
   }
+
+  person
+}
+
+fn start_modeled_game(edit model: Model) {
+  opening: List<Step> = [:join(:ann), :join(:bob), :join(:cat), :start(:bob), :join(:dan)]
+  for step in opening { _ = take_step(edit model, step) }
 }
 
 type Steps = List<Step> where it.size <= 60
@@ -401,14 +409,43 @@ test "a town is told just what a plain model says" (seed: u16, steps: Steps) wit
   set_time_limit(120s)
   scenarios.run(main, settings: ["--listen", "127.0.0.1:8090", "--seed", "{seed}"], () => {
     var model = Model(seed)
-    opening: List<Step> = [:join(:ann), :join(:bob), :join(:cat), :start(:bob), :join(:dan)]
-    for step in opening + steps { take_step(edit model, step) }
+    start_modeled_game(edit model)
+    for step in steps { _ = take_step(edit model, step) }
 
     // Few generated steps would reach the later rounds.
     while model.game is not none {
-      take_step(edit model, :spend(0, 1))
-      take_step(edit model, :pounce)
+      _ = take_step(edit model, :spend(0, 1))
+      _ = take_step(edit model, :pounce)
     }
+  })
+}
+
+type Minutes = Int where 0 <= it <= 9
+type SlowSteps = List<(Minutes, Step)> where it.size <= 12
+
+test "a turn ends after ten minutes of its player's silence, whatever others do" (steps: SlowSteps)
+    with scenarios {
+  set_time_limit(120s)
+  with_server(() => {
+    var model = Model(7), silent_since = Clock.monotonic()
+    start_modeled_game(edit model)
+    for (minutes, step) in steps {
+      if Clock.monotonic() + 1m * minutes > silent_since + 9m + 30s { continue }
+      wait(1m * minutes)
+      before = model.mover() else return
+      now = Clock.monotonic()
+      if take_step(edit model, step) == before or model.mover() != before { silent_since = now }
+    }
+
+    mover = model.mover() else return
+    wait(silent_since + 9m + 55s - Clock.monotonic())
+    expect receive(mover.name) == ""
+    wait(10s)
+    expect receive(mover.name) == "You were silent for too long. Goodbye.\n"
+
+    // To the others it's as if the player had quit, and none of them is dropped.
+    _ = model.take_step(:quit(mover))
+    for other in copy model.members { expect receive(other.name) == model.hears(other) }
   })
 }
 

@@ -52,7 +52,8 @@ pub fn Model.take_step(edit self, step: Step) -> (Person, Text)? {
   }
 }
 
-fn Model.mover(self) -> Person? {
+// Returns whoever has the turn, or none between games.
+pub fn Model.mover(self) -> Person? {
   current = try @game
   Person.from_name(current.players[current.turn].name)
 }
