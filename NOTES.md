@@ -32,6 +32,8 @@ SPEC.md is a short brief, so these are choices that the owner may want to change
 - Scores may go below zero, a fine is paid to nobody, and a tie shares the win.
 - A player who quits or disconnects can't rejoin that game or win it, but can still be fined. The
   challenger then opens the next round. When only one player remains, they win.
-- A client is dropped after ten minutes in which it typed nothing and was told nothing, unless it's
-  waiting for somebody else's move, even with half a line typed. It's also dropped if it falls 64 KB
-  behind in reading, or reads nothing for a minute once the network's buffers are full.
+- A player is dropped if they type nothing for ten minutes of their turn, whoever comes or goes.
+  Nobody is dropped for silence while they wait for somebody else's move, even with half a line
+  typed. Outside a game, it takes ten minutes in which a client typed nothing and was told nothing.
+- A client is also dropped if it falls 64 KB behind in reading, or reads nothing for a minute once
+  the network's buffers are full.

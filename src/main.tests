@@ -261,6 +261,7 @@ test "only the player who holds up a game is dropped, ten minutes into their tur
 
 test "visitors don't keep a silent player in their turn" with scenarios {
   with_game(() => {
+    _ = send("ann", each("", "regis", "look\nregis"))
     wait(6m)
     _ = send("cat", "join cat\nquit\n")
     wait(5m)
@@ -328,6 +329,16 @@ test "outside a game, a silent client is dropped after ten minutes" with scenari
     for name in ["stranger", "ann"] {
       expect receive(name) == "You were silent for too long. Goodbye.\n"
     }
+  })
+}
+
+test "between games, an arrival earns a silent member ten minutes more" with scenarios {
+  with_server(() => {
+    _ = send("ann", "join ann\n")
+    wait(9m)
+    _ = send("bob", "join bob\n")
+    wait(9m)
+    expect receive("ann") == "bob arrives.\n"
   })
 }
 

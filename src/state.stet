@@ -78,9 +78,12 @@ fn State.give_up_seat(edit self, edit tx: Tx, member: Member) {
   }
 }
 
-// Whether this member's town has a game in which it's somebody else's turn.
-pub fn State.is_waiting(self, member: Member) -> Bool {
-  @towns.at(member.town).game is some(current) and current.seat_of(member.name) != current.turn
+// A member who only watches a game is waiting too.
+pub type Standing = between_games | waiting | on_turn
+
+pub fn State.standing(self, member: Member) -> Standing {
+  current = @towns.at(member.town).game else return :between_games
+  if current.seat_of(member.name) == current.turn { :on_turn } else { :waiting }
 }
 
 pub fn State.act(edit self, edit tx: Tx, member: Member, action: Action) {

@@ -6,7 +6,7 @@ import server/listener { Connection }
 import ./command { Action }
 import ./game { Refusal }
 import ./outbox { Member, Outbox, Outboxes }
-import ./state { Shared, State, TownRefusal }
+import ./state { Shared, Standing, State, TownRefusal }
 import ./wording
 
 const max_line_size = 256
@@ -80,20 +80,26 @@ fn serve_member(edit connection: Connection, member: Member) {
   claim before State.act(_, _, actor, _) { actor == member }
 
   // Once it has fallen too far behind, nothing more is read from it or collected for it.
-  claim before next_line(_, _, _) { not has_fallen_behind() }
+  claim before next_line(_, _, _, _) { not has_fallen_behind() }
   claim before collect(_) { not has_fallen_behind() }
 
   // The listener would count from the last input, but time spent waiting for others mustn't count,
-  // even in the middle of a line. So `next_line` keeps the time instead.
+  // even in the middle of a line. So this loop and `next_line` keep the time instead.
   connection.read_timeout = forever
+  var quiet_since = Clock.monotonic(), had_turn = false
   loop {
-    (pending, is_waiting) = collect(member)
+    (pending, standing) = collect(member)
     connection.send(pending.text)
     if pending.is_last { return }
 
+    // News earns a member more time, unless they're already holding up a game.
+    has_turn = standing is :on_turn
+    if not (had_turn and has_turn) { quiet_since = Clock.monotonic() }
+    had_turn = has_turn
+
     connection.mark_idle()
-    line =
-      next_line(edit connection, member, if is_waiting { forever } else { patience }) else continue
+    timeout = if standing is :waiting { forever } else { patience }
+    line = next_line(edit connection, member, timeout, edit quiet_since) else continue
     request = command.parse(line) catch mistake {
       reply(member, sorry(mistake.reason))
       continue
@@ -109,21 +115,28 @@ fn serve_member(edit connection: Connection, member: Member) {
   }
 }
 
-// Empties a member's outbox. Also returns whether they're waiting for somebody else's move.
-fn collect(member: Member) -> (Outbox, Bool) {
+// Empties a member's outbox. Also returns their standing at that moment.
+fn collect(member: Member) -> (Outbox, Standing) {
   claim before Outboxes.collect(_, owner) { owner == member }
   claim last Outboxes.collect(_, _) returned pending and result.0 == pending
 
   shared_state.change(Shared, (state, _) => {
-    (state.outboxes.collect(member), state.is_waiting(member))
+    (state.outboxes.collect(member), state.standing(member))
   })
 }
 
-// Returns none if there's something to send first. Fails if nothing happens for `timeout`.
-fn next_line(edit connection: Connection, member: Member, timeout: Duration) -> List<u8>? {
+// Returns none if there's something to send first. Fails once `timeout` has passed since
+// `quiet_since`, which any input renews.
+fn next_line(
+  edit connection: Connection,
+  member: Member,
+  timeout: Duration,
+  edit quiet_since: MonotonicTime,
+) -> List<u8>? {
   while not is_whole_line(connection.buffered()) {
-    match connection.wait_for_more_input_or(member.bell(), timeout, () => has_output(member)) {
-      :input => {}
+    time_left = max(timeout - (Clock.monotonic() - quiet_since), 0s)
+    match connection.wait_for_more_input_or(member.bell(), time_left, () => has_output(member)) {
+      :input => quiet_since = Clock.monotonic()
       :condition_met => return none
       :timed_out => fail listener.EndReason.idle
     }
