@@ -51,6 +51,24 @@ def stranger_who_never_reads(_town):
     return client
 
 
+def member_who_never_reads(town):
+    client = join("idler", town)
+    client.sendall(b"help\n" * 4000)
+    return client
+
+
+def member_whose_outbox_fills(town):
+    """Each visit tells the town about 300 bytes, which nearly fills a 64 KB outbox."""
+    client = member_who_never_reads(town)
+    # Visitors may be turned away before members are, and then the outbox stays as it is.
+    with contextlib.suppress(Full):
+        for _ in range(200):
+            with connect() as visitor:
+                visitor.sendall(f"join anoisyvisitor {town}\nstart\nquit\n".encode())
+                read_through(visitor, b"Goodbye.\n")
+    return client
+
+
 @contextlib.contextmanager
 def small_server():
     command = [os.environ["PROGRAM"], "--listen", f"127.0.0.1:{PORT}", "--seed", "7"]
@@ -87,4 +105,6 @@ def check_game_survives(arrive):
         print(f"{arrive.__name__}: {size} got in")
 
 
-check_game_survives(stranger_who_never_reads)
+# These are the ways in which a client can leave the server holding memory for it.
+for kind in [stranger_who_never_reads, member_who_never_reads, member_whose_outbox_fills]:
+    check_game_survives(kind)
