@@ -37,3 +37,4 @@ SPEC.md is a short brief, so these are choices that the owner may want to change
   typed. Outside a game, it takes ten minutes in which a client typed nothing and was told nothing.
 - A client is also dropped if it falls 64 KB behind in reading, or reads nothing for a minute once
   the network's buffers are full.
+- When the server has no room for a client, it says that it's full, and the games carry on.

@@ -11,7 +11,8 @@ when one run of notes could mean two different lists of citizens.
 
 Each player connects with a line-by-line client, such as `nc 127.0.0.1 9000`. Add `--seed NUMBER` to
 deal every game the same way, though anyone who knows the seed can then work out the cards. Games are
-kept in memory, and there are no passwords.
+kept in memory, and there are no passwords. The server takes about 1,000 connections for each GB of the
+machine's memory, or of `STET_MEMORY` if that's set.
 
 | Type | To |
 |-|-|

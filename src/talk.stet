@@ -17,6 +17,9 @@ pub const options: listener.Options = listener.Options {
   read_timeout: patience,
   shutdown_timeout: 4s,
   files_per_connection: 0,
+  // A client that stops reading can leave a full outbox, the one that's being sent, and the
+  // connection's own buffers. The listener admits only as many as fit with all of that.
+  memory_per_connection: 512 << 10,
   limits: tasks.Limits { cpu: :per_slice(10s), memory: 1 << 20 },
 }
 
