@@ -90,6 +90,8 @@ The proofs are about calls that return. A panic drops its change, and ends that 
 - Change the cards of everyone but you, and you're told just the same when anybody joins, starts,
   looks, registers, challenges or leaves. Your own moves get the same refusals. Outside the game's
   own rules, no other step can look up cards.
+- Change the deck as well, and the same holds, except when you draw or a challenge draws new founders.
+  So another player's move doesn't show you what they drew.
 - The proof takes one step at a time, and leaves out what a registered name itself shows: that its
   player held those cards. It says nothing of timing, or of guessing the deck from what it has dealt.
   That a refusal goes only to whoever made the move is only tested.

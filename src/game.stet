@@ -365,15 +365,16 @@ fn draw_founders(edit deck: Rng) -> List<Tune> {
   }
 }
 
-// The two games are the same in everything but the players' cards.
+// The two games are the same in everything but the players' cards and the deck.
 pub spec fn Game.looks_like(self, other: Game) -> Bool {
   @players == other.players
     and @roll == other.roll
     and @turn == other.turn
     and @rounds_played == other.rounds_played
     and @defender == other.defender
-    and @deck == other.deck
 }
+
+pub spec fn Game.draws_alike(self, other: Game) -> Bool { @deck == other.deck }
 
 // Whoever has this name holds the same cards in both games.
 pub spec fn Game.deals_alike(self, other: Game, name: Str) -> Bool {

@@ -4,12 +4,21 @@
 // have been told. Each method below takes one step on both, and has to leave them just as alike. So
 // the viewer is told the same on both, however long the game goes on. main.stet claims that these
 // steps are the only ones that can read cards and tell anybody.
+//
+// The deck holds what the others are about to draw, so the two decks may differ too. They only have
+// to agree in a step that shows the viewer what's drawn: new founders, or the viewer's own cards.
 part of state
 
-pub type Twins { left: State, right: State, viewer: Member }
+pub type Twins { left: State, right: State, viewer: Member, has_same_decks: Bool }
   claim @left.outboxes.of(@viewer) == @right.outboxes.of(@viewer)
   claim every town: Text {
     are_alike(@left.towns.get(town), @right.towns.get(town), town, @viewer)
+  }
+
+  claim every town: Text {
+    if @has_same_decks {
+      are_decks_alike(@left.towns.get(town), @right.towns.get(town))
+    }
   }
 
 spec fn are_alike(left: Town?, right: Town?, town: Text, viewer: Member) -> Bool {
@@ -23,6 +32,10 @@ spec fn are_alike(left: Town?, right: Town?, town: Text, viewer: Member) -> Bool
 
 spec fn are_games_alike(left: Game, right: Game, town: Text, viewer: Member) -> Bool {
   left.looks_like(right) and (town != viewer.town or left.deals_alike(right, viewer.name))
+}
+
+spec fn are_decks_alike(left: Town?, right: Town?) -> Bool {
+  if left?.game is some(current) and right?.game is some(other) { current.draws_alike(other) }
 }
 
 // A refusal could give cards away too, so a step that can be refused returns whether both agreed.
@@ -63,6 +76,7 @@ pub fn Twins.give_up_seat(edit self, edit tx: Tx, member: Member) fails nothing 
 // The others may be dealt anything.
 pub fn Twins.begin(edit self, edit tx: Tx, member: Member, left: Game, right: Game) fails nothing {
   proved require are_games_alike(left, right, member.town, @viewer)
+  proved require if @has_same_decks { left.draws_alike(right) }
 
   prove are_alike(@left.towns.get(member.town), @right.towns.get(member.town), member.town, @viewer)
   @left.begin(edit tx, member, left)
@@ -78,6 +92,7 @@ pub fn Twins.look(edit self, edit tx: Tx, member: Member) fails nothing {
 }
 
 pub fn Twins.challenge(edit self, edit tx: Tx, member: Member) -> Bool fails nothing {
+  proved require @has_same_decks
   claim result
 
   prove are_alike(@left.towns.get(member.town), @right.towns.get(member.town), member.town, @viewer)
@@ -90,6 +105,7 @@ pub fn Twins.challenge(edit self, edit tx: Tx, member: Member) -> Bool fails not
 // A name does show that its player held the cards for it, so this covers one that's accepted on
 // both servers. One that's refused is dropped with its draft, and only its player hears why.
 pub fn Twins.register(edit self, edit tx: Tx, member: Member, name: Tune) -> Bool fails nothing {
+  proved require @has_same_decks or member != @viewer
   claim result or member != @viewer
 
   prove are_alike(@left.towns.get(member.town), @right.towns.get(member.town), member.town, @viewer)
