@@ -85,13 +85,14 @@ The proofs are about calls that return. A panic drops its change, and ends that 
 - An outbox is cut off exactly when it would pass 64 KB. Once that has been collected, no more
   commands are read. Closing the connection and freeing the seat are only tested.
 
-**Private cards** (src/privacy.stet, src/main.stet)
+**Private cards** (src/privacy.stet, src/main.stet, src/state.stet)
 
 - Change the cards of everyone but you, and you're told just the same when anybody joins, starts,
   looks, registers, challenges or leaves. Your own moves get the same refusals. Outside the game's
   own rules, no other step can look up cards.
 - Change the deck as well, and the same holds, except when you draw or a challenge draws new founders.
   So another player's move doesn't show you what they drew.
+- Without `--seed`, each game's seed is drawn afresh from the system, among at least 2^62.
 - The proof takes one step at a time, and leaves out what a registered name itself shows: that its
   player held those cards. It says nothing of timing, or of guessing the deck from what it has dealt.
   That a refusal goes only to whoever made the move is only tested.

@@ -107,6 +107,11 @@ pub fn State.act(edit self, edit tx: Tx, member: Member, action: Action) {
 }
 
 fn State.start(edit self, edit tx: Tx, member: Member) {
+  // The seed gives away every card, so unless the owner fixed it, there are too many to try.
+  claim before Game.new(_, seed) {
+    old @fixed_seed == seed or last Random.below(count) returned seed and count >= 1 << 62
+  }
+
   town = @towns.at(member.town)
   if town.game is not none { fail TownRefusal.under_way }
   if town.members.size < game.min_players { fail TownRefusal.too_few }
