@@ -3,6 +3,10 @@
 ## Open questions
 SPEC.md is a short brief, so these are choices that the owner may want to change.
 
+- **Should a turn have a time limit?** It has none, and only ten minutes of silence ends it. So a
+  player who is losing can type a blank line every nine minutes until the others quit, and then wins
+  as the last one left. A limit that typing doesn't renew would stop that, but would also drop a
+  slow player who is still there.
 - **Who loses a successful challenge?** The player who registered the latest name, even if an
   earlier name spoiled the roll. They could have challenged, so by registering they vouched for it.
 - **Does the roll start empty?** No, it starts with three founders. On an empty roll the best play

@@ -9,10 +9,12 @@ when one run of notes could mean two different lists of citizens.
     stet build
     tmp/main --listen 127.0.0.1:9000
 
-Each player connects with a line-by-line client, such as `nc 127.0.0.1 9000`. Add `--seed NUMBER` to
-deal every game the same way, though anyone who knows the seed can then work out the cards. Games are
-kept in memory, and there are no passwords. The server takes about 1,000 connections for each GB of the
+Each player connects with a line-by-line client, such as `nc 127.0.0.1 9000`. Games are kept in
+memory, and there are no passwords. The server takes about 1,000 connections for each GB of the
 machine's memory, or of `STET_MEMORY` if that's set.
+
+For a demonstration, `--seed NUMBER` deals every game the same way. Cards are then no secret, since
+anyone can see them all by playing against themselves in another town.
 
 | Type | To |
 |-|-|
@@ -104,4 +106,5 @@ confused.
 town keeps each move's result and takes a leaver out of their game; the rest of the wording, including
 who is named in a ruling; full towns; and timeouts. Generated games compare every byte that players
 and watchers are sent with a plain model of a town (src/town_model.tests). Bots also play 200 games
-against the built server, and check every ruling by a different method.
+against the built server, and check every ruling by a different method. Another script checks that a
+crowd that never reads is turned away before it can end anybody's game.
