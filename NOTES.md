@@ -7,12 +7,6 @@ SPEC.md is a short brief, so these are choices that the owner may want to change
   player who is losing can type a blank line every nine minutes until the others quit, and then wins
   as the last one left. A limit that typing doesn't renew would stop that, but would also drop a
   slow player who is still there.
-- **Who loses a successful challenge?** The player who registered the latest name, even if an
-  earlier name spoiled the roll. They could have challenged, so by registering they vouched for it.
-- **Does the roll start empty?** No, it starts with three founders. On an empty roll the best play
-  is always C, E, G, and after that nothing is left to think about.
-- **When does a game end?** Any challenge ends the round, and a game is five rounds.
-- **Can two citizens share a name?** No. A name that's on the roll already is refused.
 
 ## Rules that must always hold
 1. A challenge succeeds exactly when two different lists of names on the roll make the same notes.
@@ -27,6 +21,10 @@ SPEC.md is a short brief, so these are choices that the owner may want to change
    those who remain wins. The loser of a challenge opens the next round, unless they have left.
 
 ## Other rules that a player would notice
+- A successful challenge fines whoever registered the latest name, even if an earlier name spoiled
+  the roll. They could have challenged, so by registering they vouched for it.
+- A round starts with three founders on the roll. Any challenge ends it, and a game is five rounds.
+- No two citizens share a name, so one that's on the roll already is refused.
 - Commands, notes and names ignore case. A player's or a town's name is 1 to 16 letters or digits.
 - A mistyped command gets a line that begins "Sorry.", and the connection stays open. A line of over
   256 bytes closes it.
