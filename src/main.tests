@@ -246,6 +246,46 @@ test "quitting just as one is challenged doesn't dodge the fine" with scenarios 
   })
 }
 
+fn wait_until(time: MonotonicTime) { wait(time - Clock.monotonic()) }
+
+// Returns when the turn that this move leads to began.
+fn move(connection: Str, line: Str) -> MonotonicTime {
+  began = Clock.monotonic()
+  expect not send(connection, "{line}\n").contains("Sorry.")
+  began
+}
+
+// Returns what a client is sent within a tenth of a second of `time`, and nothing may come before.
+fn hear_at(connection: Str, time: MonotonicTime) -> Text {
+  wait_until(time - 300ms)
+  expect write_bytes(connection, "", 200ms).bytes() == ""
+  write_bytes(connection, "", 200ms).bytes().utf8_lossy()
+}
+
+test "a losing player can't win by never moving" with scenarios {
+  with_game(() => {
+    _ = send("ann", "register G\n")
+    began = move("bob", "challenge")
+    _ = receive("ann")
+    for half_minutes in 1..10 {
+      wait_until(began + 30s * half_minutes)
+      _ = send("ann", "\n")
+    }
+
+    expect hear_at("bob", began + 5m) == """
+      ann ran out of time.
+
+      == Game over ==
+      Scores: ann -2 (left), bob 0
+      bob wins! To play again, type: start
+
+      """
+    reply = write_bytes("ann", "", 1s)
+    expect reply.bytes() == "You ran out of time. Goodbye.\n"
+    expect reply.is_closed()
+  })
+}
+
 test "only the player who holds up a game is dropped, ten minutes into their turn" with scenarios {
   with_game(() => {
     wait(9m)
