@@ -1,6 +1,6 @@
 // These tests run the real main on a simulated network and clock.
 import tasks
-import server/scenarios { checkpoint, close, send_sigterm, wait, write_bytes }
+import server/scenarios { checkpoint, close, send_sigterm, wait, write_bytes, write_bytes_until }
 import ./town_model { Model, Person, Step }
 
 fn with_server(scenario: fn()) {
@@ -437,21 +437,26 @@ test "a client that never reads again is dropped a minute after the network fill
 }
 
 // Takes a step on the server and in the model, and compares every byte that anybody is sent.
-// Returns who typed, if anybody did.
-fn take_step(edit model: Model, step: Step) -> Person? {
-  (person, line) = try model.take_step(step)
-  expect send(person.name, "{line}\n") == model.hears(person)
-  if line == "quit" { close(person.name) }
+fn take_step(edit model: Model, step: Step) {
+  (person, input) = model.take_step(step) else return
+  expect send(person.name, input) == model.hears(person)
+  if input == "quit\n" { close(person.name) }
+  check_others(edit model, person)
+}
+
+fn check_others(edit model: Model, person: Person) {
   for other in copy model.members {
     if other != person { expect receive(other.name) == model.hears(other) }
   }
-
-  person
 }
 
-fn start_modeled_game(edit model: Model) {
-  opening: List<Step> = [:join(:ann), :join(:bob), :join(:cat), :start(:bob), :join(:dan)]
-  for step in opening { _ = take_step(edit model, step) }
+// Returns when the first turn began.
+fn start_modeled_game(edit model: Model) -> MonotonicTime {
+  for person in [Person.ann, :bob, :cat] { take_step(edit model, :join(person)) }
+  began = Clock.monotonic()
+  take_step(edit model, :start(:bob))
+  take_step(edit model, :join(:dan))
+  began
 }
 
 type Steps = List<Step> where it.size <= 60
@@ -460,43 +465,72 @@ test "a town is told just what a plain model says" (seed: u16, steps: Steps) wit
   set_time_limit(120s)
   scenarios.run(main, settings: ["--listen", "127.0.0.1:8090", "--seed", "{seed}"], () => {
     var model = Model(seed)
-    start_modeled_game(edit model)
-    for step in steps { _ = take_step(edit model, step) }
+    _ = start_modeled_game(edit model)
+    for step in steps { take_step(edit model, step) }
 
     // Few generated steps would reach the later rounds.
     while model.game is not none {
-      _ = take_step(edit model, :spend(0, 1))
-      _ = take_step(edit model, :pounce)
+      take_step(edit model, :spend(0, 1))
+      take_step(edit model, :pounce)
     }
   })
 }
 
-type Minutes = Int where 0 <= it <= 9
-type SlowSteps = List<(Minutes, Step)> where it.size <= 12
+type Pause = Int where 0 <= it <= 12  // in half minutes
+type SlowSteps = List<(Pause, Step)> where it.size <= 16
 
-test "a turn ends after ten minutes of its player's silence, whatever others do" (steps: SlowSteps)
+// Lets time pass until `until`, or the end of the game. Every turn that reaches five minutes on the
+// way has to end just then. `began` is when the current turn did.
+fn pass_time(edit model: Model, edit began: MonotonicTime, until: MonotonicTime) {
+  while model.mover() is some(mover) {
+    // A step takes a few seconds, and has to be over before the time is up.
+    if until + 5s < began + 5m { return wait_until(max(until, Clock.monotonic())) }
+
+    began += 5m
+    model.run_out_of_time(mover)
+    expect hear_at(mover.name, began) == model.hears(mover)
+    close(mover.name)
+    check_others(edit model, mover)
+  }
+}
+
+test "a turn with no move lasts exactly five minutes, whatever anybody does" (steps: SlowSteps)
     with scenarios {
   set_time_limit(120s)
   with_server(() => {
-    var model = Model(7), silent_since = Clock.monotonic()
-    start_modeled_game(edit model)
-    for (minutes, step) in steps {
-      if Clock.monotonic() + 1m * minutes > silent_since + 9m + 30s { continue }
-      wait(1m * minutes)
-      before = model.mover() else return
+    var model = Model(7)
+    var began = start_modeled_game(edit model)
+    for (pause, step) in steps {
+      pass_time(edit model, edit began, Clock.monotonic() + 30s * pause)
       now = Clock.monotonic()
-      if take_step(edit model, step) == before or model.mover() != before { silent_since = now }
+      turns_before = model.turns_begun
+      take_step(edit model, step)
+      if model.turns_begun != turns_before { began = now }
     }
 
-    mover = model.mover() else return
-    wait(silent_since + 9m + 55s - Clock.monotonic())
-    expect receive(mover.name) == ""
-    wait(10s)
-    expect receive(mover.name) == "You were silent for too long. Goodbye.\n"
+    pass_time(edit model, edit began, Clock.monotonic() + 1h)
+  })
+}
 
-    // To the others it's as if the player had quit, and none of them is dropped.
-    _ = model.take_step(:quit(mover))
-    for other in copy model.members { expect receive(other.name) == model.hears(other) }
+// The replies are more than the network holds, so the server is left waiting to send them.
+fn stop_reading(connection: Str, last_line: Str) {
+  _ = write_bytes_until(connection, "{"help\n".repeat(300)}{last_line}\n", 0s, _ => true)
+}
+
+test "a player who is slow to read runs out on time, and their late move isn't taken"
+    with scenarios {
+  with_game(() => {
+    began = move("ann", "register G")
+    wait_until(began + 4m + 30s)
+    _ = receive("bob")
+    stop_reading("bob", each("challenge", "register C", "quit"))
+    expect hear_at("ann", began + 5m)
+      == "bob ran out of time.\n\n== Game over ==\nScores: ann 8, bob 0 (left)\nann wins! To play again, type: start\n"
+
+    reply = write_bytes("bob", "", 1s)
+    expect reply.bytes().ends_with("leave\nYou ran out of time. Goodbye.\n")
+    expect reply.is_closed()
+    expect receive("ann") == ""
   })
 }
 

@@ -16,6 +16,13 @@ pub type Step =
   | challenge(Person)
   | spend(Position, Count)
   | pounce
+  | fidget(Person, Fidget)
+
+// What a client can type that gets no answer.
+pub table Fidget | input: Str {
+  blank_line     | "\n"
+  half_line      | " "
+}
 
 pub type Name = Tune where 1 <= it.size <= 6
 pub type Position = Int where 0 <= it <= 4
@@ -25,6 +32,7 @@ pub type Model {
   seed: Int,
   pub readonly members: List<Person> = [],
   pub readonly game: Game? = none,
+  pub readonly turns_begun: Int = 0,
   unheard: Map<Person, Text> = Map(),
 }
 
@@ -36,18 +44,19 @@ pub fn Model.hears(edit self, person: Person) -> Text { @unheard.swap_remove(per
 // Returns who types what, or none if the step doesn't apply now.
 pub fn Model.take_step(edit self, step: Step) -> (Person, Text)? {
   match step {
-    :join(person) if not @members.has(person) => (person, @join(person))
-    :quit(person) if @members.has(person) => (person, @quit(person))
-    :start(person) if @members.has(person) => (person, @start(person))
-    :look(person) if @members.has(person) => (person, @look(person))
-    :register(person, name) if @members.has(person) => (person, @register(person, name))
-    :challenge(person) if @members.has(person) => (person, @challenge(person))
+    :join(person) if not @members.has(person) => (person, "{@join(person)}\n")
+    :quit(person) if @members.has(person) => (person, "{@quit(person)}\n")
+    :start(person) if @members.has(person) => (person, "{@start(person)}\n")
+    :look(person) if @members.has(person) => (person, "{@look(person)}\n")
+    :register(person, name) if @members.has(person) => (person, "{@register(person, name)}\n")
+    :challenge(person) if @members.has(person) => (person, "{@challenge(person)}\n")
     :spend(from, count) => {
       person = try @mover()
       cards = try (try @game).cards_of(person.name)
       @take_step(:register(person, (cards + cards)[from..from + count]))
     }
     :pounce => @take_step(:challenge(try @mover()))
+    :fidget(person, fidget) if @members.has(person) => (person, fidget.input)
     else => none
   }
 }
@@ -68,15 +77,23 @@ fn Model.join(edit self, person: Person) -> Text {
 }
 
 fn Model.quit(edit self, person: Person) -> Text {
+  @remove(person, "Goodbye.", "{person.name} leaves.")
+  "quit"
+}
+
+pub fn Model.run_out_of_time(edit self, person: Person) {
+  @remove(person, "You ran out of time. Goodbye.", "{person.name} ran out of time.")
+}
+
+fn Model.remove(edit self, person: Person, farewell: Str, news: Str) {
+  if @mover() == person { @turns_begun += 1 }
   @members.retain(other => other != person)
-  @tell(person, "Goodbye.")
-  @tell_all("{person.name} leaves.")
+  @tell(person, farewell)
+  @tell_all(news)
   if edit @game is some(current) and current.seat_of(person.name) is some(seat) {
     current.leave(seat)
     @carry_on()
   }
-
-  "quit"
 }
 
 fn Model.start(edit self, person: Person) -> Text {
@@ -88,6 +105,7 @@ fn Model.start(edit self, person: Person) -> Text {
     started = Game(@members.map(member => "{member.name}"), @seed)
     @tell_all("{person.name} starts a game.\n{heading(started)}")
     @game = started
+    @turns_begun += 1
     @carry_on()
   }
 
@@ -127,6 +145,7 @@ fn Model.register(edit self, person: Person, name: Tune) -> Text {
 
   unit = if points == 1 { "point" } else { "points" }
   @tell_all("\n{person.name} registers {letters(name, "")} for {points} {unit}.")
+  @turns_begun += 1
   @carry_on()
   line
 }
@@ -156,6 +175,7 @@ fn Model.challenge(edit self, person: Person) -> Text {
 
   if current.rounds_played < 5 { @tell_all(heading(current)) }
   @game = current
+  @turns_begun += 1
   @carry_on()
   "challenge"
 }
