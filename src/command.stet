@@ -1,11 +1,10 @@
 // Reads the lines that players type.
-import ./outbox { Member }
 import ./tune { Tune }
 
 const default_town = "belfry"
 const max_name_size = 16
 
-pub type Command = join(Member) | act(Action) | help | quit | blank
+pub type Command = join(town: Text, name: Text) | act(Action) | help | quit | blank
 
 // What only a member of a town can do.
 pub type Action = start | register(Tune) | challenge | look
@@ -21,8 +20,8 @@ pub fn parse(line: [u8]) -> Command fails Mistake {
   text = line.utf8_lossy().lower_ascii()
   match text.words().list() {
     [] => :blank
-    ["join", name] => :join(Member { town: default_town, name: checked_name(name) })
-    ["join", name, town] => :join(Member { town: checked_name(town), name: checked_name(name) })
+    ["join", name] => :join(default_town, checked_name(name))
+    ["join", name, town] => :join(checked_name(town), checked_name(name))
     ["start"] => :act(:start)
     ["register" | "r", word] => :act(:register(tune.parse(word) else fail Mistake.bad_notes))
     ["register" | "r", ..] => fail Mistake.bad_notes
@@ -41,9 +40,9 @@ fn checked_name(word: Str) -> Text fails Mistake {
   word
 }
 
-expect parse("  JOIN Ann  Harbor ") == :join(Member { town: "harbor", name: "ann" })
-expect parse("join ann") == :join(Member { town: "belfry", name: "ann" })
-expect parse("join abcdefghijklmnop") is :join(_)
+expect parse("  JOIN Ann  Harbor ") == :join("harbor", "ann")
+expect parse("join ann") == :join("belfry", "ann")
+expect parse("join abcdefghijklmnop") is :join(_, _)
 expect parse("join abcdefghijklmnopq") fails :bad_name
 expect parse("join ann \u{1b}[2J") fails :bad_name
 expect parse("join") fails :unknown

@@ -6,11 +6,12 @@ import tasks
 const max_size = 64 << 10  // A client that falls further behind than this is disconnected.
 const output_added = tasks.Notify.new()
 
-// Identifies a connection that has joined a town. A name is only unique within its town.
-pub data Member { town: Text, name: Text }
+// Identifies a connection that has joined a town. A name is only unique within its town, and is
+// free again once its member is out, so `serial` tells apart the connections that have had it.
+pub data Member { town: Text, name: Text, serial: Int }
 
 // Wakes the member's task when their outbox has something new.
-pub fn Member.bell(self) -> tasks.Notify { output_added.derive_from_text("{@town} {@name}") }
+pub fn Member.bell(self) -> tasks.Notify { output_added.derive(@serial) }
 
 // If `is_last` is set, the connection ends once this has been sent.
 pub data Outbox { text: Text = "", is_last: Bool = false }
@@ -89,7 +90,7 @@ pub fn Outboxes.collect(edit self, member: Member) -> Outbox {
 }
 
 test "an outbox that overflows says so, and takes no more" {
-  ann = Member { town: "belfry", name: "ann" }
+  ann = Member { town: "belfry", name: "ann", serial: 1 }
   var outboxes = Outboxes(), tx = Tx.for_test()
   outboxes.open(ann)
   for _ in 0..100 { outboxes.tell(edit tx, ann, "C".repeat(1023)) }

@@ -10,6 +10,7 @@
 part of state
 
 pub type Twins { left: State, right: State, viewer: Member, has_same_decks: Bool }
+  claim @left.next_serial == @right.next_serial
   claim @left.outboxes.of(@viewer) == @right.outboxes.of(@viewer)
   claim every town: Text {
     are_alike(@left.towns.get(town), @right.towns.get(town), town, @viewer)
@@ -24,6 +25,7 @@ pub type Twins { left: State, right: State, viewer: Member, has_same_decks: Bool
 spec fn are_alike(left: Town?, right: Town?, town: Text, viewer: Member) -> Bool {
   first = left else return right is none
   second = right else return false
+  if town != viewer.town and first.members.has(viewer) { return false }
   first.members == second.members and match first.game {
     some(current) => second.game is some(other) and are_games_alike(current, other, town, viewer)
     none => second.game is none
@@ -52,11 +54,13 @@ inline fn outcome(step: fn() fails TownRefusal | game.Refusal) -> Outcome {
   :done
 }
 
-pub fn Twins.join(edit self, edit tx: Tx, member: Member) -> Bool fails nothing {
+pub fn Twins.join(edit self, edit tx: Tx, town: Text, name: Text) -> Bool fails nothing {
   claim result
 
-  prove are_alike(@left.towns.get(member.town), @right.towns.get(member.town), member.town, @viewer)
-  outcome(() => @left.join(edit tx, member)) == outcome(() => @right.join(edit tx, member))
+  prove are_alike(@left.towns.get(town), @right.towns.get(town), town, @viewer)
+  first = outcome(() => { _ = @left.join(edit tx, town, name) })
+  second = outcome(() => { _ = @right.join(edit tx, town, name) })
+  first == second
 }
 
 pub fn Twins.depart(edit self, edit tx: Tx, member: Member) fails nothing {

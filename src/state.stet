@@ -17,13 +17,16 @@ pub shared port Shared = SharedState<State>
 
 // A town exists for as long as it has members, so the listener's limit on connections bounds these.
 // Members who arrive during a game watch it, and play in the next.
-type Town { members: List<Text> = [], game: Game? = none }
-  claim @members.all_distinct(name => name)
+type Town { members: List<Member> = [], game: Game? = none }
+  claim @members.all_distinct(member => member.name)
+
+fn Town.names(self) -> List<Text> { @members.map(member => member.name) }
 
 pub type State {
   towns: Table<Text, Town> = Table(),
   pub outboxes: Outboxes = Outboxes(),
   fixed_seed: Int?,
+  next_serial: Int = 0,
 }
 
 fn State.visit_tables(edit self, edit visitor: Visitor) {
@@ -44,16 +47,19 @@ pub table TownRefusal | reason: Str {
   only_watching       | "You're watching this game, and will play in the next."
 }
 
-pub fn State.join(edit self, edit tx: Tx, member: Member) {
-  members = @towns.get_or_insert(member.town, Town {}).members
-  if members.has(member.name) { fail TownRefusal.name_taken }
+pub fn State.join(edit self, edit tx: Tx, town: Str, name: Str) -> Member {
+  members = @towns.get_or_insert(town, Town {}).members
+  if members.any(other => other.name == name) { fail TownRefusal.name_taken }
   if members.size >= max_members { fail TownRefusal.town_full }
 
-  @announce(edit tx, member.town, "{member.name} arrives.")
-  @towns.at_to_edit(member.town).members.push(member.name)
+  member = Member { town, name, serial: @next_serial }
+  @next_serial += 1
+  @announce(edit tx, town, "{name} arrives.")
+  @towns.at_to_edit(town).members.push(member)
   @outboxes.open(member)
-  @outboxes.tell(edit tx, member, "Welcome to {member.town}.")
+  @outboxes.tell(edit tx, member, "Welcome to {town}.")
   @look(edit tx, member)
+  member
 }
 
 pub fn State.leave(edit self, edit tx: Tx, member: Member) {
@@ -64,7 +70,7 @@ pub fn State.leave(edit self, edit tx: Tx, member: Member) {
 fn State.depart(edit self, edit tx: Tx, member: Member) {
   @outboxes.close(member)
   edit town = @towns.at_to_edit(member.town)
-  town.members.retain(name => name != member.name)
+  town.members.retain(other => other != member)
   if town.members.is_empty() { return @towns.remove(member.town) }
 
   @announce(edit tx, member.town, "{member.name} leaves.")
@@ -94,8 +100,7 @@ pub fn State.act(edit self, edit tx: Tx, member: Member, action: Action) {
 
   // The same goes for a challenge, and the whole town is then sent the right ruling.
   claim if action is :challenge and (old @towns).get(member.town) is some(town) {
-    succeeds == may_challenge(town, member.name)
-      and (fails or has_ruled(@outboxes, member.town, town))
+    succeeds == may_challenge(town, member.name) and (fails or has_ruled(@outboxes, town))
   }
 
   match action {
@@ -116,7 +121,7 @@ fn State.start(edit self, edit tx: Tx, member: Member) {
   if town.game is not none { fail TownRefusal.under_way }
   if town.members.size < game.min_players { fail TownRefusal.too_few }
 
-  started = Game(town.members, @fixed_seed else Random.below(Int.max_value()))
+  started = Game(town.names(), @fixed_seed else Random.below(Int.max_value()))
   @begin(edit tx, member, started)
 }
 
@@ -146,7 +151,7 @@ fn State.challenge(edit self, edit tx: Tx, member: Member) {
 
 fn State.look(edit self, edit tx: Tx, member: Member) {
   town = @towns.at(member.town)
-  @outboxes.tell(edit tx, member, "Here now: {town.members.join(", ")}.")
+  @outboxes.tell(edit tx, member, "Here now: {town.names().join(", ")}.")
   @outboxes.tell(edit tx, member, match town.game {
     some(current) => "{wording.round_heading(current)}\n{wording.situation(current, member.name)}"
     none => "When everyone is here, type: start"
@@ -162,17 +167,17 @@ fn State.move_on(edit self, edit tx: Tx, town_name: Str) {
 
   claim (old @towns).get(town_name) is some(town)
     and town.game is some(current)
-    and has_briefed(@outboxes, old @outboxes, town_name, town.members, current)
+    and has_briefed(@outboxes, old @outboxes, town.members, current)
     and @towns.get(town_name) is some(after)
     and after.members == town.members
     and if current.is_over() { after.game is none } else { identical(after.game, town.game) }
 
   town = @towns.at(town_name)
   current = town.game else panic("the game that changed is gone")
-  for at, name in town.members {
-    invariant has_briefed(@outboxes, old @outboxes, town_name, town.members[..at], current)
+  for at, member in town.members {
+    invariant has_briefed(@outboxes, old @outboxes, town.members[..at], current)
 
-    @outboxes.tell(edit tx, Member { town: town_name, name }, wording.what_follows(current, name))
+    @outboxes.tell(edit tx, member, wording.what_follows(current, member.name))
   }
 
   if current.is_over() { @towns.at_to_edit(town_name).game = none }
@@ -180,15 +185,15 @@ fn State.move_on(edit self, edit tx: Tx, town_name: Str) {
 
 fn State.announce(edit self, edit tx: Tx, town: Str, lines: Str) {
   claim @outboxes.keeps(old @outboxes) and identical(@towns, old @towns)
-  claim @towns.get(town) is some(found) and has_reached(@outboxes, town, found.members, lines)
+  claim @towns.get(town) is some(found) and has_reached(@outboxes, found.members, lines)
   claim @towns.get(town) is some(found)
-    and has_told_only(@outboxes, old @outboxes, town, found.members, lines)
+    and has_told_only(@outboxes, old @outboxes, found.members, lines)
 
   members = @towns.at(town).members
-  for at, name in members {
-    invariant @outboxes.keeps(old @outboxes) and has_reached(@outboxes, town, members[..at], lines)
-    invariant has_told_only(@outboxes, old @outboxes, town, members[..at], lines)
+  for at, member in members {
+    invariant @outboxes.keeps(old @outboxes) and has_reached(@outboxes, members[..at], lines)
+    invariant has_told_only(@outboxes, old @outboxes, members[..at], lines)
 
-    @outboxes.tell(edit tx, Member { town, name }, lines)
+    @outboxes.tell(edit tx, member, lines)
   }
 }

@@ -36,27 +36,21 @@ proof fn showing_the_verdict_is_right(news: Text, verdict: game.Verdict, roll: [
   claim is_right_ruling(news, roll)
 }
 
-spec fn has_reached(outboxes: Outboxes, town: Text, names: [Text], lines: [u8]) -> Bool {
-  every name in names { outboxes.holds(Member { town, name }, lines) }
+spec fn has_reached(outboxes: Outboxes, members: [Member], lines: [u8]) -> Bool {
+  every member in members { outboxes.holds(member, lines) }
 }
 
 // Everyone in the town, whether playing or watching, has been sent the right ruling on its roll.
-spec fn has_ruled(outboxes: Outboxes, name: Text, town: Town) -> Bool {
+spec fn has_ruled(outboxes: Outboxes, town: Town) -> Bool {
   town.game is some(current) and any news: Text {
-    is_right_ruling(news, current.roll) and has_reached(outboxes, name, town.members, news)
+    is_right_ruling(news, current.roll) and has_reached(outboxes, town.members, news)
   }
 }
 
 // Each of these members has been told the lines once, and nobody else has been told anything.
-spec fn has_told_only(
-  after: Outboxes,
-  before: Outboxes,
-  town: Text,
-  names: [Text],
-  lines: [u8],
-) -> Bool {
+spec fn has_told_only(after: Outboxes, before: Outboxes, members: [Member], lines: [u8]) -> Bool {
   every member: Member {
-    if member.town == town and names.has(member.name) {
+    if members.has(member) {
       after.of(member) == after_telling(before.of(member), lines)
     } else {
       after.of(member) == before.of(member)
@@ -65,15 +59,9 @@ spec fn has_told_only(
 }
 
 // The same, where each member is told what follows for them in a game.
-spec fn has_briefed(
-  after: Outboxes,
-  before: Outboxes,
-  town: Text,
-  names: [Text],
-  current: Game,
-) -> Bool {
+spec fn has_briefed(after: Outboxes, before: Outboxes, members: [Member], current: Game) -> Bool {
   every member: Member {
-    if member.town == town and names.has(member.name) {
+    if members.has(member) {
       wording.what_follows(current, member.name) returns _
         and after.of(member)
           == after_telling(before.of(member), wording.what_follows(current, member.name))

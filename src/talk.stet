@@ -50,8 +50,11 @@ fn admit(edit connection: Connection) -> Visit? {
     }
 
     match request {
-      :join(member) => {
-        shared_state.change(Shared, (state, tx) => state.join(edit tx, member)) catch refusal {
+      :join(town, name) => {
+        member = shared_state.change(
+          Shared,
+          (state, tx) => state.join(edit tx, town, name),
+        ) catch refusal {
           connection.send("{sorry(refusal.reason)}\n")
           continue
         }
@@ -109,7 +112,7 @@ fn serve_member(edit connection: Connection, member: Member) {
     }
 
     match request {
-      :join(_) => reply(member, sorry("You have joined a town already."))
+      :join(_, _) => reply(member, sorry("You have joined a town already."))
       :act(action) => act(member, action)
       :help => reply(member, wording.help())
       :quit => return
