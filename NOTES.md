@@ -3,10 +3,10 @@
 ## Open questions
 SPEC.md is a short brief, so these are choices that the owner may want to change.
 
-- **Should a turn have a time limit?** It has none, and only ten minutes of silence ends it. So a
-  player who is losing can type a blank line every nine minutes until the others quit, and then wins
-  as the last one left. A limit that typing doesn't renew would stop that, but would also drop a
-  slow player who is still there.
+- **Should a player who is slow to read keep their whole turn?** A client that falls 64 KB behind, or
+  reads nothing for a minute once the network's buffers are full, is still dropped, even in its turn.
+  The town is told that they left. Sparing them would mean losing some of what they're sent, or
+  holding it without limit.
 
 ## Rules that must always hold
 1. A challenge succeeds exactly when two different lists of names on the roll make the same notes.
@@ -19,6 +19,9 @@ SPEC.md is a short brief, so these are choices that the owner may want to change
 8. A name spends the cards that spell it, and the deck replaces them.
 9. A game ends after five rounds, or when fewer than two players remain, and the best score among
    those who remain wins. The loser of a challenge opens the next round, unless they have left.
+10. Nobody can keep a game waiting on one turn for more than five minutes, whatever they or anybody
+    else does.
+11. I always get my full five minutes, and only the player whose turn it is can run out of time.
 
 ## Other rules that a player would notice
 - A successful challenge fines whoever registered the latest name, even if an earlier name spoiled
@@ -34,9 +37,14 @@ SPEC.md is a short brief, so these are choices that the owner may want to change
 - Scores may go below zero, a fine is paid to nobody, and a tie shares the win.
 - A player who quits or disconnects can't rejoin that game or win it, but can still be fined. The
   challenger then opens the next round. When only one player remains, they win.
-- A player is dropped if they type nothing for ten minutes of their turn, whoever comes or goes.
-  Nobody is dropped for silence while they wait for somebody else's move, even with half a line
-  typed. Outside a game, it takes ten minutes in which a client typed nothing and was told nothing.
+- A turn begins when the game starts, a name is registered, a challenge is decided, or the player
+  whose turn it was goes out. Each has five minutes, even if the same player moves twice running.
+  Nothing else earns time: not other typing, slow reading, or anybody else coming or going.
+- When the time is up, the player is told "You ran out of time. Goodbye." after whatever they have yet
+  to read, and is closed. No later move of theirs is taken. The others are told "NAME ran out of
+  time." In every other way it's as if they had quit, and they may join again at once to watch.
+- Nobody is dropped for silence during a game, even with half a line typed. Outside a game, it takes
+  ten minutes in which a client typed nothing and was told nothing.
 - A client is also dropped if it falls 64 KB behind in reading, or reads nothing for a minute once
   the network's buffers are full.
 - When the server has no room for a client, it says that it's full, and the games carry on.

@@ -10,6 +10,7 @@ import ./game { Game }
 import ./outbox { Outboxes }
 import ./state { Shared, State }
 import ./talk
+import ./timekeeper
 
 // Cards are only read, and members only told of a game, in the steps that privacy.stet covers. Give
 // a new step its proof there before you list it here. talk.reply can't see a game.
@@ -49,6 +50,7 @@ fn main() {
       port => Console.line("listening on {address.line_with_port(port)}"),
       connection => talk.handle_connection(edit connection),
       talk.send_goodbye,
+      background: timekeeper.keep_time,
     )
     if not has_listened { tasks.quit(1) }
   }

@@ -44,6 +44,7 @@ test "help gives the rules, before and after joining" with scenarios {
     _ = receive("ann")
     rules = send("ann", "help\n")
     expect rules.contains("1 to 5 notes score 8, 5, 3, 2, 1 points.")
+    expect rules.contains("A turn lasts 5 minutes at most.")
     expect rules.lines().all(line => line.size <= 80)
     _ = send("ann", "join ann\n")
     expect send("ann", "help\n") == rules
@@ -286,14 +287,12 @@ test "a losing player can't win by never moving" with scenarios {
   })
 }
 
-test "only the player who holds up a game is dropped, ten minutes into their turn" with scenarios {
+test "only the player who holds up a game is dropped, five minutes into their turn" with scenarios {
   with_game(() => {
-    wait(9m)
-    _ = send("ann", "register G\n")
-    wait(9m)
+    wait(4m + 50s)
+    began = move("ann", "register G")
     expect receive("bob").ends_with("Your turn: register NOTES, or challenge.\n")
-    wait(2m)
-    expect receive("bob") == "You were silent for too long. Goodbye.\n"
+    expect hear_at("bob", began + 5m) == "You ran out of time. Goodbye.\n"
     expect receive("ann").contains("ann wins!")
     expect send("ann", "look\n").starts_with("Here now: ann.\n")
   })
@@ -302,10 +301,10 @@ test "only the player who holds up a game is dropped, ten minutes into their tur
 test "visitors don't keep a silent player in their turn" with scenarios {
   with_game(() => {
     _ = send("ann", each("", "regis", "look\nregis"))
-    wait(6m)
+    wait(3m)
     _ = send("cat", "join cat\nquit\n")
-    wait(5m)
-    expect receive("ann") == "cat arrives.\ncat leaves.\nYou were silent for too long. Goodbye.\n"
+    wait(2m)
+    expect receive("ann") == "cat arrives.\ncat leaves.\nYou ran out of time. Goodbye.\n"
     expect receive("bob").contains("bob wins!")
   })
 }
@@ -313,49 +312,43 @@ test "visitors don't keep a silent player in their turn" with scenarios {
 test "half a line doesn't hold up a game for ever" with scenarios {
   with_game(() => {
     _ = send("ann", "regis")
-    wait(11m)
+    wait(5m)
     expect receive("bob").contains("bob wins!")
   })
 }
 
-test "half a line doesn't drop a player who is waiting for another's move" with scenarios {
-  with_game(() => {
-    _ = send("bob", "chall")
-    wait(9m)
-    _ = send("ann", "look\n")
-    wait(9m)
-    _ = send("ann", "register G\n")
-    expect receive("bob").ends_with("Your turn: register NOTES, or challenge.\n")
-    expect send("bob", "enge\n").contains("bob challenges ann!")
-  })
+// The turns go to cat, ann and bob, and the roll is EC ECC CEGC. Returns when cat's turn began.
+fn start_game_of_three() -> MonotonicTime {
+  for name in ["ann", "bob", "cat"] { _ = send(name, "join {name}\n") }
+  move("ann", "start")
 }
 
-test "half a line doesn't cost a player their ten minutes" with scenarios {
-  with_game(() => {
+test "nobody is dropped for silence while they wait or watch, even with half a line"
+    with scenarios {
+  with_server(() => {
+    _ = start_game_of_three()
+    _ = send("dan", "join dan\n")
     _ = send("bob", "chall")
-    wait(9m)
-    _ = send("ann", "register G\n")
-    wait(9m)
-    expect receive("bob").ends_with("Your turn: register NOTES, or challenge.\n")
-    wait(2m)
-    expect receive("bob") == "You were silent for too long. Goodbye.\n"
-  })
-}
-
-test "half a line earns ten minutes more, however long its player has waited" with scenarios {
-  with_game(() => {
-    for _ in 0..3 {
-      wait(9m)
-      _ = send("ann", "look\n")
+    for (name, line) in [("cat", "register G"), ("ann", "register C")] {
+      wait(4m + 50s)
+      _ = move(name, line)
     }
 
-    _ = send("ann", "register G\n")
-    wait(9m)
+    wait(4m + 50s)
+    expect send("bob", "enge\n").contains("bob challenges ann!")
+    expect send("dan", "look\n").contains("Here now: ann, bob, cat, dan.\n")
+  })
+}
+
+test "half a line typed while waiting neither costs a player time nor earns any" with scenarios {
+  with_game(() => {
     _ = send("bob", "chall")
-    wait(9m)
-    expect receive("bob") == ""
-    wait(2m)
-    expect receive("bob") == "You were silent for too long. Goodbye.\n"
+    wait(4m + 50s)
+    began = move("ann", "register G")
+    expect receive("bob").ends_with("Your turn: register NOTES, or challenge.\n")
+    wait(3m)
+    _ = send("bob", each("", "en"))
+    expect hear_at("bob", began + 5m) == "You ran out of time. Goodbye.\n"
   })
 }
 
@@ -369,6 +362,16 @@ test "outside a game, a silent client is dropped after ten minutes" with scenari
     for name in ["stranger", "ann"] {
       expect receive(name) == "You were silent for too long. Goodbye.\n"
     }
+  })
+}
+
+test "between games, half a line earns a member ten minutes more" with scenarios {
+  with_server(() => {
+    _ = send("ann", "join ann\n")
+    wait(9m)
+    typed = Clock.monotonic()
+    _ = send("ann", "sta")
+    expect hear_at("ann", typed + 10m) == "You were silent for too long. Goodbye.\n"
   })
 }
 
@@ -531,6 +534,31 @@ test "a player who is slow to read runs out on time, and their late move isn't t
     expect reply.bytes().ends_with("leave\nYou ran out of time. Goodbye.\n")
     expect reply.is_closed()
     expect receive("ann") == ""
+  })
+}
+
+test "a player who ran out may watch at once, whatever their old connection does" with scenarios {
+  with_server(() => {
+    began = start_game_of_three()
+    wait_until(began + 4m + 30s)
+    stop_reading("cat", "register G")
+    wait_until(began + 5m + 1s)
+    seen = send("newcomer", "join cat\nr g\n")
+    expect seen.contains("Scores: ann 0, bob 0, cat 0 (left)\n")
+    expect seen.ends_with("Sorry. You're watching this game, and will play in the next.\n")
+
+    // In the next game, the name has a seat again.
+    _ = send("bob", "quit\n")
+    expect send("newcomer", "start\n").contains("Scores: ann 0, cat 0\n")
+    _ = receive("ann")
+    if each(true, false) {
+      expect receive("cat").ends_with("leave\nYou ran out of time. Goodbye.\n")
+    }
+
+    close("cat")
+    wait(2m)
+    expect receive("ann") == ""
+    expect send("newcomer", "look\n").starts_with("Here now: ann, cat.\n")
   })
 }
 

@@ -26,7 +26,7 @@ spec fn are_alike(left: Town?, right: Town?, town: Text, viewer: Member) -> Bool
   first = left else return right is none
   second = right else return false
   if town != viewer.town and first.members.has(viewer) { return false }
-  first.members == second.members and match first.game {
+  first.members == second.members and first.clock == second.clock and match first.game {
     some(current) => second.game is some(other) and are_games_alike(current, other, town, viewer)
     none => second.game is none
   }
@@ -63,28 +63,36 @@ pub fn Twins.join(edit self, edit tx: Tx, town: Text, name: Text) -> Bool fails 
   first == second
 }
 
-pub fn Twins.depart(edit self, edit tx: Tx, member: Member) fails nothing {
+pub fn Twins.depart(edit self, edit tx: Tx, member: Member, news: Text) fails nothing {
   prove are_alike(@left.towns.get(member.town), @right.towns.get(member.town), member.town, @viewer)
-  @left.depart(edit tx, member)
-  @right.depart(edit tx, member)
+  @left.depart(edit tx, member, news)
+  @right.depart(edit tx, member, news)
   prove are_alike(@left.towns.get(member.town), @right.towns.get(member.town), member.town, @viewer)
 }
 
-pub fn Twins.give_up_seat(edit self, edit tx: Tx, member: Member) fails nothing {
+pub fn Twins.give_up_seat(edit self, edit tx: Tx, member: Member, now: MonotonicTime)
+    fails nothing {
   prove are_alike(@left.towns.get(member.town), @right.towns.get(member.town), member.town, @viewer)
-  @left.give_up_seat(edit tx, member)
-  @right.give_up_seat(edit tx, member)
+  @left.give_up_seat(edit tx, member, now)
+  @right.give_up_seat(edit tx, member, now)
   prove are_alike(@left.towns.get(member.town), @right.towns.get(member.town), member.town, @viewer)
 }
 
 // The others may be dealt anything.
-pub fn Twins.begin(edit self, edit tx: Tx, member: Member, left: Game, right: Game) fails nothing {
+pub fn Twins.begin(
+  edit self,
+  edit tx: Tx,
+  member: Member,
+  left: Game,
+  right: Game,
+  now: MonotonicTime,
+) fails nothing {
   proved require are_games_alike(left, right, member.town, @viewer)
   proved require if @has_same_decks { left.draws_alike(right) }
 
   prove are_alike(@left.towns.get(member.town), @right.towns.get(member.town), member.town, @viewer)
-  @left.begin(edit tx, member, left)
-  @right.begin(edit tx, member, right)
+  @left.begin(edit tx, member, left, now)
+  @right.begin(edit tx, member, right, now)
   prove are_alike(@left.towns.get(member.town), @right.towns.get(member.town), member.town, @viewer)
 }
 
@@ -95,27 +103,34 @@ pub fn Twins.look(edit self, edit tx: Tx, member: Member) fails nothing {
   prove are_alike(@left.towns.get(member.town), @right.towns.get(member.town), member.town, @viewer)
 }
 
-pub fn Twins.challenge(edit self, edit tx: Tx, member: Member) -> Bool fails nothing {
+pub fn Twins.challenge(edit self, edit tx: Tx, member: Member, now: MonotonicTime) -> Bool
+    fails nothing {
   proved require @has_same_decks
   claim result
 
   prove are_alike(@left.towns.get(member.town), @right.towns.get(member.town), member.town, @viewer)
-  first = outcome(() => @left.challenge(edit tx, member))
-  second = outcome(() => @right.challenge(edit tx, member))
+  first = outcome(() => @left.challenge(edit tx, member, now))
+  second = outcome(() => @right.challenge(edit tx, member, now))
   prove are_alike(@left.towns.get(member.town), @right.towns.get(member.town), member.town, @viewer)
   first == second
 }
 
 // A name does show that its player held the cards for it, so this covers one that's accepted on
 // both servers. One that's refused is dropped with its draft, and only its player hears why.
-pub fn Twins.register(edit self, edit tx: Tx, member: Member, name: Tune) -> Bool fails nothing {
+pub fn Twins.register(
+  edit self,
+  edit tx: Tx,
+  member: Member,
+  name: Tune,
+  now: MonotonicTime,
+) -> Bool fails nothing {
   proved require @has_same_decks or member != @viewer
   claim result or member != @viewer
 
   prove are_alike(@left.towns.get(member.town), @right.towns.get(member.town), member.town, @viewer)
   var left = copy @left, right = copy @right
-  first = outcome(() => left.register(edit tx, member, name))
-  second = outcome(() => right.register(edit tx, member, name))
+  first = outcome(() => left.register(edit tx, member, name, now))
+  second = outcome(() => right.register(edit tx, member, name, now))
   if first is :done and second is :done {
     @left = left
     @right = right

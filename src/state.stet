@@ -9,6 +9,7 @@ import ./game { Game }
 import ./notation { shows_confusion }
 import ./outbox { Member, Outboxes, after_telling }
 import ./tune { Tune }
+import ./turn_clock { TurnClock }
 import ./wording
 
 const max_members = 6
@@ -17,10 +18,18 @@ pub shared port Shared = SharedState<State>
 
 // A town exists for as long as it has members, so the listener's limit on connections bounds these.
 // Members who arrive during a game watch it, and play in the next.
-type Town { members: List<Member> = [], game: Game? = none }
+type Town { members: List<Member> = [], game: Game? = none, clock: TurnClock? = none }
   claim @members.all_distinct(member => member.name)
+  // No game is ever without a time limit.
+  claim (@game is none) == (@clock is none)
 
 fn Town.names(self) -> List<Text> { @members.map(member => member.name) }
+
+// Returns whoever has the turn, or none between games.
+fn Town.mover(self) -> Member? {
+  current = try @game
+  @members.first_where(member => current.seat_of(member.name) == current.turn)
+}
 
 pub type State {
   towns: Table<Text, Town> = Table(),
@@ -47,6 +56,9 @@ pub table TownRefusal | reason: Str {
   only_watching       | "You're watching this game, and will play in the next."
 }
 
+// What a member does after their time is up gets no answer but the goodbye.
+pub data OutOfTime {}
+
 pub fn State.join(edit self, edit tx: Tx, town: Str, name: Str) -> Member {
   members = @towns.get_or_insert(town, Town {}).members
   if members.any(other => other.name == name) { fail TownRefusal.name_taken }
@@ -62,56 +74,95 @@ pub fn State.join(edit self, edit tx: Tx, town: Str, name: Str) -> Member {
   member
 }
 
-pub fn State.leave(edit self, edit tx: Tx, member: Member) {
-  @depart(edit tx, member)
-  @give_up_seat(edit tx, member)
+// Call this when a member's connection ends. One who has run out of time only leaves an outbox.
+pub fn State.leave(edit self, edit tx: Tx, member: Member, now: MonotonicTime) {
+  @check_clock(edit tx, member.town, now)  // The timekeeper may be a moment behind.
+  @outboxes.close(member)
+  if @towns.get(member.town) is some(town) and town.members.has(member) {
+    @depart(edit tx, member, "{member.name} leaves.")
+    @give_up_seat(edit tx, member, now)
+  }
 }
 
-fn State.depart(edit self, edit tx: Tx, member: Member) {
-  @outboxes.close(member)
+// Takes a player whose time is up out of the town. Their outbox stays until their connection ends,
+// so they're still sent what they have yet to read.
+pub fn State.check_clock(edit self, edit tx: Tx, town_name: Str, now: MonotonicTime) {
+  town = @towns.get(town_name) else return
+  clock = town.clock else return
+  mover = town.mover() else panic("a game is waiting for somebody who has left")
+  if clock.is_up(now) {
+    @depart(edit tx, mover, "{mover.name} ran out of time.")
+    @give_up_seat(edit tx, mover, now)
+    tx.wake_all(mover.bell())
+  }
+}
+
+// Returns the towns in which `check_clock` has something to do.
+pub fn State.towns_due(self, now: MonotonicTime) -> List<Text> {
+  @towns.keys_where((_, town) => town.clock is some(clock) and clock.time_to_alarm(now) <= 0s)
+}
+
+// No town is due sooner than this, even if a turn begins meanwhile.
+pub fn State.time_to_alarm(self, now: MonotonicTime) -> Duration {
+  var soonest = TurnClock(now).time_to_alarm(now)
+  @towns.each((_, town) => {
+    if town.clock is some(clock) { soonest = min(soonest, clock.time_to_alarm(now)) }
+  })
+
+  soonest
+}
+
+fn State.depart(edit self, edit tx: Tx, member: Member, news: Str) {
   edit town = @towns.at_to_edit(member.town)
   town.members.retain(other => other != member)
   if town.members.is_empty() { return @towns.remove(member.town) }
 
-  @announce(edit tx, member.town, "{member.name} leaves.")
+  @announce(edit tx, member.town, news)
 }
 
-fn State.give_up_seat(edit self, edit tx: Tx, member: Member) {
+fn State.give_up_seat(edit self, edit tx: Tx, member: Member, now: MonotonicTime) {
   edit town = @towns.get_to_edit(member.town) else return
   if edit town.game is some(current) and current.seat_of(member.name) is some(seat) {
+    had_turn = seat == current.turn
     current.leave(seat)
+    if had_turn { town.clock = TurnClock(now) }
     @move_on(edit tx, member.town)
   }
 }
 
-// A member who only watches a game is waiting too.
-pub type Standing = between_games | waiting | on_turn
+// A member who only watches a game is in it too.
+pub type Standing = between_games | in_game | out_of_time
 
-pub fn State.standing(self, member: Member) -> Standing {
-  current = @towns.at(member.town).game else return :between_games
-  if current.seat_of(member.name) == current.turn { :on_turn } else { :waiting }
+// A player is out of time from the moment that it's up, even if `check_clock` has yet to see that.
+pub fn State.standing(self, member: Member, now: MonotonicTime) -> Standing {
+  town = @towns.get(member.town) else return :out_of_time
+  if not town.members.has(member) { return :out_of_time }
+  clock = town.clock else return :between_games
+  if clock.is_up(now) and town.mover() == member { :out_of_time } else { :in_game }
 }
 
-pub fn State.act(edit self, edit tx: Tx, member: Member, action: Action) {
-  // A move is accepted exactly when it's a legal one for this member's own seat.
+pub fn State.act(edit self, edit tx: Tx, member: Member, action: Action, now: MonotonicTime) {
+  // A move is accepted exactly when it's a legal one for this member's own seat, made in time.
   claim if action is :register(name) and (old @towns).get(member.town) is some(town) {
-    succeeds == may_register(town, member.name, name)
+    succeeds == (is_in_time(town, member, now) and may_register(town, member.name, name))
   }
 
   // The same goes for a challenge, and the whole town is then sent the right ruling.
   claim if action is :challenge and (old @towns).get(member.town) is some(town) {
-    succeeds == may_challenge(town, member.name) and (fails or has_ruled(@outboxes, town))
+    succeeds == (is_in_time(town, member, now) and may_challenge(town, member.name))
+      and (fails or has_ruled(@outboxes, town))
   }
 
+  if @standing(member, now) is :out_of_time { fail OutOfTime {} }
   match action {
-    :start => @start(edit tx, member)
-    :register(name) => @register(edit tx, member, name)
-    :challenge => @challenge(edit tx, member)
+    :start => @start(edit tx, member, now)
+    :register(name) => @register(edit tx, member, name, now)
+    :challenge => @challenge(edit tx, member, now)
     :look => @look(edit tx, member)
   }
 }
 
-fn State.start(edit self, edit tx: Tx, member: Member) {
+fn State.start(edit self, edit tx: Tx, member: Member, now: MonotonicTime) {
   // The seed gives away every card, so unless the owner fixed it, there are too many to try.
   claim before Game.new(_, seed) {
     old @fixed_seed == seed or last Random.below(count) returned seed and count >= 1 << 62
@@ -122,29 +173,35 @@ fn State.start(edit self, edit tx: Tx, member: Member) {
   if town.members.size < game.min_players { fail TownRefusal.too_few }
 
   started = Game(town.names(), @fixed_seed else Random.below(Int.max_value()))
-  @begin(edit tx, member, started)
+  @begin(edit tx, member, started, now)
 }
 
-fn State.begin(edit self, edit tx: Tx, member: Member, started: Game) {
-  @towns.at_to_edit(member.town).game = started
+fn State.begin(edit self, edit tx: Tx, member: Member, started: Game, now: MonotonicTime) {
+  edit town = @towns.at_to_edit(member.town)
+  town.game = started
+  town.clock = TurnClock(now)
   @announce(edit tx, member.town, "{member.name} starts a game.")
   @announce(edit tx, member.town, wording.round_heading(started))
   @move_on(edit tx, member.town)
 }
 
-fn State.register(edit self, edit tx: Tx, member: Member, name: Tune) {
-  edit current = @towns.at_to_edit(member.town).game else fail TownRefusal.no_game
+fn State.register(edit self, edit tx: Tx, member: Member, name: Tune, now: MonotonicTime) {
+  edit town = @towns.at_to_edit(member.town)
+  edit current = town.game else fail TownRefusal.no_game
   seat = current.seat_of(member.name) else fail TownRefusal.only_watching
   points = current.register(seat, name)
+  town.clock = TurnClock(now)
   @announce(edit tx, member.town, wording.registration(member.name, name, points))
   @move_on(edit tx, member.town)
 }
 
-fn State.challenge(edit self, edit tx: Tx, member: Member) {
-  edit current = @towns.at_to_edit(member.town).game else fail TownRefusal.no_game
+fn State.challenge(edit self, edit tx: Tx, member: Member, now: MonotonicTime) {
+  edit town = @towns.at_to_edit(member.town)
+  edit current = town.game else fail TownRefusal.no_game
   seat = current.seat_of(member.name) else fail TownRefusal.only_watching
   verdict = current.challenge(seat)
   news = wording.end_of_round(current, verdict)
+  town.clock = TurnClock(now)
   @announce(edit tx, member.town, news)
   @move_on(edit tx, member.town)
 }
@@ -180,7 +237,7 @@ fn State.move_on(edit self, edit tx: Tx, town_name: Str) {
     @outboxes.tell(edit tx, member, wording.what_follows(current, member.name))
   }
 
-  if current.is_over() { @towns.at_to_edit(town_name).game = none }
+  if current.is_over() { @towns.put(town_name, Town { members: town.members }) }
 }
 
 fn State.announce(edit self, edit tx: Tx, town: Str, lines: Str) {

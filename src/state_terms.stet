@@ -5,6 +5,11 @@ spec fn has_turn(current: Game, name: Str) -> Bool {
   not current.is_over() and current.seat_of(name) == current.turn
 }
 
+// The member is still in the town, and its turn began less than five minutes ago.
+spec fn is_in_time(town: Town, member: Member, now: MonotonicTime) -> Bool {
+  town.members.has(member) and town.clock is some(clock) and now - clock.began < 5m
+}
+
 spec fn may_challenge(town: Town, name: Str) -> Bool {
   town.game is some(current) and has_turn(current, name) and current.defender is not none
 }

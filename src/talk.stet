@@ -6,7 +6,7 @@ import server/listener { Connection }
 import ./command { Action }
 import ./game { Refusal }
 import ./outbox { Member, Outbox, Outboxes }
-import ./state { Shared, Standing, State, TownRefusal }
+import ./state { OutOfTime, Shared, Standing, State, TownRefusal }
 import ./wording
 
 const max_line_size = 256
@@ -27,13 +27,18 @@ pub const options: listener.Options = listener.Options {
 unique type Visit { member: Member } cleanup leave(member)
 
 fn leave(member: Member) {
-  shared_state.change(Shared, (state, tx) => state.leave(edit tx, member))
+  shared_state.change(Shared, (state, tx) => state.leave(edit tx, member, Clock.monotonic()))
 }
 
 pub fn handle_connection(edit connection: Connection) {
   connection.send("{wording.greeting}\n")
-  if admit(edit connection) is some(visit) { serve_member(edit connection, visit.member) }
-  connection.send("Goodbye.\n")
+  var farewell = "Goodbye.\n"
+  if admit(edit connection) is some(visit) {
+    serve_member(edit connection, visit.member)
+    if is_out_of_time(visit.member) { farewell = "You ran out of time. Goodbye.\n" }
+  }
+
+  connection.send(farewell)
 }
 
 // Reads commands until the client has joined a town. Returns none if it quits first.
@@ -73,7 +78,7 @@ spec fn has_fallen_behind() -> Bool {
   any collect(_) returned (pending, _) { pending.is_last }
 }
 
-// Returns when the member quits, or has fallen too far behind.
+// Returns when the member quits, runs out of time or has fallen too far behind.
 fn serve_member(edit connection: Connection, member: Member) {
   // A client is sent what was in its own outbox, and all of it.
   claim before Connection.send(_, bytes) {
@@ -83,29 +88,23 @@ fn serve_member(edit connection: Connection, member: Member) {
   claim after collect(_) returned (pending, _) { Connection.send(_, pending.text) called }
 
   // It only ever acts as itself.
-  claim before State.act(_, _, actor, _) { actor == member }
+  claim before State.act(_, _, actor, _, _) { actor == member }
 
   // Once it has fallen too far behind, nothing more is read from it or collected for it.
-  claim before next_line(_, _, _, _) { not has_fallen_behind() }
+  claim before next_line(_, _, _) { not has_fallen_behind() }
   claim before collect(_) { not has_fallen_behind() }
 
   // The listener would count from the last input, but time spent waiting for others mustn't count,
-  // even in the middle of a line. So this loop and `next_line` keep the time instead.
+  // even in the middle of a line. So `next_line` times their silence instead.
   connection.read_timeout = forever
-  var quiet_since = Clock.monotonic(), had_turn = false
   loop {
     (pending, standing) = collect(member)
     connection.send(pending.text)
-    if pending.is_last { return }
-
-    // News earns a member more time, unless they're already holding up a game.
-    has_turn = standing is :on_turn
-    if not (had_turn and has_turn) { quiet_since = Clock.monotonic() }
-    had_turn = has_turn
+    if pending.is_last or standing is :out_of_time { return }
 
     connection.mark_idle()
-    timeout = if standing is :waiting { forever } else { patience }
-    line = next_line(edit connection, member, timeout, edit quiet_since) else continue
+    timeout = if standing is :in_game { forever } else { patience }
+    line = next_line(edit connection, member, timeout) else continue
     request = command.parse(line) catch mistake {
       reply(member, sorry(mistake.reason))
       continue
@@ -127,43 +126,42 @@ fn collect(member: Member) -> (Outbox, Standing) {
   claim last Outboxes.collect(_, _) returned pending and result.0 == pending
 
   shared_state.change(Shared, (state, _) => {
-    (state.outboxes.collect(member), state.standing(member))
+    (state.outboxes.collect(member), state.standing(member, Clock.monotonic()))
   })
 }
 
-// Returns none if there's something to send first. Fails once `timeout` has passed since
-// `quiet_since`, which any input renews.
-fn next_line(
-  edit connection: Connection,
-  member: Member,
-  timeout: Duration,
-  edit quiet_since: MonotonicTime,
-) -> List<u8>? {
+// Returns none if there's something to send first. Fails after `timeout` with no input.
+fn next_line(edit connection: Connection, member: Member, timeout: Duration) -> List<u8>? {
   while not is_whole_line(connection.buffered()) {
-    time_left = max(timeout - (Clock.monotonic() - quiet_since), 0s)
-    match connection.wait_for_more_input_or(member.bell(), time_left, () => has_output(member)) {
-      :input => quiet_since = Clock.monotonic()
+    match connection.wait_for_more_input_or(member.bell(), timeout, () => has_news(member)) {
+      :input => {}
       :condition_met => return none
       :timed_out => fail listener.EndReason.idle
     }
   }
 
   // Unlike read_line, this lets the other members' tasks run between the lines of a burst.
-  connection.read_line_or(max_line_size, member.bell(), () => has_output(member))
+  connection.read_line_or(max_line_size, member.bell(), () => has_news(member))
 }
 
 // Whether a line can be read, or refused as too long, with no more input. The 1 allows for a CR.
 fn is_whole_line(input: [u8]) -> Bool { input.has('\n') or input.size > max_line_size + 1 }
 
-fn has_output(member: Member) -> Bool {
-  shared_state.read(Shared, state => state.outboxes.has_output(member))
+fn has_news(member: Member) -> Bool {
+  shared_state.read(Shared, state => state.outboxes.has_output(member)) or is_out_of_time(member)
+}
+
+fn is_out_of_time(member: Member) -> Bool {
+  shared_state.read(Shared, state => state.standing(member, Clock.monotonic()) is :out_of_time)
 }
 
 fn act(member: Member, action: Action) {
-  shared_state.change(Shared, (state, tx) => state.act(edit tx, member, action)) catch e {
+  now = Clock.monotonic()
+  shared_state.change(Shared, (state, tx) => state.act(edit tx, member, action, now)) catch e {
     reply(member, sorry(match e {
       TownRefusal(refusal) => refusal.reason
       Refusal(refusal) => refusal.reason
+      OutOfTime(_) => return
     }))
   }
 }

@@ -5,6 +5,7 @@ import ./confusion { Confusion }
 import ./game { Game, Verdict, fine, hand_size, points_for, round_count }
 import ./notation { shows_confusion, written_confusion, written_list, written_name }
 import ./tune { Tune }
+import ./turn_clock { turn_minutes }
 
 pub const greeting = """
   Names Made of Chimes
@@ -25,6 +26,8 @@ pub fn help() -> Text {
     With C, E and CE on the roll, the run CE can. With just C and CE, none can:
     one name beginning with another is not enough. The loser is fined {fine} points,
     and opens the next round on a new roll. The best score after {round_count} rounds wins.
+
+    A turn lasts {turn_minutes} minutes at most. If you haven't moved by then, you're out.
 
       join NAME [TOWN]   enter a town, where your friends can find you
       start              begin a game with everyone in your town

@@ -1,0 +1,28 @@
+// Ends the turns that run out of time. A player's own task can't be trusted with that, since its
+// client can keep it waiting to write.
+import shared_state
+import tasks
+import ./state { Shared }
+
+const retry_delay = 1s
+
+// Runs until it's canceled.
+pub fn keep_time() {
+  loop {
+    var has_failed = false
+    for town in shared_state.read(Shared, state => state.towns_due(Clock.monotonic())) {
+      // A panic here would otherwise end the whole server.
+      tasks.isolated(() => check_clock(town)) catch stop {
+        Log.line("couldn't keep time in {town}: {stop}")
+        has_failed = true
+      }
+    }
+
+    pause = shared_state.read(Shared, state => state.time_to_alarm(Clock.monotonic()))
+    if tasks.sleep(if has_failed { retry_delay } else { pause }) is not :woke { return }
+  }
+}
+
+fn check_clock(town: Str) {
+  shared_state.change(Shared, (state, tx) => state.check_clock(edit tx, town, Clock.monotonic()))
+}
