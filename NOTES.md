@@ -40,6 +40,7 @@ SPEC.md is a short brief, so these are choices that the owner may want to change
 - A turn begins when the game starts, a name is registered, a challenge is decided, or the player
   whose turn it was goes out. Each has five minutes, even if the same player moves twice running.
   Nothing else earns time: not other typing, slow reading, or anybody else coming or going.
+- When a minute is left, that player alone is told so, once in the turn.
 - When the time is up, the player is told "You ran out of time. Goodbye." after whatever they have yet
   to read, and is closed. No later move of theirs is taken. The others are told "NAME ran out of
   time." In every other way it's as if they had quit, and they may join again at once to watch.

@@ -34,8 +34,8 @@ A round starts with three founders on the roll, who can't be confused. On your t
 - **Challenge** whoever registered last. You win if two different lists of names make the same notes,
   using any name as often as you like. The loser is fined 10 points, and opens the next round.
 
-A turn lasts five minutes at most. A player who runs out of time is disconnected, and is out of the
-game as if they had quit.
+A turn lasts five minutes at most, and you're warned when one is left. A player who runs out of time
+is disconnected, and is out of the game as if they had quit.
 
 The best score after five rounds wins. With `--seed 7`, if ann and then bob join and start, and ann
 types `register G`, bob can type `challenge`:

@@ -31,6 +31,7 @@ claim never uses Outboxes.tell except [
   State.look,
   State.challenge,
   State.register,
+  State.warn,
   talk.reply,
 ]
 

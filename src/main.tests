@@ -263,14 +263,23 @@ fn hear_at(connection: Str, time: MonotonicTime) -> Text {
   write_bytes(connection, "", 200ms).bytes().utf8_lossy()
 }
 
+const warning = "One minute left for your turn.\n"
+
+// For a player who does nothing in the last minute of the turn that `began` then.
+fn expect_to_run_out(connection: Str, began: MonotonicTime) {
+  expect hear_at(connection, began + 4m) == warning
+  expect hear_at(connection, began + 5m) == "You ran out of time. Goodbye.\n"
+}
+
 test "a losing player can't win by never moving" with scenarios {
   with_game(() => {
     _ = send("ann", "register G\n")
     began = move("bob", "challenge")
     _ = receive("ann")
     for half_minutes in 1..10 {
-      wait_until(began + 30s * half_minutes)
-      _ = send("ann", "\n")
+      time = began + 30s * half_minutes
+      expect hear_at("ann", time) == if half_minutes == 8 { warning } else { "" }
+      expect send("ann", "\n") == ""
     }
 
     expect hear_at("bob", began + 5m) == """
@@ -292,7 +301,7 @@ test "only the player who holds up a game is dropped, five minutes into their tu
     wait(4m + 50s)
     began = move("ann", "register G")
     expect receive("bob").ends_with("Your turn: register NOTES, or challenge.\n")
-    expect hear_at("bob", began + 5m) == "You ran out of time. Goodbye.\n"
+    expect_to_run_out("bob", began)
     expect receive("ann").contains("ann wins!")
     expect send("ann", "look\n").starts_with("Here now: ann.\n")
   })
@@ -304,7 +313,7 @@ test "visitors don't keep a silent player in their turn" with scenarios {
     wait(3m)
     _ = send("cat", "join cat\nquit\n")
     wait(2m)
-    expect receive("ann") == "cat arrives.\ncat leaves.\nYou ran out of time. Goodbye.\n"
+    expect receive("ann") == "cat arrives.\ncat leaves.\n{warning}You ran out of time. Goodbye.\n"
     expect receive("bob").contains("bob wins!")
   })
 }
@@ -348,7 +357,96 @@ test "half a line typed while waiting neither costs a player time nor earns any"
     expect receive("bob").ends_with("Your turn: register NOTES, or challenge.\n")
     wait(3m)
     _ = send("bob", each("", "en"))
+    expect_to_run_out("bob", began)
+  })
+}
+
+test "a challenger who loses gets five minutes more to open the next round" with scenarios {
+  with_game(() => {
+    wait(4m + 49s)
+    first = move("ann", "register GG")
+    expect receive("bob").contains("ann registers GG for 5 points.\n")
+    expect hear_at("bob", first + 4m) == warning
+    wait_until(first + 4m + 50s)
+    second = move("bob", "challenge")
+    expect receive("ann").contains("== Round 2 of 5 ==\nScores: ann 5, bob -10\n")
+
+    expect hear_at("bob", second + 4m) == warning
+    wait_until(second + 4m + 55s)
+    expect send("bob", "register C\n").starts_with("\nbob registers C for 8 points.\n")
+    expect receive("ann").ends_with("Your turn: register NOTES, or challenge.\n")
+  })
+}
+
+test "looking, help, a refusal, a visitor and half a line earn no time" with scenarios {
+  with_server(() => {
+    _ = start_game_of_three()
+    _ = move("cat", "register G")
+    began = move("ann", "register C")
+    for (time, line) in [(1m, "look"), (2m, "help")] {
+      wait_until(began + time)
+      _ = move("bob", line)
+    }
+
+    wait_until(began + 3m)
+    expect send("bob", "register GGGGG\n") == "Sorry. You don't hold the cards for that name.\n"
+    wait_until(began + 3m + 30s)
+    _ = send("dan", "join dan\n")
+    expect receive("bob") == "dan arrives.\n"
+    expect hear_at("bob", began + 4m) == warning
+    wait_until(began + 4m + 30s)
+    expect send("bob", "chall") == ""
+    wait_until(began + 4m + 40s)
+    _ = send("dan", "quit\n")
+    expect receive("bob") == "dan leaves.\n"
+    for name in ["ann", "cat"] { expect not receive(name).contains(warning) }
+
     expect hear_at("bob", began + 5m) == "You ran out of time. Goodbye.\n"
+    for (name, ending) in [("ann", "Waiting for cat.\n"), ("cat", "or challenge.\n")] {
+      heard = receive(name)
+      expect heard.starts_with("bob ran out of time.\nRoll: ") and heard.ends_with(ending)
+    }
+
+    wait_until(began + 5m + 4m + 50s)
+    ruling = send("cat", "challenge\n")
+    expect ruling.contains("The challenge succeeds. The run ECC can be read in two ways:\n")
+    expect ruling.contains("== Round 2 of 5 ==\nScores: ann -2, bob 0 (left), cat 8\n")
+    expect ruling.ends_with("Waiting for ann.\n")
+  })
+}
+
+test "another player's leaving doesn't begin a new turn" with scenarios {
+  with_server(() => {
+    began = start_game_of_three()
+    _ = receive("cat")
+    wait_until(began + 3m)
+    _ = send("bob", "quit\n")
+    heard = receive("cat")
+    expect heard.starts_with("bob leaves.\n") and heard.ends_with("Your turn: register NOTES.\n")
+    expect_to_run_out("cat", began)
+    expect receive("ann").ends_with("ann wins! To play again, type: start\n")
+  })
+}
+
+test "a player who never stops looking is warned once, and runs out on time" with scenarios {
+  set_time_limit(120s)
+  with_game(() => {
+    _ = move("ann", "register G")
+    began = move("bob", "challenge")
+    var heard = ""
+    while Clock.monotonic() < began + 4m + 59s { heard.add(send("ann", "look\nlook\n")) }
+    (last, news) = tasks.all(
+      () => {
+        var replies = ""
+        while not replies.contains("Goodbye.") { replies.add(send("ann", "look\n".repeat(20))) }
+        replies
+      },
+      () => hear_at("bob", began + 5m),
+    )
+
+    expect heard.count(warning) == 1 and not last.contains(warning)
+    expect last.ends_with("Your turn: register NOTES.\nYou ran out of time. Goodbye.\n")
+    expect news.starts_with("ann ran out of time.\n") and news.contains("bob wins!")
   })
 }
 
@@ -482,17 +580,24 @@ test "a town is told just what a plain model says" (seed: u16, steps: Steps) wit
 type Pause = Int where 0 <= it <= 12  // in half minutes
 type SlowSteps = List<(Pause, Step)> where it.size <= 16
 
-// Lets time pass until `until`, or the end of the game. Every turn that reaches five minutes on the
-// way has to end just then. `began` is when the current turn did.
+// Lets time pass until `until`, or the end of the game. On the way, a player has to be warned just
+// as their turn reaches four minutes, and be out at five. `began` is when the current turn did.
 fn pass_time(edit model: Model, edit began: MonotonicTime, until: MonotonicTime) {
   while model.mover() is some(mover) {
-    // A step takes a few seconds, and has to be over before the time is up.
-    if until + 5s < began + 5m { return wait_until(max(until, Clock.monotonic())) }
+    // A step takes a few seconds, and has to be over before the alarm.
+    alarm = began + if model.has_warned() { 5m } else { 4m }
+    next_step = max(until, Clock.monotonic())
+    if next_step + 5s < alarm { return wait_until(next_step) }
 
-    began += 5m
-    model.run_out_of_time(mover)
-    expect hear_at(mover.name, began) == model.hears(mover)
-    close(mover.name)
+    if model.has_warned() {
+      model.run_out_of_time(mover)
+      began = alarm
+    } else {
+      model.warn(mover)
+    }
+
+    expect hear_at(mover.name, alarm) == model.hears(mover)
+    if not model.members.has(mover) { close(mover.name) }
     check_others(edit model, mover)
   }
 }

@@ -78,6 +78,13 @@ pub fn Twins.give_up_seat(edit self, edit tx: Tx, member: Member, now: Monotonic
   prove are_alike(@left.towns.get(member.town), @right.towns.get(member.town), member.town, @viewer)
 }
 
+pub fn Twins.warn(edit self, edit tx: Tx, member: Member) fails nothing {
+  prove are_alike(@left.towns.get(member.town), @right.towns.get(member.town), member.town, @viewer)
+  @left.warn(edit tx, member)
+  @right.warn(edit tx, member)
+  prove are_alike(@left.towns.get(member.town), @right.towns.get(member.town), member.town, @viewer)
+}
+
 // The others may be dealt anything.
 pub fn Twins.begin(
   edit self,

@@ -84,8 +84,8 @@ pub fn State.leave(edit self, edit tx: Tx, member: Member, now: MonotonicTime) {
   }
 }
 
-// Takes a player whose time is up out of the town. Their outbox stays until their connection ends,
-// so they're still sent what they have yet to read.
+// Warns a player who has a minute left, and takes one whose time is up out of the town. Their
+// outbox stays until their connection ends, so they're still sent what they have yet to read.
 pub fn State.check_clock(edit self, edit tx: Tx, town_name: Str, now: MonotonicTime) {
   town = @towns.get(town_name) else return
   clock = town.clock else return
@@ -94,12 +94,19 @@ pub fn State.check_clock(edit self, edit tx: Tx, town_name: Str, now: MonotonicT
     @depart(edit tx, mover, "{mover.name} ran out of time.")
     @give_up_seat(edit tx, mover, now)
     tx.wake_all(mover.bell())
+  } else if clock.is_due(now) {
+    @warn(edit tx, mover)
   }
+}
+
+fn State.warn(edit self, edit tx: Tx, mover: Member) {
+  if edit @towns.at_to_edit(mover.town).clock is some(clock) { clock.mark_warned() }
+  @outboxes.tell(edit tx, mover, "One minute left for your turn.")
 }
 
 // Returns the towns in which `check_clock` has something to do.
 pub fn State.towns_due(self, now: MonotonicTime) -> List<Text> {
-  @towns.keys_where((_, town) => town.clock is some(clock) and clock.time_to_alarm(now) <= 0s)
+  @towns.keys_where((_, town) => town.clock is some(clock) and clock.is_due(now))
 }
 
 // No town is due sooner than this, even if a turn begins meanwhile.

@@ -1,5 +1,5 @@
-// Ends the turns that run out of time. A player's own task can't be trusted with that, since its
-// client can keep it waiting to write.
+// Gives each turn its warning, and ends the ones that run out of time. A player's own task can't be
+// trusted with that, since its client can keep it waiting to write.
 import shared_state
 import tasks
 import ./state { Shared }

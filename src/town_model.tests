@@ -33,6 +33,7 @@ pub type Model {
   pub readonly members: List<Person> = [],
   pub readonly game: Game? = none,
   pub readonly turns_begun: Int = 0,
+  warned_turn: Int? = none,
   unheard: Map<Person, Text> = Map(),
 }
 
@@ -80,6 +81,13 @@ fn Model.quit(edit self, person: Person) -> Text {
   @remove(person, "Goodbye.", "{person.name} leaves.")
   "quit"
 }
+
+pub fn Model.warn(edit self, person: Person) {
+  @tell(person, "One minute left for your turn.")
+  @warned_turn = @turns_begun
+}
+
+pub fn Model.has_warned(self) -> Bool { @warned_turn == @turns_begun }
 
 pub fn Model.run_out_of_time(edit self, person: Person) {
   @remove(person, "You ran out of time. Goodbye.", "{person.name} ran out of time.")
