@@ -450,6 +450,36 @@ test "a player who never stops looking is warned once, and runs out on time" wit
   })
 }
 
+test "each town keeps its own time" with scenarios {
+  with_server(() => {
+    var turns = List<MonotonicTime>()
+    for i, pause in [3m, 10s, 25s] {
+      wait(pause)
+      _ = send("ann{i}", "join ann town{i}\n")
+      turns.push(move("bob{i}", "join bob town{i}\nstart"))
+      _ = receive("ann{i}")
+    }
+
+    tasks.each_index(3, i => expect_to_run_out("ann{i}", turns[i]))
+  })
+}
+
+test "a move or a departure just as the time is up has one outcome, for everybody" with scenarios {
+  with_server(() => {
+    began = start_game_of_three()
+    wait_until(began + 5m - 1ms * each(0, 2, 20))
+    lines = [("cat", "register G\n"), ("bob", each("look\n", "quit\n"))]
+    replies = simulate(only: [], () => tasks.map(lines, ((name, line)) => send(name, line)))
+
+    heard = receive("ann")
+    has_moved = heard.contains("cat registers G")
+    expect heard.count("cat ran out of time.") == if has_moved { 0 } else { 1 }
+    expect (replies[0] + receive("cat")).contains("You ran out of time.") == not has_moved
+    expect not heard.contains("cat leaves.") and not heard.contains("cat wins")
+    expect not heard.contains("ann ran out") and not heard.contains("bob ran out")
+  })
+}
+
 test "outside a game, a silent client is dropped after ten minutes" with scenarios {
   with_server(() => {
     _ = receive("stranger")
