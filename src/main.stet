@@ -15,7 +15,6 @@ import ./timekeeper
 // Cards are only read, and members only told of a game, in the steps that privacy.stet covers. Give
 // a new step its proof there before you list it here. talk.reply can't see a game.
 claim never uses Game.cards_of except [
-  State.join,
   State.give_up_seat,
   State.begin,
   State.look,
@@ -24,7 +23,7 @@ claim never uses Game.cards_of except [
 ]
 
 claim never uses Outboxes.tell except [
-  State.join,
+  State.admit,
   State.depart,
   State.give_up_seat,
   State.begin,

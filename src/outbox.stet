@@ -22,7 +22,12 @@ pub fn Outboxes.new() -> Outboxes { Outboxes { by_member: Table() } }
 
 pub fn Outboxes.visit(edit self, edit visitor: Visitor) { @by_member.visit(edit visitor) }
 
-pub fn Outboxes.open(edit self, member: Member) { @by_member.put(member, Outbox {}) }
+pub fn Outboxes.open(edit self, member: Member) {
+  claim @of(member) == Backlog { text: [], is_last: false }
+  claim every other: Member { other == member or @of(other) == (old self).of(other) }
+
+  @by_member.put(member, Outbox {})
+}
 
 pub fn Outboxes.close(edit self, member: Member) {
   claim @of(member) is none

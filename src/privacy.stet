@@ -25,7 +25,6 @@ pub type Twins { left: State, right: State, viewer: Member, has_same_decks: Bool
 spec fn are_alike(left: Town?, right: Town?, town: Text, viewer: Member) -> Bool {
   first = left else return right is none
   second = right else return false
-  if town != viewer.town and first.members.has(viewer) { return false }
   first.members == second.members and first.clock == second.clock and match first.game {
     some(current) => second.game is some(other) and are_games_alike(current, other, town, viewer)
     none => second.game is none
@@ -54,27 +53,36 @@ inline fn outcome(step: fn() fails TownRefusal | game.Refusal) -> Outcome {
   :done
 }
 
-pub fn Twins.join(edit self, edit tx: Tx, town: Text, name: Text) -> Bool fails nothing {
+pub fn Twins.admit(edit self, edit tx: Tx, town: Text, name: Text) -> Bool fails nothing {
   claim result
 
   prove are_alike(@left.towns.get(town), @right.towns.get(town), town, @viewer)
-  first = outcome(() => { _ = @left.join(edit tx, town, name) })
-  second = outcome(() => { _ = @right.join(edit tx, town, name) })
+  first = outcome(() => { _ = @left.admit(edit tx, town, name) })
+  second = outcome(() => { _ = @right.admit(edit tx, town, name) })
   first == second
 }
 
-pub fn Twins.depart(edit self, edit tx: Tx, member: Member, news: Text) fails nothing {
+pub fn Twins.depart(edit self, edit tx: Tx, member: Member, how: Departure) fails nothing {
   prove are_alike(@left.towns.get(member.town), @right.towns.get(member.town), member.town, @viewer)
-  @left.depart(edit tx, member, news)
-  @right.depart(edit tx, member, news)
+  @left.depart(edit tx, member, how)
+  @right.depart(edit tx, member, how)
   prove are_alike(@left.towns.get(member.town), @right.towns.get(member.town), member.town, @viewer)
 }
 
 pub fn Twins.give_up_seat(edit self, edit tx: Tx, member: Member, now: MonotonicTime)
     fails nothing {
   prove are_alike(@left.towns.get(member.town), @right.towns.get(member.town), member.town, @viewer)
-  @left.give_up_seat(edit tx, member, now)
-  @right.give_up_seat(edit tx, member, now)
+  proof {
+    if @left.towns.get(member.town)?.game is some(one)
+        and @right.towns.get(member.town)?.game is some(two)
+        and one.seat_of(member.name) is some(seat) {
+      prove two.seat_of(member.name) == seat
+      leaving_is_alike(one, two, seat, member.town, @viewer)
+    }
+  }
+
+  @left.traced_leave(edit tx, member, now, @viewer)
+  @right.traced_leave(edit tx, member, now, @viewer)
   prove are_alike(@left.towns.get(member.town), @right.towns.get(member.town), member.town, @viewer)
 }
 
@@ -110,44 +118,81 @@ pub fn Twins.look(edit self, edit tx: Tx, member: Member) fails nothing {
   prove are_alike(@left.towns.get(member.town), @right.towns.get(member.town), member.town, @viewer)
 }
 
-pub fn Twins.challenge(edit self, edit tx: Tx, member: Member, now: MonotonicTime) -> Bool
-    fails nothing {
+// A move that's refused is dropped with its draft, and only its player hears why.
+pub fn Twins.challenge(edit self, edit tx: Tx, member: Member, now: MonotonicTime) fails nothing {
   proved require @has_same_decks
-  claim result
-
-  prove are_alike(@left.towns.get(member.town), @right.towns.get(member.town), member.town, @viewer)
-  first = outcome(() => @left.challenge(edit tx, member, now))
-  second = outcome(() => @right.challenge(edit tx, member, now))
-  prove are_alike(@left.towns.get(member.town), @right.towns.get(member.town), member.town, @viewer)
-  first == second
-}
-
-// A name does show that its player held the cards for it, so this covers one that's accepted on
-// both servers. One that's refused is dropped with its draft, and only its player hears why.
-pub fn Twins.register(
-  edit self,
-  edit tx: Tx,
-  member: Member,
-  name: Tune,
-  now: MonotonicTime,
-) -> Bool fails nothing {
-  proved require @has_same_decks or member != @viewer
-  claim result or member != @viewer
 
   prove are_alike(@left.towns.get(member.town), @right.towns.get(member.town), member.town, @viewer)
   var left = copy @left, right = copy @right
-  first = outcome(() => left.register(edit tx, member, name, now))
-  second = outcome(() => right.register(edit tx, member, name, now))
-  if first is :done and second is :done {
-    @left = left
-    @right = right
-    prove are_alike(
-      @left.towns.get(member.town),
-      @right.towns.get(member.town),
-      member.town,
-      @viewer,
-    )
+  left.traced_challenge(edit tx, member, now, @viewer) catch _ { return }
+  right.traced_challenge(edit tx, member, now, @viewer) catch _ { return }
+  proof {
+    if @left.towns.get(member.town)?.game is some(one)
+        and @right.towns.get(member.town)?.game is some(two)
+        and one.seat_of(member.name) is some(seat) {
+      prove two.seat_of(member.name) == seat
+      challenges_are_alike(one, two, seat, member.town, @viewer)
+    }
   }
 
-  first == second
+  @left = left
+  @right = right
+  prove are_alike(@left.towns.get(member.town), @right.towns.get(member.town), member.town, @viewer)
+  prove if @has_same_decks {
+    are_decks_alike(@left.towns.get(member.town), @right.towns.get(member.town))
+  }
+}
+
+// A name does show that its player held the cards for it, so this covers one that's accepted on
+// both servers.
+pub fn Twins.register(edit self, edit tx: Tx, member: Member, name: Tune, now: MonotonicTime)
+    fails nothing {
+  proved require @has_same_decks or member.town != @viewer.town or member.name != @viewer.name
+
+  prove are_alike(@left.towns.get(member.town), @right.towns.get(member.town), member.town, @viewer)
+  var left = copy @left, right = copy @right
+  left.traced_name(edit tx, member, name, now, @viewer) catch _ { return }
+  right.traced_name(edit tx, member, name, now, @viewer) catch _ { return }
+  proof {
+    if @left.towns.get(member.town)?.game is some(one)
+        and @right.towns.get(member.town)?.game is some(two)
+        and one.seat_of(member.name) is some(seat) {
+      prove two.seat_of(member.name) == seat
+      names_are_alike(one, two, seat, name, member.town, @viewer)
+    }
+  }
+
+  @left = left
+  @right = right
+  prove are_alike(@left.towns.get(member.town), @right.towns.get(member.town), member.town, @viewer)
+  prove if @has_same_decks {
+    are_decks_alike(@left.towns.get(member.town), @right.towns.get(member.town))
+  }
+}
+
+// Anybody's challenge is accepted on both servers, or gets the same refusal.
+pub fn Twins.agree_on_challenge(self, edit tx: Tx, member: Member, now: MonotonicTime) -> Bool
+    fails nothing {
+  claim result
+
+  prove are_alike(@left.towns.get(member.town), @right.towns.get(member.town), member.town, @viewer)
+  var left = copy @left, right = copy @right
+  outcome(() => left.challenge(edit tx, member, now))
+    == outcome(() => right.challenge(edit tx, member, now))
+}
+
+// So is the viewer's own name.
+pub fn Twins.agree_on_name(self, edit tx: Tx, name: Tune, now: MonotonicTime) -> Bool
+    fails nothing {
+  claim result
+
+  prove are_alike(
+    @left.towns.get(@viewer.town),
+    @right.towns.get(@viewer.town),
+    @viewer.town,
+    @viewer,
+  )
+  var left = copy @left, right = copy @right
+  outcome(() => left.register(edit tx, @viewer, name, now))
+    == outcome(() => right.register(edit tx, @viewer, name, now))
 }

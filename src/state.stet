@@ -1,6 +1,6 @@
 // The state that all connections share: the towns, and their games. A change runs on a draft, so
 // if it fails or panics, the state stays as it was and the other connections carry on.
-part state_terms, privacy
+part state_terms, privacy, proofs/privacy
 
 import shared_state { SharedState, Table, Tx, Visitor }
 import ./command { Action }
@@ -10,7 +10,7 @@ import ./notation { shows_confusion }
 import ./outbox { Member, Outboxes, after_telling }
 import ./tune { Tune }
 import ./turn_clock { TurnClock }
-import ./wording
+import ./wording { Departure }
 
 const max_members = 6
 
@@ -37,6 +37,12 @@ pub type State {
   fixed_seed: Int?,
   next_serial: Int = 0,
 }
+  // Each member is listed under their own town.
+  claim every name: Text {
+    if @towns.get(name) is some(town) {
+      every member in town.members { member.town == name }
+    }
+  }
 
 fn State.visit_tables(edit self, edit visitor: Visitor) {
   @towns.visit(edit visitor)
@@ -60,6 +66,15 @@ pub table TownRefusal | reason: Str {
 pub data OutOfTime {}
 
 pub fn State.join(edit self, edit tx: Tx, town: Str, name: Str) -> Member {
+  // An arrival neither gives nor takes any time.
+  claim every other: Text { @clock_of(other) == (old self).clock_of(other) }
+
+  member = @admit(edit tx, town, name)
+  @look(edit tx, member)
+  member
+}
+
+fn State.admit(edit self, edit tx: Tx, town: Str, name: Str) -> Member {
   members = @towns.get_or_insert(town, Town {}).members
   if members.any(other => other.name == name) { fail TownRefusal.name_taken }
   if members.size >= max_members { fail TownRefusal.town_full }
@@ -70,29 +85,68 @@ pub fn State.join(edit self, edit tx: Tx, town: Str, name: Str) -> Member {
   @towns.at_to_edit(town).members.push(member)
   @outboxes.open(member)
   @outboxes.tell(edit tx, member, "Welcome to {town}.")
-  @look(edit tx, member)
   member
 }
 
 // Call this when a member's connection ends. One who has run out of time only leaves an outbox.
 pub fn State.leave(edit self, edit tx: Tx, member: Member, now: MonotonicTime) {
   @check_clock(edit tx, member.town, now)  // The timekeeper may be a moment behind.
+  @quit(edit tx, member, now)
+}
+
+fn State.quit(edit self, edit tx: Tx, member: Member, now: MonotonicTime) {
+  // A departure begins a turn only if it was the leaver's. Otherwise it's as it was, or is over.
+  claim if (old @towns).get(member.town) is some(town) and town.members.has(member) {
+    if town.game is some(current) and current.seat_of(member.name) == current.turn {
+      begins_turn(@clock_of(member.town), now)
+    } else {
+      @clock_of(member.town) is none or @clock_of(member.town) == town.clock
+    }
+  } else {
+    identical(@towns, old @towns)
+  }
+
+  claim @keeps_other_towns(old self, member.town)
+
   @outboxes.close(member)
   if @towns.get(member.town) is some(town) and town.members.has(member) {
-    @depart(edit tx, member, "{member.name} leaves.")
-    @give_up_seat(edit tx, member, now)
+    @remove(edit tx, member, :quit, now)
   }
 }
 
 // Warns a player who has a minute left, and takes one whose time is up out of the town. Their
 // outbox stays until their connection ends, so they're still sent what they have yet to read.
 pub fn State.check_clock(edit self, edit tx: Tx, town_name: Str, now: MonotonicTime) {
+  // After five minutes the player on turn goes, and nobody else. Until then the turn goes on.
+  claim if (old @towns).get(town_name) is some(town) {
+    if town.clock is some(clock) and now - clock.began >= 5m {
+      has_lost_only_mover(@towns.get(town_name), town) and begins_turn(@clock_of(town_name), now)
+    } else {
+      @towns.get(town_name) is some(after)
+        and after.members == town.members
+        and identical(after.game, town.game)
+        and after.clock?.began == town.clock?.began
+    }
+  }
+
+  // In its last minute, that player alone is warned, once.
+  claim if (old @towns).get(town_name) is some(town) and town.clock is some(clock) {
+    if now - clock.began < 4m or (now - clock.began < 5m and clock.has_warned) {
+      identical(self, old self)
+    } else if now - clock.began < 5m {
+      town.mover() is some(mover)
+        and has_told_only(@outboxes, old @outboxes, [mover], "One minute left for your turn.")
+        and @clock_of(town_name)?.has_warned == true
+    }
+  }
+
+  claim @keeps_other_towns(old self, town_name)
+
   town = @towns.get(town_name) else return
   clock = town.clock else return
   mover = town.mover() else panic("a game is waiting for somebody who has left")
   if clock.is_up(now) {
-    @depart(edit tx, mover, "{mover.name} ran out of time.")
-    @give_up_seat(edit tx, mover, now)
+    @remove(edit tx, mover, :out_of_time, now)
     tx.wake_all(mover.bell())
   } else if clock.is_due(now) {
     @warn(edit tx, mover)
@@ -100,12 +154,20 @@ pub fn State.check_clock(edit self, edit tx: Tx, town_name: Str, now: MonotonicT
 }
 
 fn State.warn(edit self, edit tx: Tx, mover: Member) {
+  claim has_told_only(@outboxes, old @outboxes, [mover], "One minute left for your turn.")
+
   if edit @towns.at_to_edit(mover.town).clock is some(clock) { clock.mark_warned() }
   @outboxes.tell(edit tx, mover, "One minute left for your turn.")
 }
 
 // Returns the towns in which `check_clock` has something to do.
 pub fn State.towns_due(self, now: MonotonicTime) -> List<Text> {
+  claim every name: Text {
+    if @clock_of(name) is some(clock) and now - clock.began >= alarm_time(clock) {
+      result.has(name)
+    }
+  }
+
   @towns.keys_where((_, town) => town.clock is some(clock) and clock.is_due(now))
 }
 
@@ -119,12 +181,54 @@ pub fn State.time_to_alarm(self, now: MonotonicTime) -> Duration {
   soonest
 }
 
-fn State.depart(edit self, edit tx: Tx, member: Member, news: Str) {
+// Takes a member out of their town, and out of its game if they're playing.
+fn State.remove(edit self, edit tx: Tx, member: Member, how: Departure, now: MonotonicTime) {
+  claim @keeps_other_towns(old self, member.town)
+  claim (old @towns).get(member.town) is some(town) and match @towns.get(member.town) {
+    some(after) => after.members == town.members.filter(other => other != member)
+    none => town.members.filter(other => other != member).is_empty()
+  }
+
+  claim if (old @towns).get(member.town) is some(town) and @towns.get(member.town) is some(after) {
+    if town.game is some(current) and current.seat_of(member.name) is some(seat) {
+      has_lost_only(after.game, current, seat)
+        and if seat == current.turn {
+          begins_turn(after.clock, now)
+        } else {
+          after.clock is none or after.clock == town.clock
+        }
+    } else {
+      after.clock == town.clock
+    }
+  }
+
+  @depart(edit tx, member, how)
+  @give_up_seat(edit tx, member, now)
+}
+
+fn State.depart(edit self, edit tx: Tx, member: Member, how: Departure) {
+  claim @keeps_other_towns(old self, member.town)
+  claim (old @towns).get(member.town) is some(town) and match @towns.get(member.town) {
+    some(after) => after.members == town.members.filter(other => other != member)
+      and after.members.size > 0
+      and identical(after.game, town.game)
+      and after.clock == town.clock
+      and wording.departure(member.name, how) returns _
+      and has_told_only(
+        @outboxes,
+        old @outboxes,
+        after.members,
+        wording.departure(member.name, how),
+      )
+    none => town.members.filter(other => other != member).is_empty()
+      and identical(@outboxes, old @outboxes)
+  }
+
   edit town = @towns.at_to_edit(member.town)
   town.members.retain(other => other != member)
   if town.members.is_empty() { return @towns.remove(member.town) }
 
-  @announce(edit tx, member.town, news)
+  @announce(edit tx, member.town, wording.departure(member.name, how))
 }
 
 fn State.give_up_seat(edit self, edit tx: Tx, member: Member, now: MonotonicTime) {
@@ -142,6 +246,14 @@ pub type Standing = between_games | in_game | out_of_time
 
 // A player is out of time from the moment that it's up, even if `check_clock` has yet to see that.
 pub fn State.standing(self, member: Member, now: MonotonicTime) -> Standing {
+  // Nobody in a town is out of time but the player on turn, after five minutes.
+  claim if @towns.get(member.town) is some(town) and town.members.has(member) {
+    (result is :out_of_time)
+      == (town.game is some(current)
+        and current.seat_of(member.name) == current.turn
+        and not is_in_time(town, member, now))
+  }
+
   town = @towns.get(member.town) else return :out_of_time
   if not town.members.has(member) { return :out_of_time }
   clock = town.clock else return :between_games
@@ -160,6 +272,15 @@ pub fn State.act(edit self, edit tx: Tx, member: Member, action: Action, now: Mo
       and (fails or has_ruled(@outboxes, town))
   }
 
+  // Only a start or a move that's accepted begins a turn, and it has all of its time.
+  claim every town: Text {
+    if succeeds and action is not :look and town == member.town {
+      begins_turn(@clock_of(town), now)
+    } else {
+      @clock_of(town) == (old self).clock_of(town)
+    }
+  }
+
   if @standing(member, now) is :out_of_time { fail OutOfTime {} }
   match action {
     :start => @start(edit tx, member, now)
@@ -170,6 +291,9 @@ pub fn State.act(edit self, edit tx: Tx, member: Member, action: Action, now: Mo
 }
 
 fn State.start(edit self, edit tx: Tx, member: Member, now: MonotonicTime) {
+  claim @keeps_other_towns(old self, member.town)
+  claim if succeeds { begins_turn(@clock_of(member.town), now) } else { identical(self, old self) }
+
   // The seed gives away every card, so unless the owner fixed it, there are too many to try.
   claim before Game.new(_, seed) {
     old @fixed_seed == seed or last Random.below(count) returned seed and count >= 1 << 62
@@ -225,16 +349,13 @@ fn State.look(edit self, edit tx: Tx, member: Member) {
 // After a game has changed, this tells each member what comes next. If it's over, it's put away.
 fn State.move_on(edit self, edit tx: Tx, town_name: Str) {
   claim @outboxes.keeps(old @outboxes)
-  claim every other: Text {
-    other == town_name or identical(@towns.get(other), (old @towns).get(other))
-  }
-
+  claim @keeps_other_towns(old self, town_name)
   claim (old @towns).get(town_name) is some(town)
     and town.game is some(current)
     and has_briefed(@outboxes, old @outboxes, town.members, current)
     and @towns.get(town_name) is some(after)
     and after.members == town.members
-    and if current.is_over() { after.game is none } else { identical(after.game, town.game) }
+    and if current.is_over() { after.game is none } else { identical(after, town) }
 
   town = @towns.at(town_name)
   current = town.game else panic("the game that changed is gone")

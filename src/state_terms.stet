@@ -10,6 +10,47 @@ spec fn is_in_time(town: Town, member: Member, now: MonotonicTime) -> Bool {
   town.members.has(member) and town.clock is some(clock) and now - clock.began < 5m
 }
 
+spec fn State.clock_of(self, town: Text) -> TurnClock? { @towns.get(town)?.clock }
+
+spec fn alarm_time(clock: TurnClock) -> Duration {
+  if clock.has_warned { 5m } else { 4m }
+}
+
+// A turn begins now, unless the game is over.
+spec fn begins_turn(clock: TurnClock?, now: MonotonicTime) -> Bool {
+  if clock is some(running) { running.began == now and not running.has_warned }
+}
+
+spec fn State.keeps_other_towns(self, before: State, town: Text) -> Bool {
+  every other: Text {
+    other == town or identical(@towns.get(other), before.towns.get(other))
+  }
+}
+
+// The player at this seat is out of the game, and it goes on with all the others if two remain.
+spec fn has_lost_only(after: Game?, before: Game, seat: Int) -> Bool {
+  next = after
+    else return before.is_over() or every i, first in before.players {
+      every j, second in before.players {
+        i == j or i == seat or j == seat or not (first.is_present and second.is_present)
+      }
+    }
+
+  next.players.size == before.players.size and every other, player in next.players {
+    player.is_present == (before.players[other].is_present and other != seat)
+  }
+}
+
+// The player who had the turn is out of the town and its game, and nobody else is.
+spec fn has_lost_only_mover(after: Town?, before: Town) -> Bool {
+  current = before.game else return false
+  name = current.players[current.turn].name
+  town = after else return every member in before.members { member.name == name }
+  has_lost_only(town.game, current, current.turn) and every member: Member {
+    town.members.has(member) == (before.members.has(member) and member.name != name)
+  }
+}
+
 spec fn may_challenge(town: Town, name: Str) -> Bool {
   town.game is some(current) and has_turn(current, name) and current.defender is not none
 }

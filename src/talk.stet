@@ -148,7 +148,9 @@ fn next_line(edit connection: Connection, member: Member, timeout: Duration) -> 
 fn is_whole_line(input: [u8]) -> Bool { input.has('\n') or input.size > max_line_size + 1 }
 
 fn has_news(member: Member) -> Bool {
-  shared_state.read(Shared, state => state.outboxes.has_output(member)) or is_out_of_time(member)
+  shared_state.read(Shared, state => {
+    state.outboxes.has_output(member) or state.standing(member, Clock.monotonic()) is :out_of_time
+  })
 }
 
 fn is_out_of_time(member: Member) -> Bool {

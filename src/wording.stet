@@ -70,6 +70,13 @@ pub fn registration(player: Str, name: Tune, points: Int) -> Text {
   "\n{player} registers {tune.text(name)} for {points.with_noun("point", "points")}."
 }
 
+pub table Departure | words: Str {
+  quit              | "leaves"
+  out_of_time       | "ran out of time"
+}
+
+pub fn departure(member: Str, how: Departure) -> Text { "{member} {how.words}." }
+
 // The text gives the verdict's finding, with any confusion written out in full.
 pub spec fn shows_verdict(text: [u8], verdict: Verdict) -> Bool {
   opaque
