@@ -109,6 +109,9 @@ pub fn Twins.begin(
   @left.begin(edit tx, member, left, now)
   @right.begin(edit tx, member, right, now)
   prove are_alike(@left.towns.get(member.town), @right.towns.get(member.town), member.town, @viewer)
+  prove if @has_same_decks {
+    are_decks_alike(@left.towns.get(member.town), @right.towns.get(member.town))
+  }
 }
 
 pub fn Twins.look(edit self, edit tx: Tx, member: Member) fails nothing {

@@ -282,6 +282,14 @@ pub fn State.act(edit self, edit tx: Tx, member: Member, action: Action, now: Mo
   }
 
   if @standing(member, now) is :out_of_time { fail OutOfTime {} }
+
+  // This step is only here to keep the proof quick.
+  prove if @towns.get(member.town) is some(town)
+      and town.game is some(current)
+      and has_turn(current, member.name) {
+    is_in_time(town, member, now)
+  }
+
   match action {
     :start => @start(edit tx, member, now)
     :register(name) => @register(edit tx, member, name, now)
