@@ -69,8 +69,8 @@ The proofs are about calls that return. A panic drops its change, and ends that 
 
 **Moves and games** (src/game.stet, src/state.stet)
 
-- While a game lasts, a name is accepted exactly when it's your turn, it's new, and your cards spell
-  it. A shorter name earns more. A refused move changes nothing in the game.
+- While a game lasts, a name is accepted exactly when it's your turn, you're in time, it's new, and
+  your cards spell it. A shorter name earns more. A refused move changes nothing in the game.
 - A name spends its cards, your others stay, and as many new ones come off the deck. No other hand
   changes, and a challenge or a departure changes none. That the deck is random is only tested.
 - The turn passes to the next player who remains. The loser opens the next round, or the challenger
@@ -78,6 +78,17 @@ The proofs are about calls that return. A panic drops its change, and ends that 
 - A game is over exactly when five rounds have been played or fewer than two players remain. Its
   winners are exactly those of the remaining players who have the best score. Printing their names
   is only tested.
+
+**The time limit** (src/state.stet)
+
+- Every game has a clock. It starts afresh when the game starts, a move is accepted or the player on
+  turn goes. A look, a refused move, an arrival or anybody else's going leaves it as it was.
+- No move is accepted once its turn is five minutes old, or from a connection that's out of the town.
+- When a clock is checked at five minutes or later, the player on turn is taken out of the town and
+  the game, and nobody else is. An earlier check removes nobody. The first check in the last minute
+  warns that player alone, and no other check does.
+- That each clock is checked on time (src/timekeeper.stet), and that the player is then told and
+  closed, is only tested.
 
 **What players read** (src/state.stet, src/notation.stet, src/outbox.stet, src/talk.stet)
 
@@ -93,21 +104,24 @@ The proofs are about calls that return. A panic drops its change, and ends that 
 **Private cards** (src/privacy.stet, src/main.stet, src/state.stet)
 
 - Change the cards of everyone but you, and you're told just the same when anybody joins, starts,
-  looks, registers, challenges or leaves. Your own moves get the same refusals. Outside the game's
-  own rules, no other step can look up cards.
+  looks, registers, challenges, leaves, is warned or runs out of time. Your own moves get the same
+  refusals. Outside the game's own rules, no other step can look up cards.
 - Change the deck as well, and the same holds, except when you draw or a challenge draws new founders.
   So another player's move doesn't show you what they drew.
 - Without `--seed`, each game's seed is drawn afresh from the system, among at least 2^62.
 - The proof takes one step at a time, and leaves out what a registered name itself shows: that its
   player held those cards. It says nothing of timing, or of guessing the deck from what it has dealt.
-  That a refusal goes only to whoever made the move is only tested.
+  That a refusal goes only to whoever made the move is only tested. So is that a player who ran out
+  of time isn't sent the cards of a newcomer with their name.
 
 **Checked at run time.** Each time founders are drawn, the proved search checks that they can't be
 confused.
 
 **Only tested.** Reading commands; the first deal; the numbers of points, cards and the fine; that a
 town keeps each move's result and takes a leaver out of their game; the rest of the wording, including
-who is named in a ruling; full towns; and timeouts. Generated games compare every byte that players
-and watchers are sent with a plain model of a town (src/town_model.tests). Bots also play 200 games
-against the built server, and check every ruling by a different method. Another script checks that a
-crowd that never reads is turned away before it can end anybody's game.
+who is named in a ruling; full towns; and dropping silent clients. Generated games compare every byte
+that players and watchers are sent with a plain model of a town (src/town_model.tests), and check
+when each warning and each end of a turn comes. Bots also play 200 games against the built server,
+and check every ruling by a different method. Another script checks that a crowd that never reads is
+turned away before it can end anybody's game. slow/turns.py, which is run by hand, times turns by the
+real clock in 500 towns, while one player floods the server and another stops reading.
