@@ -55,7 +55,8 @@ Had she registered GG, he would have lost, even though GGE begins with it.
 
 ## What's proved, and what's tested
 
-The proofs are about calls that return. A panic drops its change, and ends that one connection.
+The proofs are about calls that return. A panic drops its change, and ends that one connection. One
+in a check of a clock is logged, and the check is tried again a second later.
 
 **Challenges** (src/confusion.stet, src/game.stet)
 
