@@ -106,8 +106,8 @@ pub fn Twins.begin(
   proved require if @has_same_decks { left.draws_alike(right) }
 
   prove are_alike(@left.towns.get(member.town), @right.towns.get(member.town), member.town, @viewer)
-  @left.begin(edit tx, member, left, now)
-  @right.begin(edit tx, member, right, now)
+  @left.traced_begin(edit tx, member, left, now, @viewer)
+  @right.traced_begin(edit tx, member, right, now, @viewer)
   prove are_alike(@left.towns.get(member.town), @right.towns.get(member.town), member.town, @viewer)
   prove if @has_same_decks {
     are_decks_alike(@left.towns.get(member.town), @right.towns.get(member.town))

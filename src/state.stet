@@ -7,7 +7,7 @@ import ./command { Action }
 import ./confusion { are_confused, is_ambiguous }
 import ./game { Game }
 import ./notation { shows_confusion }
-import ./outbox { Member, Outboxes, after_telling }
+import ./outbox { Backlog, Member, Outboxes, after_telling }
 import ./tune { Tune }
 import ./turn_clock { TurnClock }
 import ./wording { Departure }
@@ -319,7 +319,7 @@ fn State.begin(edit self, edit tx: Tx, member: Member, started: Game, now: Monot
   edit town = @towns.at_to_edit(member.town)
   town.game = started
   town.clock = TurnClock(now)
-  @announce(edit tx, member.town, "{member.name} starts a game.")
+  @announce(edit tx, member.town, wording.game_start(member.name))
   @announce(edit tx, member.town, wording.round_heading(started))
   @move_on(edit tx, member.town)
 }

@@ -54,6 +54,8 @@ pub fn situation(game: Game, viewer: Str) -> Text {
   "{text}Your turn: register NOTES{if game.defender is none { "" } else { ", or challenge" }}."
 }
 
+pub fn game_start(starter: Str) -> Text { "{starter} starts a game." }
+
 pub fn round_heading(game: Game) -> Text {
   "\n== Round {game.rounds_played + 1} of {round_count} ==\n{scores(game)}"
 }

@@ -2,20 +2,19 @@
 // following both through the code. Nothing calls this code.
 part of state
 
-// The town's game has become `next`, and the viewer has heard any news and then what follows.
+// The town's game has become `next`, and a viewer in that town has heard what follows. `told` is
+// their backlog just before that, with any news of the move.
 spec fn has_moved_on(
   after: State,
   before: State,
   town_name: Text,
   next: Game,
   clock: TurnClock?,
-  news: Text?,
+  told: Backlog?,
   viewer: Member,
 ) -> Bool {
   town = before.towns.get(town_name) else return false
   changed = after.towns.get(town_name) else return false
-  backlog = before.outboxes.of(viewer)
-  told = if news is some(lines) { after_telling(backlog, lines) } else { backlog }
   after.keeps_other_towns(before, town_name)
     and identical(changed.members, town.members)
     and if next.is_over() {
@@ -28,7 +27,7 @@ spec fn has_moved_on(
         and after.outboxes.of(viewer)
           == after_telling(told, wording.what_follows(next, viewer.name))
     } else {
-      after.outboxes.of(viewer) == backlog
+      after.outboxes.of(viewer) == before.outboxes.of(viewer)
     }
 }
 
@@ -48,6 +47,23 @@ fn after_challenge(take current: Game, seat: Size) -> (game.Verdict, Game) {
   (current.challenge(seat), current)
 }
 
+fn State.traced_begin(
+  edit self,
+  edit tx: Tx,
+  member: Member,
+  started: Game,
+  now: MonotonicTime,
+  viewer: Member,
+) fails nothing {
+  spec first = after_telling((old @outboxes).of(viewer), wording.game_start(member.name))
+  spec told = after_telling(first, wording.round_heading(started))
+  claim wording.game_start(member.name) returns _
+    and wording.round_heading(started) returns _
+    and has_moved_on(self, old self, member.town, started, TurnClock(now), told, viewer)
+
+  @begin(edit tx, member, started, now)
+}
+
 fn State.traced_leave(edit self, edit tx: Tx, member: Member, now: MonotonicTime, viewer: Member)
     fails nothing {
   claim if (old @towns).get(member.town) is some(town)
@@ -60,7 +76,7 @@ fn State.traced_leave(edit self, edit tx: Tx, member: Member, now: MonotonicTime
         member.town,
         after_leaving(current, seat),
         if seat == current.turn { TurnClock(now) } else { town.clock },
-        none,
+        (old @outboxes).of(viewer),
         viewer,
       )
   } else {
@@ -91,7 +107,7 @@ fn State.traced_name(
         member.town,
         next,
         TurnClock(now),
-        wording.registration(member.name, name, points),
+        after_telling((old @outboxes).of(viewer), wording.registration(member.name, name, points)),
         viewer,
       )
   }
@@ -118,7 +134,7 @@ fn State.traced_challenge(
         member.town,
         next,
         TurnClock(now),
-        wording.end_of_round(next, verdict),
+        after_telling((old @outboxes).of(viewer), wording.end_of_round(next, verdict)),
         viewer,
       )
   }
