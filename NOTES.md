@@ -1,12 +1,7 @@
 # Notes
 
 ## Open questions
-SPEC.md is a short brief, so these are choices that the owner may want to change.
-
-- **Should a player who is slow to read keep their whole turn?** A client that falls 64 KB behind, or
-  reads nothing for a minute once the network's buffers are full, is still dropped, even in its turn.
-  The town is told that they left. Sparing them would mean losing some of what they're sent, or
-  holding it without limit.
+None.
 
 ## Rules that must always hold
 1. A challenge succeeds exactly when two different lists of names on the roll make the same notes.
@@ -17,11 +12,18 @@ SPEC.md is a short brief, so these are choices that the owner may want to change
 6. A shorter name is always worth more than a longer one.
 7. Nobody else sees my cards.
 8. A name spends the cards that spell it, and the deck replaces them.
-9. A game ends after five rounds, or when fewer than two players remain, and the best score among
-   those who remain wins. The loser of a challenge opens the next round, unless they have left.
+9. A game ends after five rounds, when fewer than two players remain, or when no person is still
+   playing in it. The best score among those who remain wins. The loser of a challenge opens the next
+   round, unless they have left.
 10. Nobody can keep a game waiting on one turn for more than five minutes, whatever they or anybody
     else does.
-11. I always get my full five minutes, and only the player whose turn it is can run out of time.
+11. I always get my full five minutes, and only the player whose turn it is can run out of time. The
+    one exception is that a client that's too slow to read may be dropped, even in its own turn.
+12. A computer player never cheats. It makes only moves that I could make in its seat, it chooses from
+    the roll and its own cards alone, and its cards are as secret as mine.
+13. A computer player never loses a challenge that it makes, and a hard one is fined only when it had
+    no safe name.
+14. A computer player never holds up a game, or plays on without a person.
 
 ## Other rules that a player would notice
 - A successful challenge fines whoever registered the latest name, even if an earlier name spoiled
@@ -31,7 +33,8 @@ SPEC.md is a short brief, so these are choices that the owner may want to change
 - Commands, notes and names ignore case. A player's or a town's name is 1 to 16 letters or digits.
 - A mistyped command gets a line that begins "Sorry.", and the connection stays open. A line of over
   256 bytes closes it.
-- A town holds six members. One who arrives during a game watches it, and plays in the next.
+- A town holds six members, counting computer players. A person who arrives during a game watches it,
+  and plays in the next.
 - The first player is drawn at random. Hands carry over between rounds, and the deck never runs out.
 - There's no passing, and the founders alone can't be challenged.
 - Scores may go below zero, a fine is paid to nobody, and a tie shares the win.
@@ -47,5 +50,15 @@ SPEC.md is a short brief, so these are choices that the owner may want to change
 - Nobody is dropped for silence during a game, even with half a line typed. Outside a game, it takes
   ten minutes in which a client typed nothing and was told nothing.
 - A client is also dropped if it falls 64 KB behind in reading, or reads nothing for a minute once
-  the network's buffers are full.
+  the network's buffers are full. The town is told that they left.
 - When the server has no room for a client, it says that it's full, and the games carry on.
+- `invite` and `dismiss` are refused for the first of these that applies: a badly formed name, an
+  unknown level, a game under way, and then a name that's taken, a full town, or no such computer
+  player. A refusal changes nothing.
+- A computer player holds its name and stays from game to game. It's seated in order of arrival, and is
+  dealt, scored, fined and announced as a person is. Only `Here now:` and its invitation give its level.
+- A computer player moves as soon as the turn comes to it, with no pause.
+- A person who joins a full town between games replaces its most recently invited computer player, who
+  "leaves" first. A refused join removes nobody, and during a game a full town refuses.
+- When a town's last person goes, for any reason, its computer players go too.
+- A town's only member is told how to invite a computer player, on joining and at each `look`.
