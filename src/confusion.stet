@@ -148,6 +148,43 @@ fn add_if_new(edit chases: List<Chase>, take chase: Chase) {
   if not chases.any(known => known.dangling == chase.dangling) { chases.push(chase) }
 }
 
+// Whether some run of at most `max_notes` notes can be read in two ways. `find` can't tell, since
+// its lists have the fewest names, which needn't make the fewest notes.
+pub fn exists_within(names: [Tune], max_notes: Size) -> Bool {
+  require names.all(name => not name.is_empty())
+
+  for long in names {
+    if long.size > max_notes { continue }
+    for short in names {
+      if overhangs(long, short) and can_catch_up(names, long[short.size..], max_notes - long.size) {
+        return true
+      }
+    }
+  }
+
+  false
+}
+
+// Whether a list that's behind another by the `dangling` notes can draw level with it, while the
+// run grows by at most `spare` notes.
+fn can_catch_up(names: [Tune], dangling: [Note], spare: Int) -> Bool {
+  for name in names {
+    if name == dangling { return true }
+    if overhangs(dangling, name) and can_catch_up(names, dangling[name.size..], spare) {
+      return true
+    }
+
+    growth = name.size - dangling.size
+    if growth <= spare
+        and overhangs(name, dangling)
+        and can_catch_up(names, name[dangling.size..], spare - growth) {
+      return true
+    }
+  }
+
+  false
+}
+
 fn overhangs(long: [Note], short: [Note]) -> Bool {
   claim result == extends(long, short)
 

@@ -1,4 +1,4 @@
-import ./helpers { tunes }
+import ./helpers { has_repeated_run, tunes }
 
 fn confusion_of(first: Str, second: Str) -> Confusion {
   Confusion { first: tunes(first), second: tunes(second) }
@@ -26,19 +26,6 @@ test "one name beginning with another isn't enough" {
   expect find(tunes("C CEC")) is none
 }
 
-// Chimes every list of names that has at most `max_notes` notes, and returns whether two agree.
-fn has_repeated_run(names: [Tune], max_notes: Int) -> Bool {
-  var runs: List<Tune> = [[]], seen = Set<Tune>()
-  while runs.pop() is some(run) {
-    if not seen.add(run) { return true }
-    for name in names {
-      if run.size + name.size <= max_notes { runs.push(run + name) }
-    }
-  }
-
-  false
-}
-
 type ShortName = Tune where 1 <= it.size <= 4
 
 test "it agrees with chiming every list" (drawn: [ShortName; 5], count: u8) {
@@ -55,6 +42,20 @@ test "it agrees with chiming every list" (drawn: [ShortName; 5], count: u8) {
   expect found.second.flat_map(name => name) == found.notes()
 }
 
+test "a short run is found, even where `find` shows a longer one" {
+  names = tunes("EG GGE ECEC GGG C G")
+  expect find(names)?.notes() == tunes("GGGG")[0]
+  expect exists_within(names, 3) and not exists_within(names, 2)
+}
+
+test "a search for short runs agrees with chiming every list" (drawn: [ShortName; 7], count: u8) {
+  var names = List<Tune>()
+  for name in drawn[..count % 8] { names.push_unique(name) }
+  for max_notes in 0..=7 {
+    expect exists_within(names, max_notes) == has_repeated_run(names, max_notes)
+  }
+}
+
 fn every_name_of(size: Int) -> List<Tune> {
   if size == 0 { return [[]] }
   every_name_of(size - 1).flat_map(name => Note.all.map(note => name + [note]))
@@ -67,4 +68,5 @@ test "the fullest rolls that a game allows" {
   names = [1, 2, 3, 4, 5].flat_map(size => every_name_of(size))
   expect names.size == 363
   expect find(names) == confusion_of("C C", "CC")
+  expect exists_within(names, 2) and not exists_within(names, 1)
 }
