@@ -29,7 +29,7 @@ claim every short: NameSize {
 }
 
 // A player who has left keeps their seat, and can still be fined, but has no turns and can't win.
-pub data Player { name: Text, score: Int = 0, is_present: Bool = true }
+pub data Player { name: Text, is_person: Bool = true, score: Int = 0, is_present: Bool = true }
 
 pub type Game {
   pub readonly players: List<Player>,
@@ -68,11 +68,17 @@ spec fn two_remain(players: [Player]) -> Bool {
   }
 }
 
-// A game ends after its fifth round, or as soon as no two of its players remain.
-pub fn Game.is_over(self) -> Bool {
-  claim result == (@rounds_played >= 5 or not two_remain(@players))
+spec fn person_remains(players: [Player]) -> Bool {
+  any player in players { player.is_present and player.is_person }
+}
 
-  @rounds_played >= round_count or @players.count(player => player.is_present) < min_players
+// A game ends after its fifth round, or as soon as no two of its players remain, or no person does.
+pub fn Game.is_over(self) -> Bool {
+  claim result == (@rounds_played >= 5 or not two_remain(@players) or not person_remains(@players))
+
+  @rounds_played >= round_count
+    or @players.count(player => player.is_present) < min_players
+    or not @players.any(player => player.is_present and player.is_person)
 }
 
 // Returns none for somebody who isn't playing, even if a player who has left had the same name.
@@ -104,25 +110,29 @@ pub table Refusal | reason: Str {
   only_founders   | "Nobody has registered a name yet, and the founders are never confusing."
 }
 
-// The seed decides the founders, the cards and who goes first.
-pub fn Game.new(names: [Text], seed: Int) -> Game {
+// The seed decides the founders, the cards and who goes first. `computers` says which of the names
+// aren't people.
+pub fn Game.new(names: [Text], seed: Int, computers: [Text] = []) -> Game {
   require names.size >= min_players
   claim not is_ambiguous(result.roll) and result.defender is none and result.rounds_played == 0
   claim result.players.map(player => player.name) == names
   claim every player in result.players { player.is_present and player.score == 0 }
+  claim every player in result.players { player.is_person == not computers.has(player.name) }
 
   var deck = random.new(seed)
-  players = names.map(name => Player { name })
+  players = names.map(name => Player { name, is_person: not computers.has(name) })
   hands = names.map(_ => refilled([], edit deck))
   roll = draw_founders(edit deck)
   turn = deck.below(names.size)
   Game { players, roll, turn, hands, deck }
 }
 
-// Nobody has come, gone or changed their name.
+// Nobody has come, gone or become somebody else.
 spec fn keeps_seats(before: [Player], after: [Player]) -> Bool {
   after.size == before.size and every seat, player in after {
-    player.name == before[seat].name and player.is_present == before[seat].is_present
+    player.name == before[seat].name
+      and player.is_person == before[seat].is_person
+      and player.is_present == before[seat].is_present
   }
 }
 
@@ -245,6 +255,7 @@ pub fn Game.leave(edit self, seat: Size) {
   // Only this player goes, the round goes on, and nobody else loses their turn.
   claim @players.size == (old @players).size and every other, player in @players {
     player.name == (old @players)[other].name
+      and player.is_person == (old @players)[other].is_person
       and player.is_present == ((old @players)[other].is_present and other != seat)
   }
 

@@ -127,6 +127,23 @@ test "the last player to stay wins, whatever the scores" {
   expect game.leaders().map(player => player.name) == ["cat"]
 }
 
+test "computer players don't play on without a person, and the best of them wins" {
+  var game = Game(["ann", "ruby", "bob", "opal"], 7, computers: ["ruby", "opal"])
+  for seat, score in [20, 3, 20, 5] { game.players[seat].score = score }
+  game.leave(0)
+  expect not game.is_over()
+  game.leave(2)
+  expect game.is_over()
+  expect game.leaders().map(player => player.name) == ["opal"]
+  expect game.register(game.turn, [game.hands[game.turn][0]]) fails :game_over
+}
+
+test "a computer player is dealt just what a person would be" (seed: Int) {
+  people = Game(["ann", "ruby"], seed)
+  mixed = Game(["ann", "ruby"], seed, computers: ["ruby"])
+  expect mixed.hands == people.hands and mixed.roll == people.roll and mixed.turn == people.turn
+}
+
 test "a game ends with its fifth round, and each loser opens the next" (seed: Int) {
   var game = Game(["ann", "bob", "cat"], seed)
   for _ in 0..5 {

@@ -303,7 +303,7 @@ fn State.start(edit self, edit tx: Tx, member: Member, now: MonotonicTime) {
   claim if succeeds { begins_turn(@clock_of(member.town), now) } else { identical(self, old self) }
 
   // The seed gives away every card, so unless the owner fixed it, there are too many to try.
-  claim before Game.new(_, seed) {
+  claim before Game.new(_, seed, _) {
     old @fixed_seed == seed or last Random.below(count) returned seed and count >= 1 << 62
   }
 

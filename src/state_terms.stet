@@ -27,12 +27,16 @@ spec fn State.keeps_other_towns(self, before: State, town: Text) -> Bool {
   }
 }
 
-// The player at this seat is out of the game, and it goes on with all the others if two remain.
+// The player at this seat is out of the game, and it goes on with all the others if a person and
+// another player remain.
 spec fn has_lost_only(after: Game?, before: Game, seat: Int) -> Bool {
   next = after
     else return before.is_over() or every i, first in before.players {
       every j, second in before.players {
-        i == j or i == seat or j == seat or not (first.is_present and second.is_present)
+        i == j
+          or i == seat
+          or j == seat
+          or not (first.is_person and first.is_present and second.is_present)
       }
     }
 
