@@ -1,4 +1,5 @@
 // Reads the lines that players type.
+import ./computer { Level }
 import ./tune { Tune }
 
 const default_town = "belfry"
@@ -7,11 +8,12 @@ const max_name_size = 16
 pub type Command = join(town: Text, name: Text) | act(Action) | help | quit | blank
 
 // What only a member of a town can do.
-pub type Action = start | register(Tune) | challenge | look
+pub type Action = invite(Text, Level) | dismiss(Text) | start | register(Tune) | challenge | look
 
 pub table Mistake | reason: Str {
   unknown         | "That isn't a command. For a list, type: help"
   bad_name        | "A player's or a town's name is 1 to {max_name_size} letters or digits."
+  bad_level       | "A level is easy, medium or hard."
   bad_notes       | "Write a name as one word, from the notes C, E and G: register CEG"
 }
 
@@ -22,6 +24,9 @@ pub fn parse(line: [u8]) -> Command fails Mistake {
     [] => :blank
     ["join", name] => :join(default_town, checked_name(name))
     ["join", name, town] => :join(checked_name(town), checked_name(name))
+    ["invite", name] => :act(:invite(checked_name(name), :easy))
+    ["invite", name, level] => :act(:invite(checked_name(name), checked_level(level)))
+    ["dismiss", name] => :act(:dismiss(checked_name(name)))
     ["start"] => :act(:start)
     ["register" | "r", word] => :act(:register(tune.parse(word) else fail Mistake.bad_notes))
     ["register" | "r", ..] => fail Mistake.bad_notes
@@ -40,6 +45,10 @@ fn checked_name(word: Str) -> Text fails Mistake {
   word
 }
 
+fn checked_level(word: Str) -> Level fails Mistake {
+  Level.from_name(word) else fail Mistake.bad_level
+}
+
 expect parse("  JOIN Ann  Harbor ") == :join("harbor", "ann")
 expect parse("join ann") == :join("belfry", "ann")
 expect parse("join abcdefghijklmnop") is :join(_, _)
@@ -47,6 +56,13 @@ expect parse("join abcdefghijklmnopq") fails :bad_name
 expect parse("join ann \u{1b}[2J") fails :bad_name
 expect parse("join") fails :unknown
 expect parse([0xff]) fails :unknown
+expect parse("invite Ruby") == :act(:invite("ruby", :easy))
+expect parse("invite ruby HARD") == :act(:invite("ruby", :hard))
+expect parse("invite ruby expert") fails :bad_level
+expect parse("invite ruby! expert") fails :bad_name
+expect parse("invite") fails :unknown
+expect parse("dismiss RUBY") == :act(:dismiss("ruby"))
+expect parse("dismiss ruby!") fails :bad_name
 expect parse("r Gc") == :act(:register([:g, :c]))
 expect parse("register C E") fails :bad_notes
 expect parse("register CD") fails :bad_notes

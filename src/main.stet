@@ -24,6 +24,8 @@ claim never uses Game.cards_of except [
 
 claim never uses Outboxes.tell except [
   State.admit,
+  State.invite,
+  State.dismiss,
   State.depart,
   State.give_up_seat,
   State.begin,

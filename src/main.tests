@@ -567,6 +567,67 @@ test "a client that never reads again is dropped a minute after the network fill
   })
 }
 
+// ann joins, and invites each of these.
+fn invite(guests: [Str]) {
+  _ = send("ann", "join ann\n")
+  for guest in guests {
+    expect send("ann", "invite {guest}\n").starts_with("ann invites ")
+  }
+}
+
+test "anybody may invite or dismiss a computer player, and the town is told" with scenarios {
+  with_server(() => {
+    expect send("ann", "invite ruby\n").ends_with("Sorry. First type: join NAME\n")
+    _ = send("ann", "join ann\n")
+    expect send("ann", "invite ruby\n") == "ann invites ruby (easy).\n"
+    expect send("bob", "join bob\n").contains("Here now: ann, ruby (easy), bob.\n")
+    news = "bob invites opal (hard).\nbob dismisses ruby.\n"
+    expect send("bob", "invite Opal HARD\ndismiss RUBY\n") == news
+    expect receive("ann") == "bob arrives.\n{news}"
+    expect send("ann", "look\n").starts_with("Here now: ann, bob, opal (hard).\n")
+  })
+}
+
+test "an invitation or a dismissal gets the first refusal that applies" with scenarios {
+  with_server(() => {
+    invite(["ruby", "opal", "jade", "onyx", "jet"])
+    before = send("ann", "look\n")
+    for (line, reason) in [
+      ("invite r-2 expert", "A player's or a town's name is 1 to 16 letters or digits."),
+      ("invite flint expert", "A level is easy, medium or hard."),
+      ("invite ruby", "Somebody in that town has that name."),
+      ("invite ann", "Somebody in that town has that name."),
+      ("invite flint", "This town is full."),
+      ("dismiss ann", "No computer player here has that name."),
+      ("dismiss flint", "No computer player here has that name."),
+    ] {
+      expect send("ann", "{line}\n") == "Sorry. {reason}\n"
+    }
+
+    expect send("ann", "look\n") == before
+    _ = send("ann", "start\n")
+    expect send("ann", "invite ruby expert\n") == "Sorry. A level is easy, medium or hard.\n"
+    for line in ["invite ruby", "invite flint", "dismiss ruby", "dismiss flint"] {
+      expect send("ann", "{line}\n") == "Sorry. A game is under way.\n"
+    }
+  })
+}
+
+test "computer players go with the last person, however they leave" with scenarios {
+  with_server(() => {
+    invite(["ruby"])
+    if each(true, false) { _ = send("ann", "start\n") }
+    match each("quit", "hang up", "say nothing") {
+      "quit" => _ = send("ann", "quit\n")
+      "hang up" => close("ann")
+      else => wait(10m)
+    }
+
+    wait(1s)
+    expect send("newcomer", "join ruby\n").contains("Welcome to belfry.\nHere now: ruby.\n")
+  })
+}
+
 // Takes a step on the server and in the model, and compares every byte that anybody is sent.
 fn take_step(edit model: Model, step: Step) {
   (person, input) = model.take_step(step) else return

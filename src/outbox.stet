@@ -2,13 +2,17 @@
 // and notices stay in order, and a slow client delays nobody else.
 import shared_state { Table, Tx, Visitor }
 import tasks
+import ./computer { Level }
 
 const max_size = 64 << 10  // A client that falls further behind than this is disconnected.
 const output_added = tasks.Notify.new()
 
-// Identifies a connection that has joined a town. A name is only unique within its town, and is
-// free again once its member is out, so `serial` tells apart the connections that have had it.
-pub data Member { town: Text, name: Text, serial: Int }
+// Identifies somebody in a town. A name is only unique within its town, and is free again once its
+// member is out, so `serial` tells apart those who have had it. A computer player has a level, and
+// no connection or outbox.
+pub data Member { town: Text, name: Text, serial: Int, level: Level? = none }
+
+pub fn Member.is_person(self) -> Bool { @level is none }
 
 // Wakes the member's task when their outbox has something new.
 pub fn Member.bell(self) -> tasks.Notify { output_added.derive(@serial) }

@@ -4,6 +4,7 @@ part state_terms, privacy, proofs/privacy
 
 import shared_state { SharedState, Table, Tx, Visitor }
 import ./command { Action }
+import ./computer { Level }
 import ./confusion { are_confused, is_ambiguous }
 import ./game { Game }
 import ./notation { shows_confusion }
@@ -16,14 +17,23 @@ const max_members = 6
 
 pub shared port Shared = SharedState<State>
 
-// A town exists for as long as it has members, so the listener's limit on connections bounds these.
-// Members who arrive during a game watch it, and play in the next.
+// A town exists for as long as it has a person, so the listener's limit on connections bounds
+// these. Members are in order of arrival. Those who arrive during a game watch it, and play in the
+// next.
 type Town { members: List<Member> = [], game: Game? = none, clock: TurnClock? = none }
   claim @members.all_distinct(member => member.name)
   // No game is ever without a time limit.
   claim (@game is none) == (@clock is none)
 
 fn Town.names(self) -> List<Text> { @members.map(member => member.name) }
+
+fn Town.people(self) -> List<Member> { @members.filter(member => member.is_person()) }
+
+fn Town.computers(self) -> List<Member> { @members.filter(member => not member.is_person()) }
+
+fn Town.has_name(self, name: Str) -> Bool { @members.any(member => member.name == name) }
+
+fn Town.is_full(self) -> Bool { @members.size >= max_members }
 
 // Returns whoever has the turn, or none between games.
 fn Town.mover(self) -> Member? {
@@ -56,6 +66,8 @@ pub fn new(fixed_seed: Int?) -> SharedState<State> {
 pub table TownRefusal | reason: Str {
   name_taken          | "Somebody in that town has that name."
   town_full           | "That town is full. Try another: join NAME TOWN"
+  no_room             | "This town is full."
+  no_such_computer    | "No computer player here has that name."
   too_few             | "A game needs at least {game.min_players} players."
   under_way           | "A game is under way."
   no_game             | "No game is under way. To begin one, type: start"
@@ -75,9 +87,9 @@ pub fn State.join(edit self, edit tx: Tx, town: Str, name: Str) -> Member {
 }
 
 fn State.admit(edit self, edit tx: Tx, town: Str, name: Str) -> Member {
-  members = @towns.get_or_insert(town, Town {}).members
-  if members.any(other => other.name == name) { fail TownRefusal.name_taken }
-  if members.size >= max_members { fail TownRefusal.town_full }
+  found = @towns.get_or_insert(town, Town {})
+  if found.has_name(name) { fail TownRefusal.name_taken }
+  if found.is_full() { fail TownRefusal.town_full }
 
   member = Member { town, name, serial: @next_serial }
   @next_serial += 1
@@ -186,7 +198,7 @@ fn State.remove(edit self, edit tx: Tx, member: Member, how: Departure, now: Mon
   claim @keeps_other_towns(old self, member.town)
   claim (old @towns).get(member.town) is some(town) and match @towns.get(member.town) {
     some(after) => after.members == town.members.filter(other => other != member)
-    none => town.members.filter(other => other != member).is_empty()
+    none => is_last_person(town, member)
   }
 
   claim if (old @towns).get(member.town) is some(town) and @towns.get(member.town) is some(after) {
@@ -210,23 +222,22 @@ fn State.depart(edit self, edit tx: Tx, member: Member, how: Departure) {
   claim @keeps_other_towns(old self, member.town)
   claim (old @towns).get(member.town) is some(town) and match @towns.get(member.town) {
     some(after) => after.members == town.members.filter(other => other != member)
-      and after.members.size > 0
+      and not is_last_person(town, member)
       and identical(after.game, town.game)
       and after.clock == town.clock
       and wording.departure(member.name, how) returns _
       and has_told_only(
         @outboxes,
         old @outboxes,
-        after.members,
+        after.people(),
         wording.departure(member.name, how),
       )
-    none => town.members.filter(other => other != member).is_empty()
-      and identical(@outboxes, old @outboxes)
+    none => is_last_person(town, member) and identical(@outboxes, old @outboxes)
   }
 
   edit town = @towns.at_to_edit(member.town)
   town.members.retain(other => other != member)
-  if town.members.is_empty() { return @towns.remove(member.town) }
+  if town.people().is_empty() { return @towns.remove(member.town) }
 
   @announce(edit tx, member.town, wording.departure(member.name, how))
 }
@@ -274,7 +285,7 @@ pub fn State.act(edit self, edit tx: Tx, member: Member, action: Action, now: Mo
 
   // Only a start or a move that's accepted begins a turn, and it has all of its time.
   claim every town: Text {
-    if succeeds and action is not :look and town == member.town {
+    if succeeds and (action is :start | :register(_) | :challenge) and town == member.town {
       begins_turn(@clock_of(town), now)
     } else {
       @clock_of(town) == (old self).clock_of(town)
@@ -291,11 +302,34 @@ pub fn State.act(edit self, edit tx: Tx, member: Member, action: Action, now: Mo
   }
 
   match action {
+    :invite(name, level) => @invite(edit tx, member, name, level)
+    :dismiss(name) => @dismiss(edit tx, member, name)
     :start => @start(edit tx, member, now)
     :register(name) => @register(edit tx, member, name, now)
     :challenge => @challenge(edit tx, member, now)
     :look => @look(edit tx, member)
   }
+}
+
+fn State.invite(edit self, edit tx: Tx, host: Member, name: Text, level: Level) {
+  edit town = @towns.at_to_edit(host.town)
+  if town.game is not none { fail TownRefusal.under_way }
+  if town.has_name(name) { fail TownRefusal.name_taken }
+  if town.is_full() { fail TownRefusal.no_room }
+
+  town.members.push(Member { town: host.town, name, serial: @next_serial, level })
+  @next_serial += 1
+  @announce(edit tx, host.town, "{host.name} invites {wording.introduction(name, level)}.")
+}
+
+fn State.dismiss(edit self, edit tx: Tx, host: Member, name: Text) {
+  edit town = @towns.at_to_edit(host.town)
+  if town.game is not none { fail TownRefusal.under_way }
+  at = town.members.find_where(member => member.name == name and not member.is_person())
+    else fail TownRefusal.no_such_computer
+
+  _ = town.members.remove(at)
+  @announce(edit tx, host.town, "{host.name} dismisses {name}.")
 }
 
 fn State.start(edit self, edit tx: Tx, member: Member, now: MonotonicTime) {
@@ -311,7 +345,8 @@ fn State.start(edit self, edit tx: Tx, member: Member, now: MonotonicTime) {
   if town.game is not none { fail TownRefusal.under_way }
   if town.members.size < game.min_players { fail TownRefusal.too_few }
 
-  started = Game(town.names(), @fixed_seed else Random.below(Int.max_value()))
+  seed = @fixed_seed else Random.below(Int.max_value())
+  started = Game(town.names(), seed, computers: town.computers().map(guest => guest.name))
   @begin(edit tx, member, started, now)
 }
 
@@ -347,28 +382,30 @@ fn State.challenge(edit self, edit tx: Tx, member: Member, now: MonotonicTime) {
 
 fn State.look(edit self, edit tx: Tx, member: Member) {
   town = @towns.at(member.town)
-  @outboxes.tell(edit tx, member, "Here now: {town.names().join(", ")}.")
+  names = town.members.map(other => wording.introduction(other.name, other.level))
+  @outboxes.tell(edit tx, member, "Here now: {names.join(", ")}.")
   @outboxes.tell(edit tx, member, match town.game {
     some(current) => "{wording.round_heading(current)}\n{wording.situation(current, member.name)}"
     none => "When everyone is here, type: start"
   })
 }
 
-// After a game has changed, this tells each member what comes next. If it's over, it's put away.
+// After a game has changed, this tells each person what comes next. If it's over, it's put away.
 fn State.move_on(edit self, edit tx: Tx, town_name: Str) {
   claim @outboxes.keeps(old @outboxes)
   claim @keeps_other_towns(old self, town_name)
   claim (old @towns).get(town_name) is some(town)
     and town.game is some(current)
-    and has_briefed(@outboxes, old @outboxes, town.members, current)
+    and has_briefed(@outboxes, old @outboxes, town.people(), current)
     and @towns.get(town_name) is some(after)
     and after.members == town.members
     and if current.is_over() { after.game is none } else { identical(after, town) }
 
   town = @towns.at(town_name)
   current = town.game else panic("the game that changed is gone")
-  for at, member in town.members {
-    invariant has_briefed(@outboxes, old @outboxes, town.members[..at], current)
+  people = town.people()
+  for at, member in people {
+    invariant has_briefed(@outboxes, old @outboxes, people[..at], current)
 
     @outboxes.tell(edit tx, member, wording.what_follows(current, member.name))
   }
@@ -378,14 +415,14 @@ fn State.move_on(edit self, edit tx: Tx, town_name: Str) {
 
 fn State.announce(edit self, edit tx: Tx, town: Str, lines: Str) {
   claim @outboxes.keeps(old @outboxes) and identical(@towns, old @towns)
-  claim @towns.get(town) is some(found) and has_reached(@outboxes, found.members, lines)
+  claim @towns.get(town) is some(found) and has_reached(@outboxes, found.people(), lines)
   claim @towns.get(town) is some(found)
-    and has_told_only(@outboxes, old @outboxes, found.members, lines)
+    and has_told_only(@outboxes, old @outboxes, found.people(), lines)
 
-  members = @towns.at(town).members
-  for at, member in members {
-    invariant @outboxes.keeps(old @outboxes) and has_reached(@outboxes, members[..at], lines)
-    invariant has_told_only(@outboxes, old @outboxes, members[..at], lines)
+  people = @towns.at(town).people()
+  for at, member in people {
+    invariant @outboxes.keeps(old @outboxes) and has_reached(@outboxes, people[..at], lines)
+    invariant has_told_only(@outboxes, old @outboxes, people[..at], lines)
 
     @outboxes.tell(edit tx, member, lines)
   }

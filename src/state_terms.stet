@@ -45,11 +45,16 @@ spec fn has_lost_only(after: Game?, before: Game, seat: Int) -> Bool {
   }
 }
 
-// The player who had the turn is out of the town and its game, and nobody else is.
+spec fn is_last_person(town: Town, member: Member) -> Bool {
+  every other in town.members { other == member or other.level is not none }
+}
+
+// The player who had the turn is out of the town and its game, and nobody else is, unless they were
+// its last person.
 spec fn has_lost_only_mover(after: Town?, before: Town) -> Bool {
   current = before.game else return false
   name = current.players[current.turn].name
-  town = after else return every member in before.members { member.name == name }
+  town = after else return every member in before.people() { member.name == name }
   has_lost_only(town.game, current, current.turn) and every member: Member {
     town.members.has(member) == (before.members.has(member) and member.name != name)
   }
@@ -90,10 +95,11 @@ spec fn has_reached(outboxes: Outboxes, members: [Member], lines: [u8]) -> Bool 
   every member in members { outboxes.holds(member, lines) }
 }
 
-// Everyone in the town, whether playing or watching, has been sent the right ruling on its roll.
+// Every person in the town, whether playing or watching, has been sent the right ruling on its
+// roll.
 spec fn has_ruled(outboxes: Outboxes, town: Town) -> Bool {
   town.game is some(current) and any news: Text {
-    is_right_ruling(news, current.roll) and has_reached(outboxes, town.members, news)
+    is_right_ruling(news, current.roll) and has_reached(outboxes, town.people(), news)
   }
 }
 

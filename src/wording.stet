@@ -1,6 +1,7 @@
 // Puts a game into words for its players.
 part proofs/wording
 
+import ./computer { Level }
 import ./confusion { Confusion }
 import ./game { Game, Verdict, fine, hand_size, points_for, round_count }
 import ./notation { shows_confusion, written_confusion, written_list, written_name }
@@ -52,6 +53,11 @@ pub fn situation(game: Game, viewer: Str) -> Text {
 
   if seat != game.turn { return "{text}Waiting for {game.players[game.turn].name}." }
   "{text}Your turn: register NOTES{if game.defender is none { "" } else { ", or challenge" }}."
+}
+
+// Only the list of members and an invitation give a computer player's level.
+pub fn introduction(name: Str, level: Level?) -> Text {
+  if level is some(known) { "{name} ({known.name})" } else { name }
 }
 
 pub fn game_start(starter: Str) -> Text { "{starter} starts a game." }
