@@ -628,6 +628,138 @@ test "computer players go with the last person, however they leave" with scenari
   })
 }
 
+// The moves that are announced in some text, as in "ruby registers C" or "ruby challenges ann!".
+fn moves_in(heard: Str) -> List<Text> {
+  heard.lines()
+    .filter(line => line.contains(" registers ") or line.contains(" challenges "))
+    .map(line => "{line.cut_text(" for ").0}")
+}
+
+test "an easy player misses a run of four notes, and is fined as a person would be" with scenarios {
+  with_server(() => {
+    invite(["ruby"])
+    _ = send("ann", "start\n")
+    expect send("ann", "register G\n") == """
+
+      ann registers G for 8 points.
+      Roll: G EG GGE ECEC
+      Your cards: C C G G G
+      Waiting for ruby.
+
+      ruby registers C for 8 points.
+      Roll: C G EG GGE ECEC
+      Your cards: C C G G G
+      Your turn: register NOTES, or challenge.
+
+      """
+    heard = send("ann", "challenge\n")
+    expect heard.contains(
+      "ruby is fined 10 points.\n\n== Round 2 of 5 ==\nScores: ann 8, ruby -2\n"
+    )
+    expect moves_in(heard) == ["ann challenges ruby!", "ruby registers E"]
+  })
+}
+
+test "a hard player pounces, and bluffs when it has no safe name" with scenarios {
+  with_server(() => {
+    invite(["ruby hard"])
+    heard = send("ann", "start\nregister G\n")
+    expect moves_in(heard) == ["ann registers G", "ruby challenges ann!"]
+    expect heard.contains("ann is fined 10 points.\n")
+    expect moves_in(send("ann", "register C\n")) == ["ann registers C", "ruby registers GE"]
+    expect moves_in(send("ann", "register GG\n")) == ["ann registers GG", "ruby registers G"]
+
+    ruling = send("ann", "challenge\n")
+    expect ruling.contains("== Round 3 of 5 ==\nScores: ann 11, ruby 3\n")
+    expect moves_in(ruling) == ["ann challenges ruby!", "ruby registers C"]
+  })
+}
+
+test "a run of six notes gets past a medium player, but not a hard one" with scenarios {
+  with_server(() => {
+    (level, answer, scores) = each(
+      ("medium", "ruby registers CCE", "ann 10, ruby 11"),
+      ("hard", "ruby challenges ann!", "ann 0, ruby 8"),
+    )
+    invite(["ruby {level}"])
+    expect moves_in(send("ann", "start\nregister GG\n")) == ["ann registers GG", "ruby registers C"]
+    expect moves_in(send("ann", "register GE\n")) == ["ann registers GE", answer]
+    expect send("ann", "look\n").contains("Scores: {scores}\n")
+  })
+}
+
+test "a computer player's challenge gets the usual ruling, whatever run it heard" with scenarios {
+  with_server(() => {
+    invite(["ruby easy"])
+    opening = send("ann", "start\nregister GGG\n")
+    expect moves_in(opening) == ["ann registers GGG", "ruby registers C"]
+
+    heard = send("ann", "register G\n")
+    expect heard.contains("ruby challenges ann!\nThe challenge succeeds. The run GGGG can be read")
+    expect heard.contains("Scores: ann 1, ruby 8\n")
+  })
+}
+
+test "computer players open a game, and play each other until it's a person's turn" with scenarios {
+  with_server(() => {
+    invite(["ruby", "opal hard"])
+    expect moves_in(send("ann", "start\n")) == ["opal registers E"]
+
+    heard = send("ann", "register G\n")
+    expect moves_in(heard) == [
+      "ann registers G",
+      "ruby registers GC",
+      "opal challenges ruby!",
+      "ruby registers C",
+      "opal registers CG",
+    ]
+    expect heard.contains("Scores: ann 8, ruby -5, opal 8\n")
+    expect heard.contains("opal registers CG for 5 points.\nRoll: C CG EC CGG GEEG\n")
+    expect heard.ends_with("Your turn: register NOTES, or challenge.\n")
+  })
+}
+
+test "a computer player moves when a person goes out, and the next has five minutes"
+    with scenarios {
+  with_server(() => {
+    invite(["ruby hard"])
+    _ = send("cat", "join cat\n")
+    _ = send("ann", "start\n")
+    ended = move("cat", "register G") + 5m
+    (heard, news) = if each(true, false) {
+      (hear_at("cat", ended), "ann ran out of time.\n")
+    } else {
+      wait_until(ended - 10ms)
+      close("ann")
+      (receive("cat"), "ann leaves.\n")
+    }
+
+    expect heard.starts_with(news) and moves_in(heard) == ["ruby registers E"]
+    expect_to_run_out("cat", ended)
+  })
+}
+
+test "a game ends when its last person goes, even if somebody is watching" with scenarios {
+  with_server(() => {
+    invite(["ruby", "opal hard"])
+    _ = send("ann", "start\n")
+    _ = send("dan", "join dan\n")
+    expect send("dan", "invite jet\ndismiss ruby\n") == "Sorry. A game is under way.\n".repeat(2)
+    _ = send("ann", "quit\n")
+    expect receive("dan") == """
+      ann leaves.
+
+      == Game over ==
+      Scores: ann 0 (left), ruby 0, opal 8
+      opal wins! To play again, type: start
+
+      """
+    expect send("dan", "look\n").starts_with("Here now: ruby (easy), opal (hard), dan.\n")
+    _ = send("dan", "quit\n")
+    expect send("newcomer", "join ruby\n").contains("Welcome to belfry.\nHere now: ruby.\n")
+  })
+}
+
 // Takes a step on the server and in the model, and compares every byte that anybody is sent.
 fn take_step(edit model: Model, step: Step) {
   (person, input) = model.take_step(step) else return

@@ -4,7 +4,7 @@ part state_terms, privacy, proofs/privacy
 
 import shared_state { SharedState, Table, Tx, Visitor }
 import ./command { Action }
-import ./computer { Level }
+import ./computer { Level, Move }
 import ./confusion { are_confused, is_ambiguous }
 import ./game { Game }
 import ./notation { shows_confusion }
@@ -102,8 +102,9 @@ fn State.admit(edit self, edit tx: Tx, town: Str, name: Str) -> Member {
 
 // Call this when a member's connection ends. One who has run out of time only leaves an outbox.
 pub fn State.leave(edit self, edit tx: Tx, member: Member, now: MonotonicTime) {
-  @check_clock(edit tx, member.town, now)  // The timekeeper may be a moment behind.
+  @keep_time(edit tx, member.town, now)  // The timekeeper may be a moment behind.
   @quit(edit tx, member, now)
+  @play_computers(edit tx, member.town, now)
 }
 
 fn State.quit(edit self, edit tx: Tx, member: Member, now: MonotonicTime) {
@@ -126,9 +127,15 @@ fn State.quit(edit self, edit tx: Tx, member: Member, now: MonotonicTime) {
   }
 }
 
+// Call this when a town is due. If its turn is over, the next may be a computer player's.
+pub fn State.keep_time(edit self, edit tx: Tx, town: Str, now: MonotonicTime) {
+  @check_clock(edit tx, town, now)
+  @play_computers(edit tx, town, now)
+}
+
 // Warns a player who has a minute left, and takes one whose time is up out of the town. Their
 // outbox stays until their connection ends, so they're still sent what they have yet to read.
-pub fn State.check_clock(edit self, edit tx: Tx, town_name: Str, now: MonotonicTime) {
+fn State.check_clock(edit self, edit tx: Tx, town_name: Str, now: MonotonicTime) {
   // After five minutes the player on turn goes, and nobody else. Until then the turn goes on.
   claim if (old @towns).get(town_name) is some(town) {
     if town.clock is some(clock) and now - clock.began >= 5m {
@@ -302,13 +309,39 @@ pub fn State.act(edit self, edit tx: Tx, member: Member, action: Action, now: Mo
   }
 
   match action {
-    :invite(name, level) => @invite(edit tx, member, name, level)
-    :dismiss(name) => @dismiss(edit tx, member, name)
+    :invite(name, level) => return @invite(edit tx, member, name, level)
+    :dismiss(name) => return @dismiss(edit tx, member, name)
+    :look => return @look(edit tx, member)
     :start => @start(edit tx, member, now)
     :register(name) => @register(edit tx, member, name, now)
     :challenge => @challenge(edit tx, member, now)
-    :look => @look(edit tx, member)
   }
+
+  @play_computers(edit tx, member.town, now)
+}
+
+// Makes moves for computer players until it's a person's turn, or the game is over. Each change
+// that can pass the turn ends with this, so nobody ever waits for them. It's soon done: a round
+// comes to a person within five moves, unless a challenge ends it first.
+fn State.play_computers(edit self, edit tx: Tx, town: Str, now: MonotonicTime) {
+  while @computer_move(town) is some((mover, move)) {
+    match move {
+      :register(name) => @register(edit tx, mover, name, now) catch _ {
+        panic("a name was refused")
+      }
+      :challenge => @challenge(edit tx, mover, now) catch _ { panic("a challenge was refused") }
+    }
+  }
+}
+
+// Returns the computer player whose turn it is, if there is one, and the move that it chooses.
+fn State.computer_move(self, town_name: Str) -> (Member, Move)? {
+  town = try @towns.get(town_name)
+  current = try town.game
+  mover = try town.mover()
+  level = try mover.level
+  cards = current.cards_of(mover.name) else panic("the player on turn has no cards")
+  (mover, computer.choose(level, current.roll, cards))
 }
 
 fn State.invite(edit self, edit tx: Tx, host: Member, name: Text, level: Level) {

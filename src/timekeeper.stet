@@ -24,5 +24,5 @@ pub fn keep_time() {
 }
 
 fn check_clock(town: Str) {
-  shared_state.change(Shared, (state, tx) => state.check_clock(edit tx, town, Clock.monotonic()))
+  shared_state.change(Shared, (state, tx) => state.keep_time(edit tx, town, Clock.monotonic()))
 }
