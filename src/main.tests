@@ -628,6 +628,51 @@ test "computer players go with the last person, however they leave" with scenari
   })
 }
 
+test "a person who joins a full town replaces its latest computer player" with scenarios {
+  with_server(() => {
+    invite(["ruby", "opal", "jade", "onyx", "jet"])
+    expect send("bob", "join jet\n").ends_with("Sorry. Somebody in that town has that name.\n")
+    expect send("ann", "look\n").starts_with(
+      "Here now: ann, ruby (easy), opal (easy), jade (easy), onyx (easy), jet (easy).\n"
+    )
+
+    expect send("bob", "join bob\n").starts_with("Welcome to belfry.\n")
+    expect receive("ann") == "jet leaves.\nbob arrives.\n"
+    expect send("bob", "dismiss RUBY\n") == "bob dismisses ruby.\n"
+    expect receive("ann") == "bob dismisses ruby.\n"
+    expect send("bob", "look\n")
+      .starts_with("Here now: ann, opal (easy), jade (easy), onyx (easy), bob.\n")
+
+    _ = send("cat", "join cat\n")
+    _ = send("dan", "join dan\n")
+    expect receive("ann") == "cat arrives.\nonyx leaves.\ndan arrives.\n"
+  })
+}
+
+test "during a game, a full town keeps its computer players" with scenarios {
+  with_server(() => {
+    invite(["ruby", "opal", "jade", "onyx", "jet"])
+    _ = send("ann", "start\n")
+    expect send("bob", "join bob\n")
+      .ends_with("Sorry. That town is full. Try another: join NAME TOWN\n")
+    expect receive("ann") == ""
+  })
+}
+
+test "when people join and invite at once, the people get the seats" with scenarios {
+  with_server(() => {
+    invite(["ruby", "opal", "jade"])
+    replies =
+      simulate(only: [], () => tasks.map_index(6, i => send("p{i}", "join p{i}\ninvite c{i}\n")))
+    expect replies.count(reply => reply.contains("Welcome")) == 5
+    expect replies.count(reply => reply.contains("That town is full.")) == 1
+
+    _ = receive("ann")
+    (members, _) = send("ann", "look\n").cut('\n')
+    expect members.count(", p") == 5 and not members.contains("(easy)")
+  })
+}
+
 // The moves that are announced in some text, as in "ruby registers C" or "ruby challenges ann!".
 fn moves_in(heard: Str) -> List<Text> {
   heard.lines()

@@ -35,6 +35,13 @@ fn Town.has_name(self, name: Str) -> Bool { @members.any(member => member.name =
 
 fn Town.is_full(self) -> Bool { @members.size >= max_members }
 
+// Returns the computer player who has to go if a person is to join by this name. Nobody goes for a
+// person who will be refused.
+fn Town.displaced_by(self, name: Str) -> Member? {
+  if not @is_full() or @game is not none or @has_name(name) { return none }
+  @members.last_where(member => not member.is_person())
+}
+
 // Returns whoever has the turn, or none between games.
 fn Town.mover(self) -> Member? {
   current = try @game
@@ -81,6 +88,7 @@ pub fn State.join(edit self, edit tx: Tx, town: Str, name: Str) -> Member {
   // An arrival neither gives nor takes any time.
   claim every other: Text { @clock_of(other) == (old self).clock_of(other) }
 
+  if @towns.get(town)?.displaced_by(name) is some(guest) { @depart(edit tx, guest, :quit) }
   member = @admit(edit tx, town, name)
   @look(edit tx, member)
   member
