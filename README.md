@@ -1,8 +1,8 @@
 # Names Made of Chimes
 
-A naming game for two to six players, served over TCP. Crystal citizens have names made of the notes
-C, E and G, and the town's roll is chimed with no pauses. Add short names to the roll, and pounce
-when one run of notes could mean two different lists of citizens.
+A naming game for two to six players, served over TCP. All but one may be the computer. Crystal
+citizens have names made of the notes C, E and G, and the town's roll is chimed with no pauses. Add
+short names to the roll, and pounce when one run of notes could mean two different lists of citizens.
 
 ## Running it
 
@@ -19,6 +19,8 @@ anyone can see them all by playing against themselves in another town.
 | Type | To |
 |-|-|
 | `join NAME [TOWN]` | enter a town. Each has its own game, and the default is belfry |
+| `invite NAME [LEVEL]` | add a computer player between games: `easy` (the default), `medium` or `hard` |
+| `dismiss NAME` | send a computer player away between games |
 | `start` | begin a game with everyone in your town |
 | `register NOTES`, `r NOTES` | add a name to the roll |
 | `challenge` | claim that the roll can be read in two ways |
@@ -35,7 +37,8 @@ A round starts with three founders on the roll, who can't be confused. On your t
   using any name as often as you like. The loser is fined 10 points, and opens the next round.
 
 A turn lasts five minutes at most, and you're warned when one is left. A player who runs out of time
-is disconnected, and is out of the game as if they had quit.
+is disconnected, and is out of the game as if they had quit. Only a client that's too slow to read
+can be dropped sooner.
 
 The best score after five rounds wins. With `--seed 7`, if ann and then bob join and start, and ann
 types `register G`, bob can type `challenge`:
@@ -52,6 +55,24 @@ types `register G`, bob can type `challenge`:
     ann is fined 10 points.
 
 Had she registered GG, he would have lost, even though GGE begins with it.
+
+## Playing the computer
+
+A computer player is one of a town's six members, and stays from game to game. Its level says what it
+can hear:
+
+| Level | It hears a confusion when this can be read in two ways |
+|-|-|
+| `easy` | some run of at most 3 notes |
+| `medium` | some run of at most 5 notes |
+| `hard` | any run at all |
+
+It moves at once. If it hears a confusion in the roll, it challenges. Otherwise it registers the
+shortest name after which it would hear none, and if it has no such name, it bluffs with its shortest.
+Among names of one length, it takes the first in alphabetical order.
+
+People come first. One who joins a full town between games replaces its latest computer player. A game
+ends when no person is still playing in it, and computer players leave with a town's last person.
 
 ## What's proved, and what's tested
 

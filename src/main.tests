@@ -45,6 +45,8 @@ test "help gives the rules, before and after joining" with scenarios {
     rules = send("ann", "help\n")
     expect rules.contains("1 to 5 notes score 8, 5, 3, 2, 1 points.")
     expect rules.contains("A turn lasts 5 minutes at most.")
+    expect rules.contains("invite NAME [LEVEL]") and rules.contains("dismiss NAME")
+    expect rules.contains("easy (the default), medium or hard")
     expect rules.lines().all(line => line.size <= 80)
     _ = send("ann", "join ann\n")
     expect send("ann", "help\n") == rules
@@ -573,6 +575,17 @@ fn invite(guests: [Str]) {
   for guest in guests {
     expect send("ann", "invite {guest}\n").starts_with("ann invites ")
   }
+}
+
+test "a town's only member is told how to play the computer" with scenarios {
+  with_server(() => {
+    prompt = "When everyone is here, type: start\n"
+    alone = "Here now: ann.\n{prompt}To play the computer, type: invite NAME\n"
+    expect send("ann", "join ann\n").ends_with(alone)
+    _ = send("ann", "invite ruby\n")
+    expect send("ann", "look\n") == "Here now: ann, ruby (easy).\n{prompt}"
+    expect send("ann", "dismiss ruby\nlook\n") == "ann dismisses ruby.\n{alone}"
+  })
 }
 
 test "anybody may invite or dismiss a computer player, and the town is told" with scenarios {

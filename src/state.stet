@@ -427,7 +427,7 @@ fn State.look(edit self, edit tx: Tx, member: Member) {
   @outboxes.tell(edit tx, member, "Here now: {names.join(", ")}.")
   @outboxes.tell(edit tx, member, match town.game {
     some(current) => "{wording.round_heading(current)}\n{wording.situation(current, member.name)}"
-    none => "When everyone is here, type: start"
+    none => wording.between_games(town.members.size)
   })
 }
 

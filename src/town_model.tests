@@ -127,6 +127,7 @@ fn Model.look(edit self, person: Person) -> Text {
     none => "When everyone is here, type: start"
   })
 
+  if @members.size == 1 { @tell(person, "To play the computer, type: invite NAME") }
   "look"
 }
 

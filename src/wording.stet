@@ -30,13 +30,19 @@ pub fn help() -> Text {
 
     A turn lasts {turn_minutes} minutes at most. If you haven't moved by then, you're out.
 
-      join NAME [TOWN]   enter a town, where your friends can find you
-      start              begin a game with everyone in your town
-      register NOTES     add a name to the roll, as in: register CEG, or: r ceg
-      challenge          claim that the roll can be read in two ways
-      look               see the scores, the roll and your cards
-      help               see this again
-      quit               leave
+    A computer player challenges when it hears a run that can be read in two ways.
+    Its level is easy (the default), medium or hard. An easy one hears runs of up
+    to 3 notes, a medium one up to 5, and a hard one misses nothing.
+
+      join NAME [TOWN]     enter a town, where your friends can find you
+      invite NAME [LEVEL]  add a computer player to your town, between games
+      dismiss NAME         send a computer player away, between games
+      start                begin a game with everyone in your town
+      register NOTES       add a name to the roll: register CEG, or just: r ceg
+      challenge            claim that the roll can be read in two ways
+      look                 see the scores, the roll and your cards
+      help                 see this again
+      quit                 leave
     """
 }
 
@@ -58,6 +64,11 @@ pub fn situation(game: Game, viewer: Str) -> Text {
 // Only the list of members and an invitation give a computer player's level.
 pub fn introduction(name: Str, level: Level?) -> Text {
   if level is some(known) { "{name} ({known.name})" } else { name }
+}
+
+pub fn between_games(member_count: Int) -> Text {
+  hint = if member_count == 1 { "\nTo play the computer, type: invite NAME" } else { "" }
+  "When everyone is here, type: start{hint}"
 }
 
 pub fn game_start(starter: Str) -> Text { "{starter} starts a game." }
