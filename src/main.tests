@@ -1,7 +1,8 @@
 // These tests run the real main on a simulated network and clock.
 import tasks
 import server/scenarios { checkpoint, close, send_sigterm, wait, write_bytes, write_bytes_until }
-import ./town_model { Model, Person, Step }
+import ./computer { Level }
+import ./town_model { Guest, Model, Person, Step }
 
 fn with_server(scenario: fn()) {
   scenarios.run(main, settings: ["--listen", "127.0.0.1:8090", "--seed", "7"], scenario)
@@ -822,7 +823,7 @@ test "a game ends when its last person goes, even if somebody is watching" with 
 fn take_step(edit model: Model, step: Step) {
   (person, input) = model.take_step(step) else return
   expect send(person.name, input) == model.hears(person)
-  if input == "quit\n" { close(person.name) }
+  if input.ends_with("quit\n") { close(person.name) }
   check_others(edit model, person)
 }
 
@@ -841,6 +842,25 @@ fn start_modeled_game(edit model: Model) -> MonotonicTime {
   began
 }
 
+// A computer player's level, and whether a person arrives after it.
+type Guests = List<(Level, Bool)> where 1 <= it.size <= 5
+
+fn gather(edit model: Model, guests: Guests) {
+  take_step(edit model, :join(:ann))
+  for i, (level, is_followed) in guests {
+    take_step(edit model, :invite(:ann, Guest.all[i], level))
+    if is_followed { take_step(edit model, :join(Person.all[1 + i % 3])) }
+  }
+}
+
+// Few generated steps would reach the later rounds.
+fn finish_game(edit model: Model) {
+  while model.game is not none {
+    take_step(edit model, :spend(0, 1))
+    take_step(edit model, :pounce)
+  }
+}
+
 type Steps = List<Step> where it.size <= 60
 
 test "a town is told just what a plain model says" (seed: u16, steps: Steps) with scenarios {
@@ -849,11 +869,24 @@ test "a town is told just what a plain model says" (seed: u16, steps: Steps) wit
     var model = Model(seed)
     _ = start_modeled_game(edit model)
     for step in steps { take_step(edit model, step) }
+    finish_game(edit model)
+  })
+}
 
-    // Few generated steps would reach the later rounds.
-    while model.game is not none {
-      take_step(edit model, :spend(0, 1))
-      take_step(edit model, :pounce)
+type FewSteps = List<Step> where it.size <= 20
+
+test "so is a town with computer players, from one game to the next" (
+  seed: u16,
+  guests: Guests,
+  games: [(FewSteps, FewSteps); 2],
+) with scenarios {
+  set_time_limit(120s)
+  scenarios.run(main, settings: ["--listen", "127.0.0.1:8090", "--seed", "{seed}"], () => {
+    var model = Model(seed)
+    gather(edit model, guests)
+    for (before, during) in games {
+      for step in before + [:join(:ann), :start(:ann)] + during { take_step(edit model, step) }
+      finish_game(edit model)
     }
   })
 }
@@ -883,21 +916,37 @@ fn pass_time(edit model: Model, edit began: MonotonicTime, until: MonotonicTime)
   }
 }
 
+fn play_slowly(edit model: Model, take began: MonotonicTime, steps: SlowSteps) {
+  for (pause, step) in steps {
+    pass_time(edit model, edit began, Clock.monotonic() + 30s * pause)
+    now = Clock.monotonic()
+    turns_before = model.turns_begun
+    take_step(edit model, step)
+    if model.turns_begun != turns_before { began = now }
+  }
+
+  pass_time(edit model, edit began, Clock.monotonic() + 1h)
+}
+
 test "a turn with no move lasts exactly five minutes, whatever anybody does" (steps: SlowSteps)
     with scenarios {
   set_time_limit(120s)
   with_server(() => {
     var model = Model(7)
-    var began = start_modeled_game(edit model)
-    for (pause, step) in steps {
-      pass_time(edit model, edit began, Clock.monotonic() + 30s * pause)
-      now = Clock.monotonic()
-      turns_before = model.turns_begun
-      take_step(edit model, step)
-      if model.turns_begun != turns_before { began = now }
-    }
+    began = start_modeled_game(edit model)
+    play_slowly(edit model, began, steps)
+  })
+}
 
-    pass_time(edit model, edit began, Clock.monotonic() + 1h)
+test "computer players take none of a person's five minutes" (guests: Guests, steps: SlowSteps)
+    with scenarios {
+  set_time_limit(120s)
+  with_server(() => {
+    var model = Model(7)
+    gather(edit model, guests)
+    began = Clock.monotonic()
+    take_step(edit model, :start(:ann))
+    play_slowly(edit model, began, steps)
   })
 }
 

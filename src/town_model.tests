@@ -1,15 +1,23 @@
 // A plain model of one town, which says exactly what each client is sent. It plays by the proved
-// rules in game.stet, and shares nothing with the server's state, outboxes or wording.
-import ./game { Game, Refusal }
+// rules in game.stet, and shares nothing with the server's state, outboxes, wording or
+// choice of a computer player's move.
+import ./computer { Level, Move }
+import ./computer_model { plain_move }
+import ./game { Game, Refusal, Verdict }
 import ./tune { Tune }
 
 pub type Person = ann | bob | cat | dan
+
+// The names that computer players are given. One of them is a person's too.
+pub type Guest = ruby | opal | jade | onyx | dan
 
 // Most moves by a chosen person are refused, so `spend` and `pounce` are made by whoever has the
 // turn. `spend` registers some of their cards, from a position in their hand.
 pub type Step =
   | join(Person)
   | quit(Person)
+  | invite(Person, Guest, Level)
+  | dismiss(Person, Guest)
   | start(Person)
   | look(Person)
   | register(Person, Name)
@@ -31,6 +39,9 @@ pub type Count = Int where 1 <= it <= 5
 pub type Model {
   seed: Int,
   pub readonly members: List<Person> = [],
+  // Everybody's name in order of arrival, and the levels of those who aren't people.
+  names: List<Text> = [],
+  levels: Map<Text, Level> = Map(),
   pub readonly game: Game? = none,
   pub readonly turns_begun: Int = 0,
   warned_turn: Int? = none,
@@ -47,10 +58,14 @@ pub fn Model.take_step(edit self, step: Step) -> (Person, Text)? {
   match step {
     :join(person) if not @members.has(person) => (person, "{@join(person)}\n")
     :quit(person) if @members.has(person) => (person, "{@quit(person)}\n")
+    :invite(person, guest, level) if @members.has(person) =>
+      (person, "{@invite(person, guest.name, level)}\n")
+    :dismiss(person, guest) if @members.has(person) => (person, "{@dismiss(person, guest.name)}\n")
     :start(person) if @members.has(person) => (person, "{@start(person)}\n")
     :look(person) if @members.has(person) => (person, "{@look(person)}\n")
-    :register(person, name) if @members.has(person) => (person, "{@register(person, name)}\n")
-    :challenge(person) if @members.has(person) => (person, "{@challenge(person)}\n")
+    :register(person, name) if @members.has(person) =>
+      (person, "{@try_move(person, :register(name))}\n")
+    :challenge(person) if @members.has(person) => (person, "{@try_move(person, :challenge)}\n")
     :spend(from, count) => {
       person = try @mover()
       cards = try (try @game).cards_of(person.name)
@@ -69,12 +84,67 @@ pub fn Model.mover(self) -> Person? {
 }
 
 fn Model.join(edit self, person: Person) -> Text {
+  @tell(person, "Names Made of Chimes\nTo play, type: join NAME. For the rules, type: help")
+  if @names.has(person.name) {
+    return @turn_away(person, "Somebody in that town has that name.")
+  }
+
+  if @names.size == 6 {
+    if @game is not none {
+      return @turn_away(person, "That town is full. Try another: join NAME TOWN")
+    }
+
+    // There are only four people.
+    latest = copy @names.filter(name => @levels.has(name)).reversed()[0]
+    @forget(latest)
+    @tell_all("{latest} leaves.")
+  }
+
   @tell_all("{person.name} arrives.")
   @members.push(person)
-  @tell(person, "Names Made of Chimes\nTo play, type: join NAME. For the rules, type: help")
+  @names.push(person.name)
   @tell(person, "Welcome to belfry.")
   _ = @look(person)
   "join {person.name}"
+}
+
+fn Model.turn_away(edit self, person: Person, reason: Str) -> Text {
+  @tell(person, "Sorry. {reason}\nGoodbye.")
+  "join {person.name}\nquit"
+}
+
+fn Model.invite(edit self, person: Person, name: Str, level: Level) -> Text {
+  if @game is not none {
+    @tell(person, "Sorry. A game is under way.")
+  } else if @names.has(name) {
+    @tell(person, "Sorry. Somebody in that town has that name.")
+  } else if @names.size == 6 {
+    @tell(person, "Sorry. This town is full.")
+  } else {
+    @names.push(name)
+    @levels[name] = level
+    @tell_all("{person.name} invites {name} ({level.name}).")
+  }
+
+  "invite {name} {level.name}"
+}
+
+fn Model.dismiss(edit self, person: Person, name: Str) -> Text {
+  if @game is not none {
+    @tell(person, "Sorry. A game is under way.")
+  } else if not @levels.has(name) {
+    @tell(person, "Sorry. No computer player here has that name.")
+  } else {
+    @forget(name)
+    @tell_all("{person.name} dismisses {name}.")
+  }
+
+  "dismiss {name}"
+}
+
+fn Model.forget(edit self, name: Str) {
+  @names.retain(other => other != name)
+  _ = @levels.swap_remove(name)
 }
 
 fn Model.quit(edit self, person: Person) -> Text {
@@ -96,6 +166,12 @@ pub fn Model.run_out_of_time(edit self, person: Person) {
 fn Model.remove(edit self, person: Person, farewell: Str, news: Str) {
   if @mover() == person { @turns_begun += 1 }
   @members.retain(other => other != person)
+  @forget(person.name)
+  if @members.is_empty() {
+    @names.clear()
+    @levels.clear()
+  }
+
   @tell(person, farewell)
   @tell_all(news)
   if edit @game is some(current) and current.seat_of(person.name) is some(seat) {
@@ -107,10 +183,10 @@ fn Model.remove(edit self, person: Person, farewell: Str, news: Str) {
 fn Model.start(edit self, person: Person) -> Text {
   if @game is not none {
     @tell(person, "Sorry. A game is under way.")
-  } else if @members.size < 2 {
+  } else if @names.size < 2 {
     @tell(person, "Sorry. A game needs at least 2 players.")
   } else {
-    started = Game(@members.map(member => "{member.name}"), @seed)
+    started = Game(@names, @seed)
     @tell_all("{person.name} starts a game.\n{heading(started)}")
     @game = started
     @turns_begun += 1
@@ -121,13 +197,19 @@ fn Model.start(edit self, person: Person) -> Text {
 }
 
 fn Model.look(edit self, person: Person) -> Text {
-  @tell(person, "Here now: {@members.map(member => member.name).join(", ")}.")
+  entries = @names.map(name => if @levels.get(name) is some(level) {
+    "{name} ({level.name})"
+  } else {
+    name
+  })
+
+  @tell(person, "Here now: {entries.join(", ")}.")
   @tell(person, match @game {
     some(current) => "{heading(current)}\n{view(current, person)}"
     none => "When everyone is here, type: start"
   })
 
-  if @members.size == 1 { @tell(person, "To play the computer, type: invite NAME") }
+  if @names.size == 1 { @tell(person, "To play the computer, type: invite NAME") }
   "look"
 }
 
@@ -143,32 +225,37 @@ fn Model.seat(edit self, person: Person) -> Size? {
   seat
 }
 
-fn Model.register(edit self, person: Person, name: Tune) -> Text {
-  line = "register {letters(name, "")}"
-  seat = @seat(person) else return line
-  edit current = @game else return line
-  points = current.register(seat, name) catch refusal {
-    @tell(person, "Sorry. {refusal.reason}")
-    return line
+fn Model.try_move(edit self, person: Person, move: Move) -> Text {
+  if @seat(person) is some(seat) {
+    @make_move(seat, move) catch refusal { @tell(person, "Sorry. {refusal.reason}") }
   }
 
-  unit = if points == 1 { "point" } else { "points" }
-  @tell_all("\n{person.name} registers {letters(name, "")} for {points} {unit}.")
-  @turns_begun += 1
-  @carry_on()
-  line
+  if move is :register(name) { "register {letters(name, "")}" } else { "challenge" }
 }
 
-fn Model.challenge(edit self, person: Person) -> Text {
-  seat = @seat(person) else return "challenge"
-  var current = copy @game else return "challenge"
-  verdict = current.challenge(seat) catch refusal {
-    @tell(person, "Sorry. {refusal.reason}")
-    return "challenge"
+fn Model.make_move(edit self, seat: Size, move: Move) fails Refusal {
+  var current = copy @game else return
+  match move {
+    :register(name) => {
+      points = current.register(seat, name)
+      unit = if points == 1 { "point" } else { "points" }
+      @tell_all("\n{current.players[seat].name} registers {letters(name, "")} for {points} {unit}.")
+    }
+    :challenge => {
+      verdict = current.challenge(seat)
+      @tell_ruling(current, verdict)
+    }
   }
 
+  @game = current
+  @turns_begun += 1
+  @carry_on()
+}
+
+fn Model.tell_ruling(edit self, current: Game, verdict: Verdict) {
+  challenger = current.players[verdict.challenger].name
   defender = current.players[verdict.defender].name
-  @tell_all("\n{person.name} challenges {defender}!")
+  @tell_all("\n{challenger} challenges {defender}!")
   if verdict.confusion is some(found) {
     run = letters(found.second.flatten(), "")
     @tell_all("The challenge succeeds. The run {run} can be read in two ways:")
@@ -179,21 +266,23 @@ fn Model.challenge(edit self, person: Person) -> Text {
     @tell_all("{defender} is fined 10 points.")
   } else {
     @tell_all("The challenge fails. No run of notes, however long, can be read in two ways.")
-    @tell_all("{person.name} is fined 10 points.")
+    @tell_all("{challenger} is fined 10 points.")
   }
 
   if current.rounds_played < 5 { @tell_all(heading(current)) }
-  @game = current
-  @turns_begun += 1
-  @carry_on()
-  "challenge"
 }
 
 fn Model.carry_on(edit self) {
   current = copy @game else return
   remaining = current.players.filter(player => player.is_present)
-  if current.rounds_played < 5 and remaining.size > 1 {
+  has_person = @members.any(person => current.seat_of(person.name) is not none)
+  if current.rounds_played < 5 and remaining.size > 1 and has_person {
     for member in copy @members { @tell(member, view(current, member)) }
+    mover = current.players[current.turn].name
+    if @levels.get(mover) is some(level) and current.cards_of(mover) is some(cards) {
+      @make_move(current.turn, plain_move(level, current.roll, cards)) catch _ { panic("refused") }
+    }
+
     return
   }
 
