@@ -2,7 +2,7 @@
 """Bots play whole games against the built server, in many towns at once.
 
 They check each ruling and score from what the server prints, by a method that shares nothing with
-the server's.
+the server's. Others play against the computer, and check and time its moves.
 """
 import itertools
 import os
@@ -10,11 +10,13 @@ import random
 import re
 import socket
 import subprocess
+import time
 from concurrent.futures import ThreadPoolExecutor
 
 PORT = int(os.environ["PORT"])
 POINTS = {1: 8, 2: 5, 3: 3, 4: 2, 5: 1}
 FINE = 10
+MAX_NOTES = {"easy": 3, "medium": 5, "hard": None}
 
 
 def is_ambiguous(roll):
@@ -33,6 +35,16 @@ def is_ambiguous(roll):
                     seen.add(state)
                     pending.append(state)
     return False
+
+
+def hears_confusion(level, roll):
+    if MAX_NOTES[level] is None:
+        return is_ambiguous(roll)
+    # The runs of each length, once for every list of names that makes them.
+    runs = [[""]]
+    for size in range(1, MAX_NOTES[level] + 1):
+        runs.append([run + name for name in roll if len(name) <= size for run in runs[-len(name)]])
+    return any(len(set(made)) < len(made) for made in runs)
 
 
 class Bot:
@@ -129,6 +141,44 @@ def play(town, player_count, choose):
     return challenges
 
 
+def check_computer_moves(text, levels):
+    """A computer player challenges just when it hears a confusion, and then it wins."""
+    turns = re.finditer(r"^Roll: (.*)\n.*\nWaiting for (\w+)\.\n\n(\w+) (\w+) .*\n(.*)", text, re.M)
+    for turn in turns:
+        roll, mover, actor, verb, finding = turn.groups()
+        assert actor == mover, turn[0]
+        assert (verb == "challenges") == hears_confusion(levels[mover], roll.split()), turn[0]
+        assert verb == "registers" or finding.startswith("The challenge succeeds."), turn[0]
+
+
+def play_computers(town, invited, choose):
+    """Plays one game. Returns the longest wait for the computer players, and the longest roll."""
+    bot = Bot("ann", town)
+    levels = {f"gem{i}": level for i, level in enumerate(invited)}
+    for name, level in levels.items():
+        bot.say(f"invite {name} {level}")
+
+    line, longest_wait, longest_roll = "start", 0, 0
+    while True:
+        began = time.monotonic()
+        bot.say(line)
+        heard = bot.read_through("Your turn", "== Game over")
+        longest_wait = max(longest_wait, time.monotonic() - began)
+        check_computer_moves(heard, levels)
+        if "== Game over" in heard:
+            break
+
+        view = heard[heard.rindex("Roll: ") :]
+        roll = field("Roll", view).split()
+        longest_roll = max(longest_roll, len(roll))
+        name = choose(field("Your cards", view).split(), roll, "or challenge" in view)
+        line = f"register {name}" if name else "challenge"
+
+    bot.lines.close()
+    bot.socket.close()
+    return longest_wait, longest_roll
+
+
 command = [os.environ["PROGRAM"], "--listen", f"127.0.0.1:{PORT}"]
 with subprocess.Popen(command, stdout=subprocess.PIPE) as server:
     try:
@@ -141,6 +191,14 @@ with subprocess.Popen(command, stdout=subprocess.PIPE) as server:
 
         longest = max(size for _, size in play("marathon", 6, choose_longest_round))
         print(f"the longest roll had {longest} names")
+
+        # Easy players let a roll grow the longest, and five hard ones have the most to search.
+        tables = [random.choices(list(MAX_NOTES), k=1 + i % 5) for i in range(100)]
+        games = [(invited, choose_carelessly) for invited in tables]
+        games += [([level] * n, choose_longest_round) for level in MAX_NOTES for n in (1, 5)]
+        waits, rolls = zip(*(play_computers(f"school{i}", *game) for i, game in enumerate(games)))
+        assert max(waits) < 1, max(waits)
+        print(f"computers took at most {max(waits) * 1000:.0f} ms, on up to {max(rolls)} names")
     finally:
         server.terminate()
 assert server.returncode == 0
