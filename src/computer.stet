@@ -3,7 +3,7 @@ import ./confusion
 import ./tune { Note, Tune }
 
 // A level hears a confusion in a run of at most `max_notes` notes, or in any run if that's none.
-pub table Level | max_notes: Size? {
+pub table Level | max_notes: u8? {
   easy          | 3
   medium        | 5
   hard          | none

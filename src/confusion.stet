@@ -24,6 +24,15 @@ pub spec fn is_ambiguous(names: [Tune]) -> Bool {
   }
 }
 
+// Some run of at most `max_notes` notes can be read in two ways.
+pub spec fn is_ambiguous_within(names: [Tune], max_notes: Int) -> Bool {
+  any first: List<Tune> {
+    any second: List<Tune> {
+      are_confused(names, first, second) and chimed(first).size <= max_notes
+    }
+  }
+}
+
 spec fn ends_with(name: [Note], ending: [Note]) -> Bool {
   ending.size <= name.size and name[name.size - ending.size..] == ending
 }
@@ -150,12 +159,22 @@ fn add_if_new(edit chases: List<Chase>, take chase: Chase) {
 
 // Whether some run of at most `max_notes` notes can be read in two ways. `find` can't tell, since
 // its lists have the fewest names, which needn't make the fewest notes.
-pub fn exists_within(names: [Tune], max_notes: Size) -> Bool {
+pub fn exists_within(names: [Tune], max_notes: u8) -> Bool {
   require names.all(name => not name.is_empty())
+  claim result == is_ambiguous_within(names, max_notes)
+  claim terminates
 
-  for long in names {
+  proof short_confusions_have_openings(names, max_notes)
+  for i, long in names {
+    invariant every other in names[..i] {
+      every short in names { not opens_within(names, other, short, max_notes) }
+    }
+
     if long.size > max_notes { continue }
-    for short in names {
+    for j, short in names {
+      invariant every other in names[..j] { not opens_within(names, long, other, max_notes) }
+
+      proof opening_confuses(names, long, short, max_notes)
       if overhangs(long, short) and can_catch_up(names, long[short.size..], max_notes - long.size) {
         return true
       }
@@ -167,8 +186,19 @@ pub fn exists_within(names: [Tune], max_notes: Size) -> Bool {
 
 // Whether a list that's behind another by the `dangling` notes can draw level with it, while the
 // run grows by at most `spare` notes.
+// allow(deep-input): each call leaves fewer notes, dangling or spare, and there are at most 255.
 fn can_catch_up(names: [Tune], dangling: [Note], spare: Int) -> Bool {
-  for name in names {
+  proved require every name in names { name.size > 0 }
+  proved require dangling.size > 0 and spare >= 0 and dangling.size + spare <= 255
+  claim result == draws_level(names, dangling, spare)
+  claim terminates
+  decreases spare + dangling.size
+
+  proof drawing_level_takes_a_name(names, dangling, spare)
+  for at, name in names {
+    invariant every other in names[..at] { not leads_level(names, dangling, spare, other) }
+
+    proof name_draws_level(names, dangling, spare, name)
     if name == dangling { return true }
     if overhangs(dangling, name) and can_catch_up(names, dangling[name.size..], spare) {
       return true

@@ -52,7 +52,7 @@ test "a search for short runs agrees with chiming every list" (drawn: [ShortName
   var names = List<Tune>()
   for name in drawn[..count % 8] { names.push_unique(name) }
   for max_notes in 0..=7 {
-    expect exists_within(names, max_notes) == has_repeated_run(names, max_notes)
+    expect exists_within(names, u8(max_notes)) == has_repeated_run(names, max_notes)
   }
 }
 

@@ -166,6 +166,191 @@ proof fn chases_are_bounded(names: [Tune], chases: [Chase]) {
   pigeonhole(chases, chase => chase.dangling, endings(names))
 }
 
+// ---- The search for short runs finds one just when there is one.
+
+// These lists make up the dangling notes, and add at most `spare` notes to the run.
+spec fn are_level(
+  names: [Tune],
+  dangling: [Note],
+  spare: Int,
+  behind: [Tune],
+  ahead: [Tune],
+) -> Bool {
+  is_list_of(names, behind)
+    and is_list_of(names, ahead)
+    and chimed(behind) == dangling + chimed(ahead)
+    and chimed(ahead).size <= spare
+}
+
+spec fn draws_level(names: [Tune], dangling: [Note], spare: Int) -> Bool {
+  opaque
+  any behind: List<Tune> {
+    any ahead: List<Tune> { are_level(names, dangling, spare, behind, ahead) }
+  }
+}
+
+// The list that's behind can draw level if it goes on with this name.
+spec fn leads_level(names: [Tune], dangling: [Note], spare: Int, name: [Note]) -> Bool {
+  growth = name.size - dangling.size
+  name == dangling
+    or (extends(dangling, name) and draws_level(names, dangling[name.size..], spare))
+    or (extends(name, dangling)
+      and growth <= spare
+      and draws_level(names, name[dangling.size..], spare - growth))
+}
+
+// Two confused lists of at most `max_notes` notes begin with these names.
+spec fn opens_within(names: [Tune], long: [Note], short: [Note], max_notes: Int) -> Bool {
+  long.size <= max_notes
+    and extends(long, short)
+    and draws_level(names, long[short.size..], max_notes - long.size)
+}
+
+// A run has no more names than notes, so the lists that make a short one fit in a List.
+proof fn names_are_few(names: [Tune], list: [Tune]) {
+  require every name in names { name.size > 0 }, is_list_of(names, list)
+  claim list.size <= chimed(list).size
+  decreases list.size
+
+  if list.size > 0 { names_are_few(names, list[..list.size - 1]) }
+}
+
+proof fn name_draws_level(names: [Tune], dangling: [Note], spare: Int, name: Tune) {
+  require every other in names { other.size > 0 }
+  require names.has(name), spare >= 0, dangling.size + spare <= 255
+  claim if leads_level(names, dangling, spare, name) { draws_level(names, dangling, spare) }
+
+  if name == dangling {
+    prove are_level(names, dangling, spare, [name], [])
+  } else if extends(dangling, name) {
+    prove every behind: List<Tune> {
+      every ahead: List<Tune> {
+        if are_level(names, dangling[name.size..], spare, behind, ahead) {
+          draws_level(names, dangling, spare)
+        }
+      }
+    } by {
+      names_are_few(names, behind)
+      chimed_from_front([name] + behind)
+      prove are_level(names, dangling, spare, [name] + behind, ahead)
+    }
+  } else if extends(name, dangling) {
+    prove every behind: List<Tune> {
+      every ahead: List<Tune> {
+        if are_level(
+          names,
+          name[dangling.size..],
+          spare - (name.size - dangling.size),
+          behind,
+          ahead,
+        ) {
+          draws_level(names, dangling, spare)
+        }
+      }
+    } by {
+      names_are_few(names, ahead)
+      chimed_from_front([name] + ahead)
+      prove are_level(names, dangling, spare, [name] + ahead, behind)
+    }
+  }
+}
+
+proof fn drawing_level_takes_a_name(names: [Tune], dangling: [Note], spare: Int) {
+  require dangling.size > 0
+  claim if draws_level(names, dangling, spare) {
+    any name in names { leads_level(names, dangling, spare, name) }
+  }
+
+  prove every behind: List<Tune> {
+    every ahead: List<Tune> {
+      if are_level(names, dangling, spare, behind, ahead) {
+        behind.size > 0 and leads_level(names, dangling, spare, behind[0])
+      }
+    }
+  } by {
+    name = behind[0]
+    chimed_from_front(behind)
+    if name.size < dangling.size {
+      prove are_level(names, dangling[name.size..], spare, behind[1..], ahead)
+    } else if name.size > dangling.size {
+      prove are_level(
+        names,
+        name[dangling.size..],
+        spare - (name.size - dangling.size),
+        ahead,
+        behind[1..],
+      )
+    }
+  }
+}
+
+proof fn opening_confuses(names: [Tune], long: Tune, short: Tune, max_notes: Int) {
+  require every name in names { name.size > 0 }
+  require names.has(long), names.has(short), max_notes <= 255
+  claim if opens_within(names, long, short, max_notes) { is_ambiguous_within(names, max_notes) }
+
+  if extends(long, short) {
+    prove every behind: List<Tune> {
+      every ahead: List<Tune> {
+        if are_level(names, long[short.size..], max_notes - long.size, behind, ahead) {
+          is_ambiguous_within(names, max_notes)
+        }
+      }
+    } by {
+      names_are_few(names, behind)
+      names_are_few(names, ahead)
+      chimed_from_front([short] + behind)
+      chimed_from_front([long] + ahead)
+      prove are_confused(names, [long] + ahead, [short] + behind)
+    }
+  }
+}
+
+spec fn has_opening_within(names: [Tune], max_notes: Int) -> Bool {
+  any long in names {
+    any short in names { opens_within(names, long, short, max_notes) }
+  }
+}
+
+// Two confused lists part at some name, and what's left of them is no longer.
+proof fn lists_part(names: [Tune], first: [Tune], second: [Tune], max_notes: Int) {
+  require every name in names { name.size > 0 }
+  require are_confused(names, first, second), chimed(first).size <= max_notes
+  claim has_opening_within(names, max_notes)
+  decreases first.size
+
+  if first.size > 0 { chimed_from_front(first) }
+  if second.size > 0 { chimed_from_front(second) }
+  (long, short) = if first[0].size < second[0].size { (second, first) } else { (first, second) }
+  if long[0].size == short[0].size {
+    lists_part(names, first[1..], second[1..], max_notes)
+  } else {
+    prove are_level(
+      names,
+      long[0][short[0].size..],
+      max_notes - long[0].size,
+      short[1..],
+      long[1..],
+    )
+    prove opens_within(names, long[0], short[0], max_notes)
+  }
+}
+
+proof fn short_confusions_have_openings(names: [Tune], max_notes: Int) {
+  require every name in names { name.size > 0 }
+  claim if is_ambiguous_within(names, max_notes) { has_opening_within(names, max_notes) }
+
+  prove every first: List<Tune> {
+    every second: List<Tune> {
+      if are_confused(names, first, second) and chimed(first).size <= max_notes {
+        has_opening_within(names, max_notes)
+      }
+    }
+  } by {
+    lists_part(names, first, second, max_notes)
+  }
+}
+
 // ---- If no name ends with another, a run can be read from its end.
 
 proof fn reads_backward(names: [Tune], first: [Tune], second: [Tune]) {
