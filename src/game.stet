@@ -136,7 +136,7 @@ spec fn keeps_seats(before: [Player], after: [Player]) -> Bool {
   }
 }
 
-spec fn can_spell(hand: [Note], name: [Note]) -> Bool {
+pub spec fn can_spell(hand: [Note], name: [Note]) -> Bool {
   every note: Note { name.count_of(note) <= hand.count_of(note) }
 }
 
