@@ -128,7 +128,7 @@ pub fn Game.new(names: [Text], seed: Int, computers: [Text] = []) -> Game {
 }
 
 // Nobody has come, gone or become somebody else.
-spec fn keeps_seats(before: [Player], after: [Player]) -> Bool {
+pub spec fn keeps_seats(before: [Player], after: [Player]) -> Bool {
   after.size == before.size and every seat, player in after {
     player.name == before[seat].name
       and player.is_person == before[seat].is_person

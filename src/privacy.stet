@@ -62,6 +62,28 @@ pub fn Twins.admit(edit self, edit tx: Tx, town: Text, name: Text) -> Bool fails
   first == second
 }
 
+pub fn Twins.invite(edit self, edit tx: Tx, host: Member, name: Text, level: Level) -> Bool
+    fails nothing {
+  proved require @left.towns.get(host.town)?.members.has(host) == true
+  claim result
+
+  prove are_alike(@left.towns.get(host.town), @right.towns.get(host.town), host.town, @viewer)
+  first = outcome(() => @left.invite(edit tx, host, name, level))
+  second = outcome(() => @right.invite(edit tx, host, name, level))
+  prove are_alike(@left.towns.get(host.town), @right.towns.get(host.town), host.town, @viewer)
+  first == second
+}
+
+pub fn Twins.dismiss(edit self, edit tx: Tx, host: Member, name: Text) -> Bool fails nothing {
+  claim result
+
+  prove are_alike(@left.towns.get(host.town), @right.towns.get(host.town), host.town, @viewer)
+  first = outcome(() => @left.dismiss(edit tx, host, name))
+  second = outcome(() => @right.dismiss(edit tx, host, name))
+  prove are_alike(@left.towns.get(host.town), @right.towns.get(host.town), host.town, @viewer)
+  first == second
+}
+
 pub fn Twins.depart(edit self, edit tx: Tx, member: Member, how: Departure) fails nothing {
   prove are_alike(@left.towns.get(member.town), @right.towns.get(member.town), member.town, @viewer)
   @left.depart(edit tx, member, how)
@@ -138,11 +160,20 @@ pub fn Twins.challenge(edit self, edit tx: Tx, member: Member, now: MonotonicTim
     }
   }
 
+  prove left.keeps_other_towns(@left, member.town) and right.keeps_other_towns(@right, member.town)
   @left = left
   @right = right
   prove are_alike(@left.towns.get(member.town), @right.towns.get(member.town), member.town, @viewer)
   prove if @has_same_decks {
     are_decks_alike(@left.towns.get(member.town), @right.towns.get(member.town))
+  }
+
+  prove every town: Text {
+    if @has_same_decks {
+      are_decks_alike(@left.towns.get(town), @right.towns.get(town))
+    }
+  } by {
+    cases town == member.town
   }
 }
 
@@ -165,11 +196,20 @@ pub fn Twins.register(edit self, edit tx: Tx, member: Member, name: Tune, now: M
     }
   }
 
+  prove left.keeps_other_towns(@left, member.town) and right.keeps_other_towns(@right, member.town)
   @left = left
   @right = right
   prove are_alike(@left.towns.get(member.town), @right.towns.get(member.town), member.town, @viewer)
   prove if @has_same_decks {
     are_decks_alike(@left.towns.get(member.town), @right.towns.get(member.town))
+  }
+
+  prove every town: Text {
+    if @has_same_decks {
+      are_decks_alike(@left.towns.get(town), @right.towns.get(town))
+    }
+  } by {
+    cases town == member.town
   }
 }
 
@@ -198,4 +238,19 @@ pub fn Twins.agree_on_name(self, edit tx: Tx, name: Tune, now: MonotonicTime) ->
   var left = copy @left, right = copy @right
   outcome(() => left.register(edit tx, @viewer, name, now))
     == outcome(() => right.register(edit tx, @viewer, name, now))
+}
+
+// A computer player chooses the same move, whatever the others hold and whatever is in the deck.
+// The move is then made by the same steps as a person's.
+pub fn Twins.agree_on_computer_move(self) -> Bool {
+  claim result
+
+  prove are_alike(
+    @left.towns.get(@viewer.town),
+    @right.towns.get(@viewer.town),
+    @viewer.town,
+    @viewer,
+  )
+  if @left.towns.get(@viewer.town)?.mover() != @viewer { return true }
+  @left.computer_move(@viewer.town) == @right.computer_move(@viewer.town)
 }

@@ -22,6 +22,9 @@ pub shared port Shared = SharedState<State>
 // next.
 type Town { members: List<Member> = [], game: Game? = none, clock: TurnClock? = none }
   claim @members.all_distinct(member => member.name)
+  claim @members.size <= max_members
+  // Computer players are never left on their own.
+  claim @members.is_empty() or any member in @members { member.level is none }
   // No game is ever without a time limit.
   claim (@game is none) == (@clock is none)
 
@@ -34,6 +37,14 @@ fn Town.computers(self) -> List<Member> { @members.filter(member => not member.i
 fn Town.has_name(self, name: Str) -> Bool { @members.any(member => member.name == name) }
 
 fn Town.is_full(self) -> Bool { @members.size >= max_members }
+
+fn Town.remove(edit self, member: Member) {
+  proved require any other in @members { other != member and other.level is none }
+  claim @members == (old @members).filter(other => other != member)
+  claim every other in @members { (old @members).has(other) }
+
+  @members.retain(other => other != member)
+}
 
 // Returns the computer player who has to go if a person is to join by this name. Nobody goes for a
 // person who will be refused.
@@ -58,6 +69,13 @@ pub type State {
   claim every name: Text {
     if @towns.get(name) is some(town) {
       every member in town.members { member.town == name }
+    }
+  }
+
+  // No change leaves a game waiting for a computer player.
+  claim every pub method {
+    every name: Text {
+      if awaits_computer(@towns.get(name)) { awaits_computer((old @towns).get(name)) }
     }
   }
 
@@ -87,6 +105,14 @@ pub data OutOfTime {}
 pub fn State.join(edit self, edit tx: Tx, town: Str, name: Str) -> Member {
   // An arrival neither gives nor takes any time.
   claim every other: Text { @clock_of(other) == (old self).clock_of(other) }
+
+  // Only a name that's taken, a game or six people keep a person out. A refusal removes nobody.
+  claim if (old @towns).get(town) is some(before) {
+    succeeds == (not before.has_name(name) and (before.members.size < 6 or has_spare_seat(before)))
+      and @towns.get(town) is some(after)
+      and after.members
+        == if succeeds { staying(before.members) + [result] } else { before.members }
+  }
 
   if @towns.get(town)?.displaced_by(name) is some(guest) { @depart(edit tx, guest, :quit) }
   member = @admit(edit tx, town, name)
@@ -217,16 +243,7 @@ fn State.remove(edit self, edit tx: Tx, member: Member, how: Departure, now: Mon
   }
 
   claim if (old @towns).get(member.town) is some(town) and @towns.get(member.town) is some(after) {
-    if town.game is some(current) and current.seat_of(member.name) is some(seat) {
-      has_lost_only(after.game, current, seat)
-        and if seat == current.turn {
-          begins_turn(after.clock, now)
-        } else {
-          after.clock is none or after.clock == town.clock
-        }
-    } else {
-      after.clock == town.clock
-    }
+    has_freed_seat(after, town, member.name, now)
   }
 
   @depart(edit tx, member, how)
@@ -251,13 +268,21 @@ fn State.depart(edit self, edit tx: Tx, member: Member, how: Departure) {
   }
 
   edit town = @towns.at_to_edit(member.town)
-  town.members.retain(other => other != member)
-  if town.people().is_empty() { return @towns.remove(member.town) }
+  if town.people().all(person => person == member) { return @towns.remove(member.town) }
 
+  town.remove(member)
   @announce(edit tx, member.town, wording.departure(member.name, how))
 }
 
 fn State.give_up_seat(edit self, edit tx: Tx, member: Member, now: MonotonicTime) {
+  claim @keeps_other_towns(old self, member.town)
+  claim match (old @towns).get(member.town) {
+    some(town) => @towns.get(member.town) is some(after)
+      and after.members == town.members
+      and has_freed_seat(after, town, member.name, now)
+    none => @towns.get(member.town) is none
+  }
+
   edit town = @towns.get_to_edit(member.town) else return
   if edit town.game is some(current) and current.seat_of(member.name) is some(seat) {
     had_turn = seat == current.turn
@@ -321,8 +346,8 @@ pub fn State.act(edit self, edit tx: Tx, member: Member, action: Action, now: Mo
     :dismiss(name) => return @dismiss(edit tx, member, name)
     :look => return @look(edit tx, member)
     :start => @start(edit tx, member, now)
-    :register(name) => @register(edit tx, member, name, now)
-    :challenge => @challenge(edit tx, member, now)
+    :register(name) => @make_move(edit tx, member, :register(name), now)
+    :challenge => @make_move(edit tx, member, :challenge, now)
   }
 
   @play_computers(edit tx, member.town, now)
@@ -332,18 +357,44 @@ pub fn State.act(edit self, edit tx: Tx, member: Member, action: Action, now: Mo
 // that can pass the turn ends with this, so nobody ever waits for them. It's soon done: a round
 // comes to a person within five moves, unless a challenge ends it first.
 fn State.play_computers(edit self, edit tx: Tx, town: Str, now: MonotonicTime) {
+  claim not awaits_computer(@towns.get(town))
+  claim @outboxes.keeps(old @outboxes) and @keeps_other_towns(old self, town)
+
+  // It never moves for a person, or costs one their place or any of their time.
+  claim if awaits_computer((old @towns).get(town)) {
+    begins_turn(@clock_of(town), now)
+  } else {
+    identical(self, old self)
+  }
+
+  claim has_same_company(@towns.get(town), (old @towns).get(town))
+
   while @computer_move(town) is some((mover, move)) {
-    match move {
-      :register(name) => @register(edit tx, mover, name, now) catch _ {
-        panic("a name was refused")
-      }
-      :challenge => @challenge(edit tx, mover, now) catch _ { panic("a challenge was refused") }
-    }
+    invariant @outboxes.keeps(old @outboxes) and @keeps_other_towns(old self, town)
+    invariant identical(self, old self)
+      or (awaits_computer((old @towns).get(town)) and begins_turn(@clock_of(town), now))
+    invariant has_same_company(@towns.get(town), (old @towns).get(town))
+
+    @make_move(edit tx, mover, move, now) catch _ { panic("a computer player's move was refused") }
   }
 }
 
 // Returns the computer player whose turn it is, if there is one, and the move that it chooses.
 fn State.computer_move(self, town_name: Str) -> (Member, Move)? {
+  claim (result is not none) == awaits_computer(@towns.get(town_name))
+
+  // A person could make the same move in that seat, and if it's a challenge then it will succeed.
+  claim if result is some((mover, move)) {
+    @towns.get(town_name) is some(town)
+      and town.game is some(current)
+      and town.members.has(mover)
+      and not mover.is_person()
+      and (current.is_over() or match move {
+        :register(name) => may_register(town, mover.name, name)
+        :challenge => may_challenge(town, mover.name) and is_ambiguous(current.roll)
+      })
+  }
+
   town = try @towns.get(town_name)
   current = try town.game
   mover = try town.mover()
@@ -353,6 +404,8 @@ fn State.computer_move(self, town_name: Str) -> (Member, Move)? {
 }
 
 fn State.invite(edit self, edit tx: Tx, host: Member, name: Text, level: Level) {
+  proved require @towns.get(host.town)?.members.has(host) == true
+
   edit town = @towns.at_to_edit(host.town)
   if town.game is not none { fail TownRefusal.under_way }
   if town.has_name(name) { fail TownRefusal.name_taken }
@@ -360,17 +413,48 @@ fn State.invite(edit self, edit tx: Tx, host: Member, name: Text, level: Level) 
 
   town.members.push(Member { town: host.town, name, serial: @next_serial, level })
   @next_serial += 1
-  @announce(edit tx, host.town, "{host.name} invites {wording.introduction(name, level)}.")
+  @announce(edit tx, host.town, wording.invitation(host.name, name, level))
 }
 
 fn State.dismiss(edit self, edit tx: Tx, host: Member, name: Text) {
+  // Only a computer player can be dismissed, and only between games.
+  claim (old @towns).get(host.town) is some(town)
+    and if town.game is not none {
+      fails TownRefusal.under_way
+    } else if any member in town.members { member.name == name and member.level is not none } {
+      succeeds
+    } else {
+      fails TownRefusal.no_such_computer
+    }
+
+  claim (old @towns).get(host.town) is some(town)
+    and @towns.get(host.town) is some(after)
+    and after.members
+      == (if succeeds { town.members.filter(member => member.name != name) } else { town.members })
+    and identical(after.game, town.game)
+    and after.clock == town.clock
+
+  claim @keeps_other_towns(old self, host.town)
+  claim if succeeds {
+    @towns.get(host.town) is some(after)
+      and wording.dismissal(host.name, name) returns _
+      and has_told_only(
+        @outboxes,
+        old @outboxes,
+        after.people(),
+        wording.dismissal(host.name, name),
+      )
+  } else {
+    identical(@outboxes, old @outboxes)
+  }
+
   edit town = @towns.at_to_edit(host.town)
   if town.game is not none { fail TownRefusal.under_way }
-  at = town.members.find_where(member => member.name == name and not member.is_person())
+  guest = copy town.members.first_where(member => member.name == name and not member.is_person())
     else fail TownRefusal.no_such_computer
 
-  _ = town.members.remove(at)
-  @announce(edit tx, host.town, "{host.name} dismisses {name}.")
+  town.remove(guest)
+  @announce(edit tx, host.town, wording.dismissal(host.name, name))
 }
 
 fn State.start(edit self, edit tx: Tx, member: Member, now: MonotonicTime) {
@@ -380,6 +464,16 @@ fn State.start(edit self, edit tx: Tx, member: Member, now: MonotonicTime) {
   // The seed gives away every card, so unless the owner fixed it, there are too many to try.
   claim before Game.new(_, seed, _) {
     old @fixed_seed == seed or last Random.below(count) returned seed and count >= 1 << 62
+  }
+
+  // Everybody is seated in order of arrival, and the game knows which of them are people.
+  claim before State.begin(_, _, _, started, _) {
+    (old @towns).get(member.town) is some(town)
+      and started.players.size == town.members.size
+      and every seat, player in started.players {
+        player.name == town.members[seat].name
+          and player.is_person == (town.members[seat].level is none)
+      }
   }
 
   town = @towns.at(member.town)
@@ -398,6 +492,25 @@ fn State.begin(edit self, edit tx: Tx, member: Member, started: Game, now: Monot
   @announce(edit tx, member.town, wording.game_start(member.name))
   @announce(edit tx, member.town, wording.round_heading(started))
   @move_on(edit tx, member.town)
+}
+
+// People and computer players both move by this.
+fn State.make_move(edit self, edit tx: Tx, member: Member, move: Move, now: MonotonicTime) {
+  claim (old @towns).get(member.town) is some(town) and match move {
+    :register(name) => succeeds == may_register(town, member.name, name)
+    :challenge =>
+      succeeds == may_challenge(town, member.name) and (fails or has_ruled(@outboxes, town))
+  }
+
+  claim if succeeds { has_passed_turn(self, old self, member.town, now) }
+  claim if fails {
+    every name: Text { identical(@towns.get(name), (old @towns).get(name)) }
+  }
+
+  match move {
+    :register(name) => @register(edit tx, member, name, now)
+    :challenge => @challenge(edit tx, member, now)
+  }
 }
 
 fn State.register(edit self, edit tx: Tx, member: Member, name: Tune, now: MonotonicTime) {

@@ -45,6 +45,20 @@ spec fn has_lost_only(after: Game?, before: Game, seat: Int) -> Bool {
   }
 }
 
+// Whoever had this name is out of any game, which has a new turn only if it was theirs.
+spec fn has_freed_seat(after: Town, before: Town, name: Str, now: MonotonicTime) -> Bool {
+  if before.game is some(current) and current.seat_of(name) is some(seat) {
+    has_lost_only(after.game, current, seat)
+      and if seat == current.turn {
+        begins_turn(after.clock, now)
+      } else {
+        after.clock is none or after.clock == before.clock
+      }
+  } else {
+    after.clock == before.clock
+  }
+}
+
 spec fn is_last_person(town: Town, member: Member) -> Bool {
   every other in town.members { other == member or other.level is not none }
 }
@@ -58,6 +72,43 @@ spec fn has_lost_only_mover(after: Town?, before: Town) -> Bool {
   has_lost_only(town.game, current, current.turn) and every member: Member {
     town.members.has(member) == (before.members.has(member) and member.name != name)
   }
+}
+
+spec fn awaits_computer(town: Town?) -> Bool {
+  found = town else return false
+  current = found.game else return false
+  any member in found.members {
+    member.level is not none and current.seat_of(member.name) == current.turn
+  }
+}
+
+// Nobody has come or gone, in the town or in any game that it's still playing.
+spec fn has_same_company(after: Town?, before: Town?) -> Bool {
+  first = before else return after is none
+  after is some(town)
+    and town.members == first.members
+    and if town.game is some(next) {
+      first.game is some(current) and game.keeps_seats(current.players, next.players)
+    }
+}
+
+// What any move does besides changing its game.
+spec fn has_passed_turn(after: State, before: State, town: Text, now: MonotonicTime) -> Bool {
+  after.outboxes.keeps(before.outboxes)
+    and after.keeps_other_towns(before, town)
+    and has_same_company(after.towns.get(town), before.towns.get(town))
+    and begins_turn(after.clock_of(town), now)
+}
+
+spec fn has_spare_seat(town: Town) -> Bool {
+  town.game is none and any member in town.members { member.level is not none }
+}
+
+// Who stays when a person joins: everybody, but for the latest computer player of a full town.
+spec fn staying(members: [Member]) -> [Member] {
+  if members.size < 6 { return members }
+  latest = members.last_where(member => member.level is not none) else return members
+  members.filter(member => member != latest)
 }
 
 spec fn may_challenge(town: Town, name: Str) -> Bool {

@@ -66,6 +66,12 @@ pub fn introduction(name: Str, level: Level?) -> Text {
   if level is some(known) { "{name} ({known.name})" } else { name }
 }
 
+pub fn invitation(host: Str, guest: Str, level: Level) -> Text {
+  "{host} invites {introduction(guest, level)}."
+}
+
+pub fn dismissal(host: Str, guest: Str) -> Text { "{host} dismisses {guest}." }
+
 pub fn between_games(member_count: Int) -> Text {
   hint = if member_count == 1 { "\nTo play the computer, type: invite NAME" } else { "" }
   "When everyone is here, type: start{hint}"

@@ -22,7 +22,7 @@ spec fn has_moved_on(
     } else {
       identical(changed.game, next) and changed.clock == clock
     }
-    and if town.people().has(viewer) {
+    and if town.members.has(viewer) and viewer.is_person() {
       wording.what_follows(next, viewer.name) returns _
         and after.outboxes.of(viewer)
           == after_telling(told, wording.what_follows(next, viewer.name))
