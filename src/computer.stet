@@ -88,7 +88,6 @@ fn spellings(cards: [Note]) -> List<Tune> {
   var names = List<Tune>(), latest: List<Tune> = [[]]
   for size in 0..cards.size {
     invariant are_in_order(names) and are_spellings(names, cards, 1, size)
-    invariant are_in_order(latest) and are_spellings(latest, cards, size, size)
 
     latest = extensions(latest, cards, size)
     names.extend(latest)

@@ -171,9 +171,7 @@ pub fn exists_within(names: [Tune], max_notes: u8) -> Bool {
     }
 
     if long.size > max_notes { continue }
-    for j, short in names {
-      invariant every other in names[..j] { not opens_within(names, long, other, max_notes) }
-
+    for short in names {
       proof opening_confuses(names, long, short, max_notes)
       if overhangs(long, short) and can_catch_up(names, long[short.size..], max_notes - long.size) {
         return true

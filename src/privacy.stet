@@ -172,8 +172,6 @@ pub fn Twins.challenge(edit self, edit tx: Tx, member: Member, now: MonotonicTim
     if @has_same_decks {
       are_decks_alike(@left.towns.get(town), @right.towns.get(town))
     }
-  } by {
-    cases town == member.town
   }
 }
 
@@ -208,8 +206,6 @@ pub fn Twins.register(edit self, edit tx: Tx, member: Member, name: Tune, now: M
     if @has_same_decks {
       are_decks_alike(@left.towns.get(town), @right.towns.get(town))
     }
-  } by {
-    cases town == member.town
   }
 }
 

@@ -370,7 +370,6 @@ fn State.play_computers(edit self, edit tx: Tx, town: Str, now: MonotonicTime) {
   claim has_same_company(@towns.get(town), (old @towns).get(town))
 
   while @computer_move(town) is some((mover, move)) {
-    invariant @outboxes.keeps(old @outboxes) and @keeps_other_towns(old self, town)
     invariant identical(self, old self)
       or (awaits_computer((old @towns).get(town)) and begins_turn(@clock_of(town), now))
     invariant has_same_company(@towns.get(town), (old @towns).get(town))

@@ -24,7 +24,6 @@ proof fn some_name_is_new(level: Level, roll: [Tune], cards: [Note]) {
   notes_add_up(cards)
   note: Note = if cards.count_of(:c) >= 2 { :c } else if cards.count_of(:e) >= 2 { :e } else { :g }
   prove not confusion.are_confused(roll, [[note], [note]], [[note, note]])
-  prove is_allowed([note], roll, cards) or is_allowed([note, note], roll, cards)
 }
 
 proof fn notes_add_up(cards: [Note]) {

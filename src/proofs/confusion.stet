@@ -232,7 +232,6 @@ proof fn name_draws_level(names: [Tune], dangling: [Note], spare: Int, name: Tun
     } by {
       names_are_few(names, behind)
       chimed_from_front([name] + behind)
-      prove are_level(names, dangling, spare, [name] + behind, ahead)
     }
   } else if extends(name, dangling) {
     prove every behind: List<Tune> {
@@ -248,9 +247,7 @@ proof fn name_draws_level(names: [Tune], dangling: [Note], spare: Int, name: Tun
         }
       }
     } by {
-      names_are_few(names, ahead)
       chimed_from_front([name] + ahead)
-      prove are_level(names, dangling, spare, [name] + ahead, behind)
     }
   }
 }
@@ -270,9 +267,7 @@ proof fn drawing_level_takes_a_name(names: [Tune], dangling: [Note], spare: Int)
   } by {
     name = behind[0]
     chimed_from_front(behind)
-    if name.size < dangling.size {
-      prove are_level(names, dangling[name.size..], spare, behind[1..], ahead)
-    } else if name.size > dangling.size {
+    if name.size > dangling.size {
       prove are_level(
         names,
         name[dangling.size..],
@@ -298,10 +293,8 @@ proof fn opening_confuses(names: [Tune], long: Tune, short: Tune, max_notes: Int
       }
     } by {
       names_are_few(names, behind)
-      names_are_few(names, ahead)
       chimed_from_front([short] + behind)
       chimed_from_front([long] + ahead)
-      prove are_confused(names, [long] + ahead, [short] + behind)
     }
   }
 }
@@ -332,7 +325,6 @@ proof fn lists_part(names: [Tune], first: [Tune], second: [Tune], max_notes: Int
       short[1..],
       long[1..],
     )
-    prove opens_within(names, long[0], short[0], max_notes)
   }
 }
 
