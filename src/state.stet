@@ -405,6 +405,34 @@ fn State.computer_move(self, town_name: Str) -> (Member, Move)? {
 fn State.invite(edit self, edit tx: Tx, host: Member, name: Text, level: Level) {
   proved require @towns.get(host.town)?.members.has(host) == true
 
+  // The first refusal that applies is given.
+  claim (old @towns).get(host.town) is some(town)
+    and if town.game is not none {
+      fails TownRefusal.under_way
+    } else if any member in town.members { member.name == name } {
+      fails TownRefusal.name_taken
+    } else if town.members.size >= 6 {
+      fails TownRefusal.no_room
+    } else {
+      succeeds
+    }
+
+  spec guest = Member { town: host.town, name, serial: old @next_serial, level }
+  claim if succeeds {
+    (old @towns).get(host.town) is some(town)
+      and has_regrouped(self, old self, host.town, town.members + [guest])
+      and @next_serial == old @next_serial + 1
+      and wording.invitation(host.name, name, level) returns _
+      and has_told_only(
+        @outboxes,
+        old @outboxes,
+        town.people(),
+        wording.invitation(host.name, name, level),
+      )
+  } else {
+    has_changed_nothing(self, old self)
+  }
+
   edit town = @towns.at_to_edit(host.town)
   if town.game is not none { fail TownRefusal.under_way }
   if town.has_name(name) { fail TownRefusal.name_taken }
@@ -426,25 +454,18 @@ fn State.dismiss(edit self, edit tx: Tx, host: Member, name: Text) {
       fails TownRefusal.no_such_computer
     }
 
-  claim (old @towns).get(host.town) is some(town)
-    and @towns.get(host.town) is some(after)
-    and after.members
-      == (if succeeds { town.members.filter(member => member.name != name) } else { town.members })
-    and identical(after.game, town.game)
-    and after.clock == town.clock
-
-  claim @keeps_other_towns(old self, host.town)
   claim if succeeds {
-    @towns.get(host.town) is some(after)
-      and wording.dismissal(host.name, name) returns _
-      and has_told_only(
-        @outboxes,
-        old @outboxes,
-        after.people(),
-        wording.dismissal(host.name, name),
+    (old @towns).get(host.town) is some(town)
+      and has_regrouped(
+        self,
+        old self,
+        host.town,
+        town.members.filter(member => member.name != name),
       )
+      and wording.dismissal(host.name, name) returns _
+      and has_told_only(@outboxes, old @outboxes, town.people(), wording.dismissal(host.name, name))
   } else {
-    identical(@outboxes, old @outboxes)
+    has_changed_nothing(self, old self)
   }
 
   edit town = @towns.at_to_edit(host.town)

@@ -100,6 +100,18 @@ spec fn has_passed_turn(after: State, before: State, town: Text, now: MonotonicT
     and begins_turn(after.clock_of(town), now)
 }
 
+spec fn has_changed_nothing(after: State, before: State) -> Bool {
+  identical(after.outboxes, before.outboxes)
+    and after.next_serial == before.next_serial
+    and every name: Text { identical(after.towns.get(name), before.towns.get(name)) }
+}
+
+// The town is between games and now has these members, and no other town has changed.
+spec fn has_regrouped(after: State, before: State, name: Text, members: [Member]) -> Bool {
+  town = after.towns.get(name) else return false
+  town.members == members and town.game is none and after.keeps_other_towns(before, name)
+}
+
 spec fn has_spare_seat(town: Town) -> Bool {
   town.game is none and any member in town.members { member.level is not none }
 }
