@@ -30,7 +30,13 @@ type Town { members: List<Member> = [], game: Game? = none, clock: TurnClock? = 
 
 fn Town.names(self) -> List<Text> { @members.map(member => member.name) }
 
-fn Town.people(self) -> List<Member> { @members.filter(member => member.is_person()) }
+fn Town.people(self) -> List<Member> {
+  claim every member: Member {
+    result.has(member) == (@members.has(member) and member.level is none)
+  }
+
+  @members.filter(member => member.is_person())
+}
 
 fn Town.computers(self) -> List<Member> { @members.filter(member => not member.is_person()) }
 
