@@ -97,9 +97,28 @@ in a check of a clock is logged, and the check is tried again a second later.
   changes, and a challenge or a departure changes none. That the deck is random is only tested.
 - The turn passes to the next player who remains. The loser opens the next round, or the challenger
   does if the loser has left. Leaving changes no score.
-- A game is over exactly when five rounds have been played or fewer than two players remain. Its
-  winners are exactly those of the remaining players who have the best score. Printing their names
+- A game is over exactly when five rounds have been played, fewer than two players remain, or no
+  person does. Its winners are exactly those of the remaining players who have the best score.
+  Printing their names is only tested.
+
+**Computer players** (src/computer.stet, src/confusion.stet, src/state.stet, src/privacy.stet)
+
+- One challenges exactly when its level hears a confusion, and the roll can then always be read in
+  two ways, so it never loses a challenge that it makes. Otherwise it registers just the name that the
+  rules above give, and it always has one. A hard one leaves a confusing roll, and so risks a fine,
+  only if every name that it may register would. That each plays at the level that it was invited at
   is only tested.
+- While a game lasts, its move is one that a person could make in its seat, and is made by the same
+  code. It chooses the same move whatever the others hold, and whatever is in the deck.
+- No command, departure or check of a clock leaves a game waiting for a computer player. Their moves
+  take nobody out of the game, and the person whose turn follows gets a fresh clock. That their moves
+  come to an end, and within a second, is only tested.
+- Members are seated in order of arrival. A town never has more than six, or computer players alone.
+- An invitation or a dismissal is refused exactly when a game is under way or the name doesn't suit,
+  or for an invitation when the town is full, and then changes nothing. A person can't be dismissed.
+- A person is kept out of a town only if their name is taken, or it's full and has either a game or no
+  computer player. One who joins a full town replaces just its latest computer player, and a refused
+  join removes nobody.
 
 **The time limit** (src/state.stet)
 
@@ -107,14 +126,14 @@ in a check of a clock is logged, and the check is tried again a second later.
   turn goes. A look, a refused move, an arrival or anybody else's going leaves it as it was.
 - No move is accepted once its turn is five minutes old, or from a connection that's out of the town.
 - When a clock is checked at five minutes or later, the player on turn is taken out of the town and
-  the game, and nobody else is. An earlier check removes nobody. The first check in the last minute
-  warns that player alone, and no other check does.
+  the game, and nobody else is, except that computer players go with the last person. An earlier check
+  removes nobody. The first check in the last minute warns that player alone, and no other check does.
 - That each clock is checked on time (src/timekeeper.stet), and that the player is then told and
   closed, is only tested.
 
 **What players read** (src/state.stet, src/notation.stet, src/outbox.stet, src/talk.stet)
 
-- Each challenge puts the right ruling in the outbox of everyone in the town, playing or watching,
+- Each challenge puts the right ruling in the outbox of each person in the town, playing or watching,
   unless they have fallen too far behind. If the roll can be read in two ways, the text says that the
   challenge succeeds, and spells out the run and two different lists of the roll's names that make
   it. A printed list reads back as the names in it. Otherwise the text says that the challenge fails.
@@ -125,14 +144,16 @@ in a check of a clock is logged, and the check is tried again a second later.
 
 **Private cards** (src/privacy.stet, src/main.stet, src/state.stet)
 
-- Change the cards of everyone but you, and you're told just the same when anybody joins, starts,
-  looks, registers, challenges, leaves, is warned or runs out of time. Your own moves get the same
-  refusals. Outside the game's own rules, no other step can look up cards.
+- Change the cards of everyone but you, and you're told just the same when anybody joins, invites,
+  dismisses, starts, looks, registers, challenges, leaves, is warned or runs out of time. That goes for
+  computer players' cards and moves too. Your own moves get the same refusals. Outside the game's own
+  rules, no other step can look up cards, except for a computer player choosing its move.
 - Change the deck as well, and the same holds, except when you draw or a challenge draws new founders.
   So another player's move doesn't show you what they drew.
 - Without `--seed`, each game's seed is drawn afresh from the system, among at least 2^62.
 - The proof takes one step at a time, and leaves out what a registered name itself shows: that its
-  player held those cards. It says nothing of timing, or of guessing the deck from what it has dealt.
+  player held those cards and, since a computer player's rules are known, that it had no better name.
+  It says nothing of timing, or of guessing the deck from what it has dealt.
   That a refusal goes only to whoever made the move is only tested. So is that a player who ran out
   of time isn't sent the cards of a newcomer with their name.
 
@@ -141,9 +162,11 @@ confused.
 
 **Only tested.** Reading commands; the first deal; the numbers of points, cards and the fine; that a
 town keeps each move's result and takes a leaver out of their game; the rest of the wording, including
-who is named in a ruling; full towns; and dropping silent clients. Generated games compare every byte
-that players and watchers are sent with a plain model of a town (src/town_model.tests), and check
-when each warning and each end of a turn comes. Bots also play 200 games against the built server,
-and check every ruling by a different method. Another script checks that a crowd that never reads is
-turned away before it can end anybody's game. slow/turns.py, which is run by hand, times turns by the
-real clock in 500 towns, while one player floods the server and another stops reading.
+who is named in a ruling; and dropping silent clients. Generated games, with computer players and
+without, compare every byte that players and watchers are sent with a plain model of a town
+(src/town_model.tests), and check when each warning and each end of a turn comes. Scripted clients
+also play 200 games against each other on the built server, and check every ruling by a different
+method. They play 100 more against the computer, and check when it challenges and how long it takes.
+Another script checks that a crowd that never reads is turned away before it can end anybody's game.
+slow/turns.py, which is run by hand, times turns by the real clock in 500 towns, while one player
+floods the server and another stops reading.
