@@ -206,6 +206,9 @@ fn State.check_clock(edit self, edit tx: Tx, town_name: Str, now: MonotonicTime)
   mover = town.mover() else panic("a game is waiting for somebody who has left")
   if clock.is_up(now) {
     @remove(edit tx, mover, :out_of_time, now)
+
+    // This step is only here to keep the proof quick.
+    proof only_mover_goes(@towns.get(town_name), (old @towns).at(town_name), mover, now)
     tx.wake_all(mover.bell())
   } else if clock.is_due(now) {
     @warn(edit tx, mover)

@@ -74,6 +74,18 @@ spec fn has_lost_only_mover(after: Town?, before: Town) -> Bool {
   }
 }
 
+proof fn only_mover_goes(after: Town?, before: Town, mover: Member, now: MonotonicTime) {
+  require before.members.has(mover)
+  require before.game is some(current) and current.seat_of(mover.name) == current.turn
+  require match after {
+    some(town) => town.members == before.members.filter(other => other != mover)
+      and has_freed_seat(town, before, mover.name, now)
+    none => is_last_person(before, mover)
+  }
+
+  claim has_lost_only_mover(after, before) and begins_turn(after?.clock, now)
+}
+
 spec fn awaits_computer(town: Town?) -> Bool {
   found = town else return false
   current = found.game else return false
