@@ -265,17 +265,7 @@ proof fn drawing_level_takes_a_name(names: [Tune], dangling: [Note], spare: Int)
       }
     }
   } by {
-    name = behind[0]
     chimed_from_front(behind)
-    if name.size > dangling.size {
-      prove are_level(
-        names,
-        name[dangling.size..],
-        spare - (name.size - dangling.size),
-        ahead,
-        behind[1..],
-      )
-    }
   }
 }
 
