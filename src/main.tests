@@ -972,6 +972,18 @@ test "a player who is slow to read runs out on time, and their late move isn't t
   })
 }
 
+test "a computer player doesn't wait for a stuck client that has run out of time" with scenarios {
+  with_server(() => {
+    invite(["ruby hard"])
+    _ = send("cat", "join cat\n")
+    _ = send("ann", "start\n")
+    began = move("cat", "register G")
+    wait_until(began + 4m + 30s)
+    stop_reading("ann", "challenge")
+    expect moves_in(hear_at("cat", began + 5m)) == ["ruby registers E"]
+  })
+}
+
 test "a player who ran out may watch at once, whatever their old connection does" with scenarios {
   with_server(() => {
     began = start_game_of_three()
