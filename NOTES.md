@@ -1,7 +1,11 @@
 # Notes
 
 ## Open questions
-None.
+- Who should read the advice after a fine? Its ticket puts it after a line that the whole town reads.
+  But "could have registered GG" and "had no safe name" both tell of a hand that carries over to the
+  next round, and rules 7 and 12 keep that secret. So only the fined player is told those two, and
+  nobody is when a computer player is fined. "could have challenged" follows from the roll alone, so
+  the whole town is told it. Should that line be private too?
 
 ## Rules that must always hold
 1. A challenge succeeds exactly when two different lists of names on the roll make the same notes.
@@ -24,10 +28,17 @@ None.
 13. A computer player never loses a challenge that it makes, and a hard one is fined only when it had
     no safe name.
 14. A computer player never holds up a game, or plays on without a person.
+15. The advice after a fine is true. I really could have made the move that it names, and no challenge
+    would have fined me for it. I'm told that I had no safe name only when I had none.
+16. Advice changes no score, card, deal or turn.
 
 ## Other rules that a player would notice
 - A successful challenge fines whoever registered the latest name, even if an earlier name spoiled
   the roll. They could have challenged, so by registering they vouched for it.
+- Advice goes by the roll and the fined player's cards just before their losing move: the name that
+  they were challenged on, or their own failed challenge. It's given once, and `look` doesn't repeat it.
+- A player who is fined after leaving gets no advice about their cards, and nor does a newcomer with
+  their name.
 - A round starts with three founders on the roll. Any challenge ends it, and a game is five rounds.
 - No two citizens share a name, so one that's on the roll already is refused.
 - Commands, notes and names ignore case. A player's or a town's name is 1 to 16 letters or digits.
