@@ -1,4 +1,5 @@
-// A slow, plain computer player, written from the rules in README.md.
+// A slow, plain computer player and adviser, written from the rules in README.md.
+import ./advice { Advice }
 import ./computer { Level, Move }
 import ./confusion
 import ./helpers { has_repeated_run, notes }
@@ -7,13 +8,28 @@ import ./tune { Note, Tune }
 pub fn plain_move(level: Level, roll: List<Tune>, cards: [Note]) -> Move {
   if hears(level, roll) { return :challenge }
 
-  words = arrangements("", tune.text(cards)).sorted().sorted_by(word => word.size)
-  allowed = words.map(word => notes(word)).filter(name => not roll.has(name))
+  allowed = new_names(roll, cards)
   for name in allowed {
     if not hears(level, roll + [name]) { return :register(name) }
   }
 
   :register(allowed[0])
+}
+
+pub fn plain_advice(roll: List<Tune>, cards: [Note]) -> Advice {
+  if confusion.find(roll) is not none { return :challenge }
+
+  for name in new_names(roll, cards) {
+    if confusion.find(roll + [name]) is none { return :register(name) }
+  }
+
+  :no_safe_name
+}
+
+// Returns them shortest first, and then in alphabetical order.
+fn new_names(roll: [Tune], cards: [Note]) -> List<Tune> {
+  words = arrangements("", tune.text(cards)).sorted().sorted_by(word => word.size)
+  words.map(word => notes(word)).filter(name => not roll.has(name))
 }
 
 fn hears(level: Level, roll: [Tune]) -> Bool {
