@@ -1,5 +1,6 @@
 // The rules of one game. Players are known by their seats, which are their places in `players`.
 import random { Rng }
+import ./advice { Advice, advise }
 import ./confusion { Confusion, are_confused, is_ambiguous }
 import ./tune { Note, Tune }
 
@@ -40,12 +41,15 @@ pub type Game {
   pub readonly defender: Size? = none,
   // The cards at each seat. They're kept apart from `players`, which anyone may see.
   hands: List<Tune>,
+  // What the defender held just before registering the latest name.
+  previous_hand: Tune = [],
   deck: Rng,
 }
   claim @turn < @players.size
   claim every name in @roll { name.size > 0 }
   claim @players.size >= min_players
   claim @hands.size == @players.size and every hand in @hands { hand.size == hand_size }
+  claim if @defender is not none { @roll.size > 0 and @previous_hand.size == hand_size }
   // The game never waits for somebody who has left.
   claim @players[@turn].is_present or not @players.any(player => player.is_present)
   // Somebody answers for any roll that's ambiguous, and the next player along may challenge them.
@@ -182,15 +186,16 @@ pub fn Game.register(edit self, seat: Size, name: Tune) -> Int fails Refusal {
   if @roll.has(name) { fail Refusal.on_the_roll }
 
   @roll.push(name)
-  @hands[seat] = refilled(kept, edit @deck)
+  @previous_hand = replace(edit @hands[seat], refilled(kept, edit @deck))
   @players[seat].score += points
   @defender = seat
   @turn = next_seat(@players, seat)
   points
 }
 
-// How a challenge was decided. It succeeded if there's a confusion.
-pub data Verdict { challenger: Size, defender: Size, confusion: Confusion? }
+// How a challenge was decided. It succeeded if there's a confusion. The advice is for its loser,
+// and may tell of their cards.
+pub data Verdict { challenger: Size, defender: Size, confusion: Confusion?, advice: Advice }
 
 pub fn Verdict.loser(self) -> Size {
   if @confusion is none { @challenger } else { @defender }
@@ -234,7 +239,16 @@ pub fn Game.challenge(edit self, seat: Size) -> Verdict fails Refusal {
 
   @check_turn(seat)
   defender = @defender else fail Refusal.only_founders
-  verdict = Verdict { challenger: seat, defender, confusion: confusion.find(@roll) }
+  found = confusion.find(@roll)
+
+  // The losing move is this challenge if it fails, and otherwise the latest name.
+  advice = if found is none {
+    advise(@roll, @hands[seat])
+  } else {
+    advise(@roll[..@roll.size - 1], @previous_hand)
+  }
+
+  verdict = Verdict { challenger: seat, defender, confusion: found, advice }
 
   @players[verdict.loser()].score -= fine
   @rounds_played += 1

@@ -79,6 +79,30 @@ test "challenging names that only begin with others fines the challenger" {
   expect game.turn == 1
 }
 
+test "advice on a losing name goes by the cards that were spent, not those drawn" (seed: Int) {
+  var game = Game { ..game_with("C CE", "CCCEE"), deck: random.new(seed) }
+  _ = game.register(0, notes("E"))
+  expect game.challenge(1).advice == :register(notes("EE"))
+
+  game = Game { ..game_with("C CE", "CCCCE"), deck: random.new(seed) }
+  _ = game.register(0, notes("E"))
+  expect game.challenge(1).advice is :no_safe_name
+}
+
+test "advice on a failed challenge goes by the challenger's cards, and the whole roll" {
+  var game = game_with("GG", "CCCCC")
+  game.hands[1] = notes("CEEEE")
+  _ = game.register(0, notes("C"))
+  expect game.challenge(1).advice == :register(notes("E"))
+}
+
+test "whoever vouched for a roll that was confusing already could have challenged" {
+  var game = game_with("C E", "CCEEG")
+  _ = game.register(0, notes("CE"))
+  _ = game.register(1, notes("G"))
+  expect game.challenge(2).advice is :challenge
+}
+
 test "a challenge needs the turn, and somebody to challenge" {
   var game = game_with("CE", "CCEEG")
   expect game.challenge(0) fails :only_founders

@@ -8,7 +8,7 @@ fn names_in(line: Str) -> List<Tune> {
 
 test "the run and both lists can be read back from a ruling" (first: [Name; 3], second: [Name; 2]) {
   found = Confusion { first: first.map(name => name), second: second.map(name => name) }
-  verdict = Verdict { challenger: 0, defender: 1, confusion: found }
+  verdict = Verdict { challenger: 0, defender: 1, confusion: found, advice: :challenge }
   lines = ruling(Game(["ann", "bob"], 1), verdict).lines().map(line => "{line}")
   expect lines[2].contains(" {tune.text(first[0] + first[1] + first[2])} ")
   expect names_in(lines[3]) == found.first
