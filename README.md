@@ -56,6 +56,20 @@ types `register G`, bob can type `challenge`:
 
 Had she registered GG, he would have lost, even though GGE begins with it.
 
+After a fine, one more line says what would have avoided it. It goes by the roll and the fined
+player's cards just before their losing move, which is the name that they were challenged on, or their
+own failed challenge. Above, ann reads the second of these, and bob reads none:
+
+| Line | When | Who reads it |
+|-|-|-|
+| `ann could have challenged.` | the roll could already be read in two ways | everyone |
+| `ann could have registered C.` | otherwise, if she had a safe name | ann alone |
+| `ann had no safe name.` | otherwise | ann alone |
+
+A safe name is one that she could register and leave a roll that can't be read in two ways. She's
+given the shortest, and of those the first in alphabetical order. The last two lines are private
+because they tell of her cards, and hands carry over to the next round.
+
 ## Playing the computer
 
 A computer player is one of a town's six members, and stays from game to game. Its level says what it

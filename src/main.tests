@@ -194,19 +194,17 @@ test "a successful challenge is shown to everyone, with both lists" with scenari
   with_game(() => {
     _ = send("cat", "join cat\n")
     _ = send("ann", "register G\n")
-    news = """
+    ruling = """
       bob challenges ann!
       The challenge succeeds. The run GGEG can be read in two ways:
         |G G E|G|
         |G|G|E G|
       ann is fined 10 points.
-
-      == Round 2 of 5 ==
-      Scores: ann -2, bob 0
       """
-    expect send("bob", "challenge\n").contains(news)
-    expect receive("ann").contains(news)
-    expect receive("cat").contains(news)
+    heading = "\n== Round 2 of 5 ==\nScores: ann -2, bob 0\n"
+    expect send("bob", "challenge\n").contains("{ruling}\n{heading}")
+    expect receive("ann").contains("{ruling}\nann could have registered C.\n{heading}")
+    expect receive("cat").contains("{ruling}\n{heading}")
   })
 }
 
@@ -216,6 +214,7 @@ test "a name that only begins another survives a challenge" with scenarios {
     expect send("bob", "challenge\n").contains("""
       The challenge fails. No run of notes, however long, can be read in two ways.
       bob is fined 10 points.
+      bob could have registered C.
 
       == Round 2 of 5 ==
       Scores: ann 5, bob -10
@@ -713,7 +712,7 @@ test "an easy player misses a run of four notes, and is fined as a person would 
       """
     heard = send("ann", "challenge\n")
     expect heard.contains(
-      "ruby is fined 10 points.\n\n== Round 2 of 5 ==\nScores: ann 8, ruby -2\n"
+      "ruby is fined 10 points.\nruby could have challenged.\n\n== Round 2 of 5 ==\nScores: ann 8, ruby -2\n"
     )
     expect moves_in(heard) == ["ann challenges ruby!", "ruby registers E"]
   })
@@ -816,6 +815,97 @@ test "a game ends when its last person goes, even if somebody is watching" with 
     expect send("dan", "look\n").starts_with("Here now: ruby (easy), opal (hard), dan.\n")
     _ = send("dan", "quit\n")
     expect send("newcomer", "join ruby\n").contains("Welcome to belfry.\nHere now: ruby.\n")
+  })
+}
+
+// ann starts a game against ruby, and types these lines. Returns what she's told after the last.
+fn play_ruby(level: Str, lines: [Str]) -> Text {
+  invite(["ruby {level}"])
+  var heard = send("ann", "start\n")
+  for line in lines { heard = send("ann", "{line}\n") }
+  heard
+}
+
+fn advice_in(heard: Str) -> List<Text> {
+  heard.lines()
+    .filter(line => line.contains(" could have ") or line.contains(" safe name"))
+    .map(line => "{line}")
+}
+
+test "a fined player is told a safe name, once" with scenarios {
+  with_server(() => {
+    expect play_ruby("hard", ["register G"]).ends_with("""
+      Waiting for ruby.
+
+      ruby challenges ann!
+      The challenge succeeds. The run GGEG can be read in two ways:
+        |G G E|G|
+        |G|G|E G|
+      ann is fined 10 points.
+      ann could have registered C.
+
+      == Round 2 of 5 ==
+      Scores: ann -2, ruby 0
+      Roll: EG CGC CECE
+      Your cards: C C G G G
+      Your turn: register NOTES.
+
+      """)
+    expect advice_in(send("ann", "look\n")) == []
+  })
+}
+
+test "advice counts the cards that the losing name spent" with scenarios {
+  with_server(() => {
+    expect play_ruby("hard", ["register GC"]).contains("Your cards: C E G G G\nYour turn")
+    heard = send("ann", "register E\n")
+    expect heard.contains("ann is fined 10 points.\nann could have registered GE.\n\n")
+    expect heard.lines().all(line => not (line.starts_with("Your cards") and line.has('E')))
+  })
+}
+
+test "a player who missed a confusion is told that they could have challenged" with scenarios {
+  with_server(() => {
+    expect play_ruby("easy", ["register C", "register G"])
+      .contains("ann is fined 10 points.\nann could have challenged.\n\n")
+  })
+}
+
+test "a failed challenge gets advice too" with scenarios {
+  with_server(() => {
+    expect play_ruby("hard", ["register C", "challenge"]).contains("""
+      ann is fined 10 points.
+      ann could have registered GG.
+
+      == Round 2 of 5 ==
+      Scores: ann -2, ruby 5
+      """)
+  })
+}
+
+test "a trapped player is told so, whatever they tried and then drew" with scenarios {
+  with_server(() => {
+    expect play_ruby("hard", ["register C", "register GG"])
+      .ends_with("Your cards: C C G G G\nYour turn: register NOTES, or challenge.\n")
+    expect send("ann", each("register G\n", "challenge\n"))
+      .contains("ann is fined 10 points.\nann had no safe name.\n\n")
+  })
+}
+
+test "each round ends with advice, and the last comes before the game is over" with scenarios {
+  with_server(() => {
+    heard = play_ruby("hard", ["r G\nr C\nr G\nr G\nr G\nr C"])
+    expect advice_in(heard)
+      == ["C", "GG", "C", "C", "CC"].map(name => "ann could have registered {name}.")
+    expect heard.ends_with("""
+      ann is fined 10 points.
+      ann could have registered CC.
+
+      == Game over ==
+      Scores: ann -2, ruby 5
+      ruby wins! To play again, type: start
+
+      """)
   })
 }
 

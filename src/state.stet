@@ -557,10 +557,18 @@ fn State.challenge(edit self, edit tx: Tx, member: Member, now: MonotonicTime) {
   edit current = town.game else fail TownRefusal.no_game
   seat = current.seat_of(member.name) else fail TownRefusal.only_watching
   verdict = current.challenge(seat)
-  news = wording.end_of_round(current, verdict)
   town.clock = TurnClock(now)
-  @announce(edit tx, member.town, news)
+  @announce_verdict(edit tx, member.town, verdict)
   @move_on(edit tx, member.town)
+}
+
+// Everyone is told the same ruling, but not the same advice.
+fn State.announce_verdict(edit self, edit tx: Tx, town_name: Str, verdict: game.Verdict) {
+  town = @towns.at(town_name)
+  current = town.game else panic("the game that was challenged is gone")
+  for member in town.people() {
+    @outboxes.tell(edit tx, member, wording.end_of_round(current, verdict, member.name))
+  }
 }
 
 fn State.look(edit self, edit tx: Tx, member: Member) {

@@ -1,8 +1,8 @@
 // A plain model of one town, which says exactly what each client is sent. It plays by the proved
-// rules in game.stet, and shares nothing with the server's state, outboxes, wording or
+// rules in game.stet, and shares nothing with the server's state, outboxes, wording, advice or
 // choice of a computer player's move.
 import ./computer { Level, Move }
-import ./computer_model { plain_move }
+import ./computer_model { plain_advice, plain_move }
 import ./game { Game, Refusal, Verdict }
 import ./tune { Tune }
 
@@ -43,6 +43,8 @@ pub type Model {
   names: List<Text> = [],
   levels: Map<Text, Level> = Map(),
   pub readonly game: Game? = none,
+  // The game as it was before the latest name was registered.
+  before_name: Game? = none,
   pub readonly turns_begun: Int = 0,
   warned_turn: Int? = none,
   unheard: Map<Person, Text> = Map(),
@@ -238,12 +240,15 @@ fn Model.make_move(edit self, seat: Size, move: Move) fails Refusal {
   match move {
     :register(name) => {
       points = current.register(seat, name)
+      @before_name = @game
       unit = if points == 1 { "point" } else { "points" }
       @tell_all("\n{current.players[seat].name} registers {letters(name, "")} for {points} {unit}.")
     }
     :challenge => {
       verdict = current.challenge(seat)
       @tell_ruling(current, verdict)
+      @tell_advice(if verdict.confusion is none { @game } else { @before_name })
+      if current.rounds_played < 5 { @tell_all(heading(current)) }
     }
   }
 
@@ -268,8 +273,24 @@ fn Model.tell_ruling(edit self, current: Game, verdict: Verdict) {
     @tell_all("The challenge fails. No run of notes, however long, can be read in two ways.")
     @tell_all("{challenger} is fined 10 points.")
   }
+}
 
-  if current.rounds_played < 5 { @tell_all(heading(current)) }
+// `before` is the game just before the losing move, so it's the loser's turn.
+fn Model.tell_advice(edit self, before: Game?) {
+  past = before else panic("nobody has moved")
+  loser = past.players[past.turn].name
+  cards = past.cards_of(loser) else panic("the loser had no cards")
+  line = match plain_advice(past.roll, cards) {
+    :challenge => return @tell_all("{loser} could have challenged.")
+    :register(name) => "{loser} could have registered {letters(name, "")}."
+    :no_safe_name => "{loser} had no safe name."
+  }
+
+  if Person.from_name(loser) is some(person)
+      and @members.has(person)
+      and @game?.seat_of(loser) is not none {
+    @tell(person, line)
+  }
 }
 
 fn Model.carry_on(edit self) {

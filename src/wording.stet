@@ -50,7 +50,7 @@ pub fn what_follows(game: Game, viewer: Str) -> Text {
   if game.is_over() { ending(game) } else { situation(game, viewer) }
 }
 
-// What happens next, as one member of the town sees it. This is the only place that shows cards.
+// What happens next, as one member of the town sees it. This is the only place that shows a hand.
 pub fn situation(game: Game, viewer: Str) -> Text {
   seat = game.seat_of(viewer)
   names = game.roll.sorted_by(name => (name.size, tune.text(name))).map(name => tune.text(name))
@@ -111,10 +111,11 @@ pub spec fn shows_verdict(text: [u8], verdict: Verdict) -> Bool {
   }
 }
 
-pub fn end_of_round(game: Game, verdict: Verdict) -> Text {
+pub fn end_of_round(game: Game, verdict: Verdict, viewer: Str) -> Text {
   claim shows_verdict(result, verdict)
 
   var news = ruling(game, verdict)
+  if advice_line(game, verdict, viewer) is some(line) { news.add("\n{line}") }
   if not game.is_over() { news.add("\n{round_heading(game)}") }
   news
 }
@@ -134,6 +135,18 @@ fn ruling(game: Game, verdict: Verdict) -> Text {
   text = "{opening}\n{finding}\n{loser} is fined {fine} points."
   prove if verdict.confusion is none { appears_at(text, "\nThe challenge fails. ", opening.size) }
   text
+}
+
+// Anybody can tell from the roll that the loser could have challenged. Other advice tells of cards
+// that they may still hold, so it's for them alone.
+fn advice_line(game: Game, verdict: Verdict, viewer: Str) -> Text? {
+  loser = game.players[verdict.loser()].name
+  match verdict.advice {
+    :challenge => "{loser} could have challenged."
+    _ if game.seat_of(viewer) != verdict.loser() => none
+    :register(name) => "{loser} could have registered {tune.text(name)}."
+    :no_safe_name => "{loser} had no safe name."
+  }
 }
 
 fn evidence(found: Confusion) -> Text {

@@ -127,14 +127,14 @@ fn State.traced_challenge(
       and town.game is some(current)
       and current.seat_of(member.name) is some(seat)
       and after_challenge(current, seat) returns (verdict, next)
-      and wording.end_of_round(next, verdict) returns _
+      and wording.end_of_round(next, verdict, viewer.name) returns _
       and has_moved_on(
         self,
         old self,
         member.town,
         next,
         TurnClock(now),
-        after_telling((old @outboxes).of(viewer), wording.end_of_round(next, verdict)),
+        after_telling((old @outboxes).of(viewer), wording.end_of_round(next, verdict, viewer.name)),
         viewer,
       )
   }
@@ -174,9 +174,10 @@ proof fn challenges_are_alike(left: Game, right: Game, seat: Size, town: Text, v
       and after_challenge(right, seat) returns second {
     are_games_alike(first.1, second.1, town, viewer)
       and first.1.draws_alike(second.1)
-      and if wording.end_of_round(first.1, first.0) returns _
-          and wording.end_of_round(second.1, second.0) returns _ {
-            wording.end_of_round(first.1, first.0) == wording.end_of_round(second.1, second.0)
+      and if wording.end_of_round(first.1, first.0, viewer.name) returns _
+          and wording.end_of_round(second.1, second.0, viewer.name) returns _ {
+            wording.end_of_round(first.1, first.0, viewer.name)
+              == wording.end_of_round(second.1, second.0, viewer.name)
           }
   }
 }
