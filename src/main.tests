@@ -909,6 +909,71 @@ test "each round ends with advice, and the last comes before the game is over" w
   })
 }
 
+test "README.md's example runs as shown" with scenarios {
+  with_game(() => {
+    _ = send("ann", "register G\n")
+    expect send("bob", "challenge\n").starts_with("""
+
+      ann registers G for 8 points.
+      Roll: G EG GGE ECEC
+      Your cards: C C C E G
+      Your turn: register NOTES, or challenge.
+
+      bob challenges ann!
+      The challenge succeeds. The run GGEG can be read in two ways:
+        |G G E|G|
+        |G|G|E G|
+      ann is fined 10 points.
+
+      == Round 2 of 5 ==
+      """)
+    expect advice_in(receive("ann")) == ["ann could have registered C."]
+  })
+}
+
+test "the others are only told advice that follows from the roll" with scenarios {
+  with_game(() => {
+    _ = send("cat", "join cat\n")
+    (names, line, is_public) = each(
+      ("C CG", "ann could have registered GG.", false),
+      ("C CG GG EE", "ann had no safe name.", false),
+      ("C E G", "ann could have challenged.", true),
+    )
+
+    players = ["ann", "bob"]
+    moves = names.words().map(name => "register {name}\n") + ["challenge\n"]
+    var heard = Map<Text, Text>()
+    for i, typed in moves {
+      heard.get_or_insert(players[i % 2], "").add(send(players[i % 2], typed))
+    }
+
+    for name in ["ann", "bob", "cat"] { heard.get_or_insert(name, "").add(receive(name)) }
+
+    for name, text in heard {
+      expect advice_in(text) == if is_public or name == "ann" { [line] } else { [] }
+    }
+  })
+}
+
+test "nobody is told of a fined computer player's cards" with scenarios {
+  with_server(() => {
+    heard = play_ruby("hard", ["register G", "register C", "register GG", "challenge"])
+    expect heard.contains("ruby is fined 10 points.\n\n== Round 3 of 5 ==\n")
+  })
+}
+
+test "a newcomer isn't told of the cards of a fined player who had their name" with scenarios {
+  with_server(() => {
+    _ = start_game_of_three()
+    _ = move("cat", "register G")
+    _ = move("ann", "register C\nquit")
+    expect send("newcomer", "join ann\n").contains("Welcome")
+    news = "ann is fined 10 points.\n\n== Round 2 of 5 ==\n"
+    expect send("bob", "challenge\n").contains(news)
+    expect receive("newcomer").contains(news)
+  })
+}
+
 // Takes a step on the server and in the model, and compares every byte that anybody is sent.
 fn take_step(edit model: Model, step: Step) {
   (person, input) = model.take_step(step) else return
