@@ -1,8 +1,8 @@
 #!/usr/bin/env python3
 """Bots play whole games against the built server, in many towns at once.
 
-They check each ruling and score from what the server prints, by a method that shares nothing with
-the server's. Others play against the computer, and check and time its moves.
+They check each ruling, score and line of advice from what the server prints, by a method that shares
+nothing with the server's. Others play against the computer, and check and time its moves.
 """
 import itertools
 import os
@@ -77,6 +77,10 @@ def new_names(cards, roll):
     return sorted(spelled - set(roll), key=lambda name: (len(name), name))
 
 
+def first_safe_name(cards, roll):
+    return next((name for name in new_names(cards, roll) if not is_ambiguous(roll + [name])), None)
+
+
 def choose_carelessly(cards, roll, may_challenge):
     names = new_names(cards, roll)
     if may_challenge and (not names or random.random() < 0.4):
@@ -87,6 +91,10 @@ def choose_carelessly(cards, roll, may_challenge):
 def choose_longest_round(cards, roll, _may_challenge):
     names = new_names(cards, roll)
     return names[-1] if names else None
+
+
+def choose_until_trapped(cards, roll, may_challenge):
+    return first_safe_name(cards, roll) or (None if may_challenge else new_names(cards, roll)[0])
 
 
 def check_ruling(text, roll):
@@ -100,8 +108,22 @@ def check_ruling(text, roll):
     return bool(found)
 
 
+def check_advice(heard, loser, roll, cards):
+    """The roll and the cards are from just before the losing move. Returns the advice's kind."""
+    if is_ambiguous(roll):
+        advice, readers = "could have challenged", list(heard)
+    else:
+        safe = first_safe_name(cards, roll)
+        advice, readers = f"could have registered {safe}" if safe else "had no safe name", [loser]
+
+    for bot, text in heard.items():
+        line = f"{loser.name} {advice}.\n" if bot in readers else ""
+        assert f"\n{loser.name} is fined 10 points.\n{line}\n== " in text, (roll, cards, text)
+    return advice.rstrip("CEG ")
+
+
 def play(town, player_count, choose):
-    """Plays one game. Returns each challenge's outcome, and the size of its roll."""
+    """Plays one game. Returns each challenge's outcome, the size of its roll and its advice."""
     bots = [Bot(f"bot{i}", town) for i in range(player_count)]
     scores = {bot.name: 0 for bot in bots}
 
@@ -116,10 +138,11 @@ def play(town, player_count, choose):
     while len(challenges) < 5:
         [mover] = [bot for bot in bots if "Your turn" in heard[bot]]
         roll = field("Roll", heard[mover]).split()
-        name = choose(field("Your cards", heard[mover]).split(), roll, defender is not None)
+        cards = field("Your cards", heard[mover]).split()
+        name = choose(cards, roll, defender is not None)
         if name:
             mover.say(f"register {name}")
-            heard, defender = listen(), mover
+            heard, defender, before_name = listen(), mover, (roll, cards)
             scores[mover.name] += POINTS[len(name)]
             assert sorted(field("Roll", heard[mover]).split()) == sorted(roll + [name])
             continue
@@ -127,11 +150,13 @@ def play(town, player_count, choose):
         mover.say("challenge")
         heard = listen() if len(challenges) < 4 else listen_to_ending()
         [succeeded] = {check_ruling(text, roll) for text in heard.values()}
-        scores[(defender if succeeded else mover).name] -= FINE
+        loser, before = (defender, before_name) if succeeded else (mover, (roll, cards))
+        advice = check_advice(heard, loser, *before)
+        scores[loser.name] -= FINE
         expected = ", ".join(f"{player} {score}" for player, score in scores.items())
         assert all(field("Scores", text) == expected for text in heard.values()), (expected, heard)
         defender = None
-        challenges.append((succeeded, len(roll)))
+        challenges.append((succeeded, len(roll), advice))
 
     winners = " and ".join(name for name in scores if scores[name] == max(scores.values()))
     assert re.match(f"{winners} (wins|share the win)!", next(bots[0].lines))
@@ -185,11 +210,16 @@ with subprocess.Popen(command, stdout=subprocess.PIPE) as server:
         assert server.stdout.readline().startswith(b"listening")
         with ThreadPoolExecutor(40) as pool:
             games = pool.map(lambda i: play(f"town{i}", 2 + i % 5, choose_carelessly), range(200))
-            outcomes = [succeeded for game in games for succeeded, _ in game]
+            outcomes, _, advice = zip(*(challenge for game in games for challenge in game))
         assert set(outcomes) == {True, False}
+        assert set(advice) >= {"could have challenged", "could have registered"}
         print(f"{sum(outcomes)} of {len(outcomes)} challenges succeeded")
 
-        longest = max(size for _, size in play("marathon", 6, choose_longest_round))
+        # Careless players are seldom trapped, and these always are.
+        games = [play(f"trap{i}", 2 + i % 5, choose_until_trapped) for i in range(20)]
+        assert {advice for game in games for _, _, advice in game} == {"had no safe name"}
+
+        longest = max(size for _, size, _ in play("marathon", 6, choose_longest_round))
         print(f"the longest roll had {longest} names")
 
         # Easy players let a roll grow the longest, and five hard ones have the most to search.
