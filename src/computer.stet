@@ -28,7 +28,7 @@ pub spec fn is_allowed(name: Tune, roll: [Tune], cards: [Note]) -> Bool {
 }
 
 // The first name is shorter, or is as long and earlier in the alphabet.
-spec fn comes_before(first: [Note], second: [Note]) -> Bool {
+pub spec fn comes_before(first: [Note], second: [Note]) -> Bool {
   if first.size != second.size or first.size == 0 { return first.size < second.size }
   end = first.size - 1
   comes_before(first[..end], second[..end])

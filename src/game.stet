@@ -163,6 +163,8 @@ pub fn Game.register(edit self, seat: Size, name: Tune) -> Int fails Refusal {
       and every other, player in @players { other == seat or player == (old @players)[other] }
   }
 
+  claim if succeeds { @previous_hand == (old @hands)[seat] }
+
   // A name never ends a round or a game, and the turn passes to the next player who remains.
   claim @rounds_played == old @rounds_played and @is_over() == (old self).is_over()
   claim if succeeds { @turn != seat and have_left_between(@players, seat, @turn) }
@@ -224,6 +226,15 @@ pub fn Game.challenge(edit self, seat: Size) -> Verdict fails Refusal {
     @turn == if (old @players)[result.loser()].is_present { result.loser() } else { seat }
   }
 
+  // The advice is right for the roll and the loser's cards just before the losing move.
+  claim if succeeds {
+    if result.confusion is none {
+      result.advice.is_right(old @roll, (old @hands)[seat])
+    } else {
+      result.advice.is_right((old @roll)[..(old @roll).size - 1], old @previous_hand)
+    }
+  }
+
   // Seats and hands carry over to the next round.
   claim keeps_seats(old @players, @players)
   claim @hands == old @hands
@@ -264,7 +275,7 @@ pub fn Game.leave(edit self, seat: Size) {
   // Leaving changes no score or hand, and doesn't shift the blame for the roll to anyone else.
   claim @roll == old @roll and @defender == old @defender
   claim @players.map(player => player.score) == (old @players).map(player => player.score)
-  claim @hands == old @hands
+  claim @hands == old @hands and @previous_hand == old @previous_hand
 
   // Only this player goes, the round goes on, and nobody else loses their turn.
   claim @players.size == (old @players).size and every other, player in @players {
@@ -401,9 +412,13 @@ pub spec fn Game.looks_like(self, other: Game) -> Bool {
 
 pub spec fn Game.draws_alike(self, other: Game) -> Bool { @deck == other.deck }
 
-// Whoever has this name holds the same cards in both games.
+// Whoever has this name holds the same cards in both games, and did before any name that they
+// answer for.
 pub spec fn Game.deals_alike(self, other: Game, name: Str) -> Bool {
   every seat, player in @players {
-    if player.is_present and player.name == name { @hands.get(seat) == other.hands.get(seat) }
+    if player.is_present and player.name == name {
+      @hands.get(seat) == other.hands.get(seat)
+        and (@defender != seat or @previous_hand == other.previous_hand)
+    }
   }
 }

@@ -23,6 +23,9 @@ claim never uses Game.cards_of except [
   State.register,
 ]
 
+// A verdict's advice tells of cards too.
+claim never uses Game.challenge except [State.challenge]
+
 claim never uses Outboxes.tell except [
   State.admit,
   State.invite,

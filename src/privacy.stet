@@ -157,6 +157,27 @@ pub fn Twins.challenge(edit self, edit tx: Tx, member: Member, now: MonotonicTim
         and one.seat_of(member.name) is some(seat) {
       prove two.seat_of(member.name) == seat
       challenges_are_alike(one, two, seat, member.town, @viewer)
+      prove after_challenge(one, seat) returns _ and after_challenge(two, seat) returns _
+      if after_challenge(one, seat) returns first and after_challenge(two, seat) returns second {
+        prove are_games_alike(first.1, second.1, member.town, @viewer)
+        prove first.1.draws_alike(second.1)
+        prove first.1.is_over() == second.1.is_over()
+        prove if first.1.is_over() {
+          left.towns.get(member.town)?.game is none and right.towns.get(member.town)?.game is none
+        } else {
+          identical(left.towns.get(member.town)?.game, first.1)
+            and identical(right.towns.get(member.town)?.game, second.1)
+        }
+
+        prove are_alike(
+          left.towns.get(member.town),
+          right.towns.get(member.town),
+          member.town,
+          @viewer,
+        )
+        prove are_decks_alike(left.towns.get(member.town), right.towns.get(member.town))
+        prove left.outboxes.of(@viewer) == right.outboxes.of(@viewer)
+      }
     }
   }
 

@@ -564,10 +564,23 @@ fn State.challenge(edit self, edit tx: Tx, member: Member, now: MonotonicTime) {
 
 // Everyone is told the same ruling, but not the same advice.
 fn State.announce_verdict(edit self, edit tx: Tx, town_name: Str, verdict: game.Verdict) {
+  claim @outboxes.keeps(old @outboxes) and identical(@towns, old @towns)
+  claim @towns.get(town_name) is some(town)
+    and town.game is some(current)
+    and wording.ruling(current, verdict) returns _
+    and has_told_verdict(@outboxes, old @outboxes, town.people(), current, verdict)
+    and wording.shows_verdict(wording.ruling(current, verdict), verdict)
+    and has_reached(@outboxes, town.people(), wording.ruling(current, verdict))
+
   town = @towns.at(town_name)
   current = town.game else panic("the game that was challenged is gone")
-  for member in town.people() {
-    @outboxes.tell(edit tx, member, wording.end_of_round(current, verdict, member.name))
+  ruling = wording.ruling(current, verdict)
+  people = town.people()
+  for at, member in people {
+    invariant @outboxes.keeps(old @outboxes) and has_reached(@outboxes, people[..at], ruling)
+    invariant has_told_verdict(@outboxes, old @outboxes, people[..at], current, verdict)
+
+    @outboxes.tell(edit tx, member, wording.end_of_round(ruling, current, verdict, member.name))
   }
 }
 

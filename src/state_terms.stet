@@ -201,3 +201,27 @@ spec fn has_briefed(after: Outboxes, before: Outboxes, members: [Member], curren
     }
   }
 }
+
+// What a member is told when a round ends.
+fn round_news(current: Game, verdict: game.Verdict, viewer: Str) -> Text {
+  wording.end_of_round(wording.ruling(current, verdict), current, verdict, viewer)
+}
+
+// Each of these members has been told that once, and nobody else has been told anything.
+spec fn has_told_verdict(
+  after: Outboxes,
+  before: Outboxes,
+  members: [Member],
+  current: Game,
+  verdict: game.Verdict,
+) -> Bool {
+  every member: Member {
+    if members.has(member) {
+      round_news(current, verdict, member.name) returns _
+        and after.of(member)
+          == after_telling(before.of(member), round_news(current, verdict, member.name))
+    } else {
+      after.of(member) == before.of(member)
+    }
+  }
+}

@@ -111,16 +111,17 @@ pub spec fn shows_verdict(text: [u8], verdict: Verdict) -> Bool {
   }
 }
 
-pub fn end_of_round(game: Game, verdict: Verdict, viewer: Str) -> Text {
-  claim shows_verdict(result, verdict)
+// Follows the ruling, which is the same for everyone, with what this member of the town reads next.
+pub fn end_of_round(ruling: Str, game: Game, verdict: Verdict, viewer: Str) -> Text {
+  claim result.starts_with(ruling)
 
-  var news = ruling(game, verdict)
+  var news = "{ruling}"
   if advice_line(game, verdict, viewer) is some(line) { news.add("\n{line}") }
   if not game.is_over() { news.add("\n{round_heading(game)}") }
   news
 }
 
-fn ruling(game: Game, verdict: Verdict) -> Text {
+pub fn ruling(game: Game, verdict: Verdict) -> Text {
   claim shows_verdict(result, verdict)
 
   challenger = game.players[verdict.challenger].name
@@ -139,7 +140,7 @@ fn ruling(game: Game, verdict: Verdict) -> Text {
 
 // Anybody can tell from the roll that the loser could have challenged. Other advice tells of cards
 // that they may still hold, so it's for them alone.
-fn advice_line(game: Game, verdict: Verdict, viewer: Str) -> Text? {
+pub fn advice_line(game: Game, verdict: Verdict, viewer: Str) -> Text? {
   loser = game.players[verdict.loser()].name
   match verdict.advice {
     :challenge => "{loser} could have challenged."

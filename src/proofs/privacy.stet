@@ -2,6 +2,10 @@
 // following both through the code. Nothing calls this code.
 part of state
 
+spec fn is_listening(town: Town, viewer: Member) -> Bool {
+  town.members.has(viewer) and viewer.is_person()
+}
+
 // The town's game has become `next`, and a viewer in that town has heard what follows. `told` is
 // their backlog just before that, with any news of the move.
 spec fn has_moved_on(
@@ -22,7 +26,7 @@ spec fn has_moved_on(
     } else {
       identical(changed.game, next) and changed.clock == clock
     }
-    and if town.members.has(viewer) and viewer.is_person() {
+    and if is_listening(town, viewer) {
       wording.what_follows(next, viewer.name) returns _
         and after.outboxes.of(viewer)
           == after_telling(told, wording.what_follows(next, viewer.name))
@@ -127,14 +131,18 @@ fn State.traced_challenge(
       and town.game is some(current)
       and current.seat_of(member.name) is some(seat)
       and after_challenge(current, seat) returns (verdict, next)
-      and wording.end_of_round(next, verdict, viewer.name) returns _
+      and (not is_listening(town, viewer) or round_news(next, verdict, viewer.name) returns _)
       and has_moved_on(
         self,
         old self,
         member.town,
         next,
         TurnClock(now),
-        after_telling((old @outboxes).of(viewer), wording.end_of_round(next, verdict, viewer.name)),
+        if is_listening(town, viewer) {
+          after_telling((old @outboxes).of(viewer), round_news(next, verdict, viewer.name))
+        } else {
+          none
+        },
         viewer,
       )
   }
@@ -174,10 +182,24 @@ proof fn challenges_are_alike(left: Game, right: Game, seat: Size, town: Text, v
       and after_challenge(right, seat) returns second {
     are_games_alike(first.1, second.1, town, viewer)
       and first.1.draws_alike(second.1)
-      and if wording.end_of_round(first.1, first.0, viewer.name) returns _
-          and wording.end_of_round(second.1, second.0, viewer.name) returns _ {
-            wording.end_of_round(first.1, first.0, viewer.name)
-              == wording.end_of_round(second.1, second.0, viewer.name)
+      and if town == viewer.town
+          and round_news(first.1, first.0, viewer.name) returns _
+          and round_news(second.1, second.0, viewer.name) returns _ {
+            round_news(first.1, first.0, viewer.name) == round_news(second.1, second.0, viewer.name)
           }
+  }
+
+  if after_challenge(left, seat) returns first and after_challenge(right, seat) returns second {
+    prove first.0.confusion == second.0.confusion and first.0.loser() == second.0.loser()
+    prove (first.0.advice is :challenge) == (second.0.advice is :challenge)
+    prove first.1.seat_of(viewer.name) == second.1.seat_of(viewer.name)
+    prove if town == viewer.town and first.1.seat_of(viewer.name) == first.0.loser() {
+      first.0.advice == second.0.advice
+    }
+
+    prove if town == viewer.town {
+      wording.advice_line(first.1, first.0, viewer.name)
+        == wording.advice_line(second.1, second.0, viewer.name)
+    }
   }
 }
