@@ -1,4 +1,6 @@
 // The rules of one game. Players are known by their seats, which are their places in `players`.
+part hindsight
+
 import random { Rng }
 import ./advice { Advice, advise }
 import ./confusion { Confusion, are_confused, is_ambiguous }
