@@ -115,6 +115,17 @@ in a check of a clock is logged, and the check is tried again a second later.
   person does. Its winners are exactly those of the remaining players who have the best score.
   Printing their names is only tested.
 
+**Advice** (src/advice.stet, src/game.stet, src/hindsight.stet, src/state.stet)
+
+- Each challenge's advice is just what the rules above give, for the roll and the loser's cards as
+  they were before the losing move, whoever has left since.
+- The advice is true. Go back to before that move: an advised challenge is accepted and fines somebody
+  else, and an advised name is accepted and survives a challenge. If there was no safe name, every
+  name is refused or would be fined, and no challenge would win.
+- A challenge still changes no hand, and no score or turn but as above. Telling the advice changes
+  nothing in any game. That the same cards and founders are dealt as without it is only tested.
+- Its wording, and that each line reaches those who should read it, once, are only tested.
+
 **Computer players** (src/computer.stet, src/confusion.stet, src/state.stet, src/privacy.stet)
 
 - One challenges exactly when its level hears a confusion, and the roll can then always be read in
@@ -160,8 +171,9 @@ in a check of a clock is logged, and the check is tried again a second later.
 
 - Change the cards of everyone but you, and you're told just the same when anybody joins, invites,
   dismisses, starts, looks, registers, challenges, leaves, is warned or runs out of time. That goes for
-  computer players' cards and moves too. Your own moves get the same refusals. Outside the game's own
-  rules, no other step can look up cards, except for a computer player choosing its move.
+  computer players' cards and moves too, and for the advice after anybody's fine. Your own moves get
+  the same refusals. Outside the game's own rules, no other step can look up cards, except for a
+  computer player choosing its move.
 - Change the deck as well, and the same holds, except when you draw or a challenge draws new founders.
   So another player's move doesn't show you what they drew.
 - Without `--seed`, each game's seed is drawn afresh from the system, among at least 2^62.
@@ -179,8 +191,9 @@ town keeps each move's result and takes a leaver out of their game; the rest of 
 who is named in a ruling; and dropping silent clients. Generated games, with computer players and
 without, compare every byte that players and watchers are sent with a plain model of a town
 (src/town_model.tests), and check when each warning and each end of a turn comes. Scripted clients
-also play 200 games against each other on the built server, and check every ruling by a different
-method. They play 100 more against the computer, and check when it challenges and how long it takes.
+also play over 200 games against each other on the built server, and check every ruling and line of
+advice by a different method. They play 100 more against the computer, and check when it challenges
+and how long it takes.
 Another script checks that a crowd that never reads is turned away before it can end anybody's game.
 slow/turns.py, which is run by hand, times turns by the real clock in 500 towns, while one player
 floods the server and another stops reading.
