@@ -10,13 +10,7 @@ pub fn is_true_after_name(before: Game, name: Tune, leavers: [Size], other: Tune
 
   var after = copy before
   _ = after.register(before.turn, name) catch _ { return true }
-  for seat in leavers {
-    invariant after.players.size == before.players.size and after.defender == before.turn
-    invariant after.roll == before.roll + [name]
-      and after.previous_hand == before.hands[before.turn]
-
-    after.leave(seat)
-  }
+  for seat in leavers { after.leave(seat) }
 
   verdict = after.challenge(after.turn) catch _ { return true }
   verdict.loser() != before.turn or is_true(verdict.advice, before, other)

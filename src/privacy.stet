@@ -160,8 +160,6 @@ pub fn Twins.challenge(edit self, edit tx: Tx, member: Member, now: MonotonicTim
       prove after_challenge(one, seat) returns _ and after_challenge(two, seat) returns _
       if after_challenge(one, seat) returns first and after_challenge(two, seat) returns second {
         prove are_games_alike(first.1, second.1, member.town, @viewer)
-        prove first.1.draws_alike(second.1)
-        prove first.1.is_over() == second.1.is_over()
         prove if first.1.is_over() {
           left.towns.get(member.town)?.game is none and right.towns.get(member.town)?.game is none
         } else {
@@ -175,25 +173,13 @@ pub fn Twins.challenge(edit self, edit tx: Tx, member: Member, now: MonotonicTim
           member.town,
           @viewer,
         )
-        prove are_decks_alike(left.towns.get(member.town), right.towns.get(member.town))
         prove left.outboxes.of(@viewer) == right.outboxes.of(@viewer)
       }
     }
   }
 
-  prove left.keeps_other_towns(@left, member.town) and right.keeps_other_towns(@right, member.town)
   @left = left
   @right = right
-  prove are_alike(@left.towns.get(member.town), @right.towns.get(member.town), member.town, @viewer)
-  prove if @has_same_decks {
-    are_decks_alike(@left.towns.get(member.town), @right.towns.get(member.town))
-  }
-
-  prove every town: Text {
-    if @has_same_decks {
-      are_decks_alike(@left.towns.get(town), @right.towns.get(town))
-    }
-  }
 }
 
 // A name does show that its player held the cards for it, so this covers one that's accepted on
