@@ -90,8 +90,9 @@ ends when no person is still playing in it, and computer players leave with a to
 
 ## What's proved, and what's tested
 
-The proofs are about calls that return. A panic drops its change, and ends that one connection. One
-in a check of a clock is logged, and the check is tried again a second later.
+The proofs don't rule out a panic, which is an internal error. One undoes the command that caused it,
+and ends that one connection. One in a check of a turn's clock is logged, and the check is tried again
+a second later.
 
 **Challenges** (src/confusion.stet, src/game.stet)
 
@@ -122,28 +123,28 @@ in a check of a clock is logged, and the check is tried again a second later.
 - The advice is true. Go back to before that move: an advised challenge is accepted and fines somebody
   else, and an advised name is accepted and survives a challenge. If there was no safe name, every
   name is refused or would be fined, and no challenge would win.
-- A challenge still changes no hand, and no score or turn but as above. Telling the advice changes
-  nothing in any game. That the same cards and founders are dealt as without it is only tested.
+- Advice changes no score, hand or turn. That it doesn't change what's dealt next is only tested.
 - Its wording, and that each line reaches those who should read it, once, are only tested.
 
 **Computer players** (src/computer.stet, src/confusion.stet, src/state.stet, src/privacy.stet)
 
-- One challenges exactly when its level hears a confusion, and the roll can then always be read in
-  two ways, so it never loses a challenge that it makes. Otherwise it registers just the name that the
-  rules above give, and it always has one. A hard one leaves a confusing roll, and so risks a fine,
-  only if every name that it may register would. That each plays at the level that it was invited at
-  is only tested.
-- While a game lasts, its move is one that a person could make in its seat, and is made by the same
-  code. It chooses the same move whatever the others hold, and whatever is in the deck.
+- A computer player chooses to challenge exactly when its level hears a confusion, so it never chooses
+  a challenge that would fail. Otherwise it chooses just the name that the rules above give, and it
+  always has one. A hard one chooses a confusing name only if it has no safe one.
+- It chooses a move that a person could make in its seat, and chooses the same whatever the others
+  hold, and whatever is in the deck.
+- Those proofs are about the choice. That it plays at the level that it was invited at, and that the
+  move made for it is the one that it chose, are only tested.
 - No command, departure or check of a clock leaves a game waiting for a computer player. Their moves
   take nobody out of the game, and the person whose turn follows gets a fresh clock. That their moves
   come to an end, and within a second, is only tested.
 - Members are seated in order of arrival. A town never has more than six, or computer players alone.
-- An invitation or a dismissal is refused exactly when a game is under way or the name doesn't suit,
-  or for an invitation when the town is full, and then changes nothing. A person can't be dismissed.
-- A person is kept out of a town only if their name is taken, or it's full and has either a game or no
+- An invitation is refused exactly when a game is under way, the name is taken or the town is full. A
+  dismissal is refused exactly when a game is under way or no computer player has that name. A refusal
+  changes nothing.
+- A town keeps a person out only if their name is taken, or it's full and has either a game or no
   computer player. One who joins a full town replaces just its latest computer player, and a refused
-  join removes nobody.
+  join removes nobody. That the first person always gets into an empty town is only tested.
 
 **The time limit** (src/state.stet)
 
@@ -153,35 +154,37 @@ in a check of a clock is logged, and the check is tried again a second later.
 - When a clock is checked at five minutes or later, the player on turn is taken out of the town and
   the game, and nobody else is, except that computer players go with the last person. An earlier check
   removes nobody. The first check in the last minute warns that player alone, and no other check does.
-- That each clock is checked on time (src/timekeeper.stet), and that the player is then told and
-  closed, is only tested.
+- These rules go by the time that they're handed. That it's the real time, that each clock is checked
+  promptly (src/timekeeper.stet), and that the player is then told and disconnected, are only tested.
 
 **What players read** (src/state.stet, src/notation.stet, src/outbox.stet, src/talk.stet)
+
+Each person has an outbox, which holds what the server has yet to send them.
 
 - Each challenge puts the right ruling in the outbox of each person in the town, playing or watching,
   unless they have fallen too far behind. If the roll can be read in two ways, the text says that the
   challenge succeeds, and spells out the run and two different lists of the roll's names that make
   it. A printed list reads back as the names in it. Otherwise the text says that the challenge fails.
-- A member's connection moves only as that member, collects only their outbox, and is handed all that
-  it collects. That it wakes up to collect, and that the bytes arrive, is only tested.
-- An outbox is cut off exactly when it would pass 64 KB. Once that has been collected, no more
+- Your connection moves only as you, and sends only from your outbox, leaving nothing out. That it
+  sends promptly, and that the bytes arrive, is only tested.
+- An outbox is cut off exactly when it would pass 64 KB. Once the last of it is being sent, no more
   commands are read. Closing the connection and freeing the seat are only tested.
 
 **Private cards** (src/privacy.stet, src/main.stet, src/state.stet)
 
-- Change the cards of everyone but you, and you're told just the same when anybody joins, invites,
-  dismisses, starts, looks, registers, challenges, leaves, is warned or runs out of time. That goes for
-  computer players' cards and moves too, and for the advice after anybody's fine. Your own moves get
-  the same refusals. Outside the game's own rules, no other step can look up cards, except for a
-  computer player choosing its move.
-- Change the deck as well, and the same holds, except when you draw or a challenge draws new founders.
-  So another player's move doesn't show you what they drew.
+- Apart from the moves that they make, nothing that you're told depends on anybody else's cards,
+  whether they're a person or a computer player. That covers every join, invitation, dismissal, start,
+  look, name, challenge, line of advice, departure, warning and time-out, and the refusals of your own
+  moves. Only those steps, the game's own rules and a computer player choosing its move can look up
+  cards.
+- Nor does it depend on the deck, except when you draw or new founders are drawn. So another player's
+  move doesn't show you what they drew.
 - Without `--seed`, each game's seed is drawn afresh from the system, among at least 2^62.
-- The proof takes one step at a time, and leaves out what a registered name itself shows: that its
-  player held those cards and, since a computer player's rules are known, that it had no better name.
-  It says nothing of timing, or of guessing the deck from what it has dealt.
-  That a refusal goes only to whoever made the move is only tested. So is that a player who ran out
-  of time isn't sent the cards of a newcomer with their name.
+- A name does give something away: its player held those cards and, if that's a computer player, had
+  no better name. The proof takes one step at a time, and says nothing of timing, or of guessing the
+  deck from what it has dealt.
+- That a refusal goes only to whoever made the move is only tested. So is that a player who ran out of
+  time isn't sent the cards of a newcomer with their name.
 
 **Checked at run time.** Each time founders are drawn, the proved search checks that they can't be
 confused.
