@@ -569,6 +569,53 @@ test "a client that never reads again is dropped a minute after the network fill
   })
 }
 
+const too_many_visitors = "Too many visitors to announce. To see who's here, type: look\n"
+
+fn visit(name: Str, times: Int = 1) {
+  for _ in 0..times {
+    expect send("visitor", "join {name}\nquit\n").contains("Welcome to belfry.\n")
+    close("visitor")
+  }
+}
+
+// test/floods.py has 20,000 visitors, who would take more than a turn here.
+test "a player who isn't reading is told of ten visits, and plays on" with scenarios {
+  with_game(() => {
+    _ = move("ann", "register GG")
+    _ = move("bob", "challenge\nregister C")
+    _ = receive("ann")
+    visit("eve", times: 100)
+    expect receive("ann") == "eve arrives.\neve leaves.\n".repeat(10) + too_many_visitors
+    expect send("ann", "register GG\n").starts_with("\nann registers GG for 5 points.\n")
+  })
+}
+
+test "once visitors go unannounced, players don't, and the next game counts afresh" with scenarios {
+  with_server(() => {
+    _ = start_game_of_three()
+    visit("dan", times: 11)
+    for name in ["ann", "bob", "cat"] { expect receive(name).ends_with(too_many_visitors) }
+
+    expect send("eve", "join eve\n")
+      .contains("Welcome to belfry.\nHere now: ann, bob, cat, eve.\n\n== Round 1 of 5 ==\n")
+    for name in ["ann", "bob", "cat"] { expect receive(name) == "" }
+    expect send("ann", "look\n").starts_with("Here now: ann, bob, cat, eve.\n")
+
+    _ = send("cat", "quit\n")
+    for name in ["ann", "bob", "eve"] { expect receive(name).starts_with("cat leaves.\n") }
+    visit("cat")
+    for name in ["ann", "bob", "eve"] { expect receive(name) == "" }
+
+    _ = send("bob", "quit\n")
+    expect receive("ann").starts_with("bob leaves.\n\n== Game over ==\n")
+    visit("dan")
+    expect receive("ann") == "dan arrives.\ndan leaves.\n"
+    _ = move("ann", "start")
+    visit("dan")
+    expect receive("ann") == "dan arrives.\ndan leaves.\n"
+  })
+}
+
 // ann joins, and invites each of these.
 fn invite(guests: [Str]) {
   _ = send("ann", "join ann\n")
