@@ -616,6 +616,41 @@ test "once visitors go unannounced, players don't, and the next game counts afre
   })
 }
 
+table Chatter | line: Str {
+  look        | "look"
+  start       | "start"
+  register    | "register C"
+  challenge   | "challenge"
+  invite      | "invite jet"
+  dismiss     | "dismiss jet"
+  mistake     | "hello"
+  quit        | "quit"
+}
+
+// Each visitor tries for a name and types two lines. They hang up once all of them have.
+type Visitors = List<(Person, [Chatter; 2])> where 1 <= it.size <= 6
+
+test "whatever visitors do, they add at most 21 lines to what a player reads" (visitors: Visitors)
+    with scenarios {
+  set_time_limit(120s)
+  with_server(() => {
+    _ = start_game_of_three()
+    _ = send("cat", "quit\n")
+    for name in ["ann", "bob"] { _ = receive(name) }
+    for _ in 0..12 {
+      for i, (person, lines) in visitors {
+        _ = send("visitor{i}", "join {person.name}\n{lines[0].line}\n{lines[1].line}\n")
+      }
+
+      for i in 0..visitors.size { close("visitor{i}") }
+      wait(1s)
+    }
+
+    for name in ["ann", "bob"] { expect receive(name).lines().size <= 21 }
+    expect send("ann", "look\n").contains("Scores: ann 0, bob 0, cat 0 (left)\n")
+  })
+}
+
 // ann joins, and invites each of these.
 fn invite(guests: [Str]) {
   _ = send("ann", "join ann\n")
@@ -1088,6 +1123,26 @@ test "so is a town with computer players, from one game to the next" (
     gather(edit model, guests)
     for (before, during) in games {
       for step in before + [:join(:ann), :start(:ann)] + during { take_step(edit model, step) }
+      finish_game(edit model)
+    }
+  })
+}
+
+type VisitCount = Int where 8 <= it <= 11
+
+test "so is a town whose games have many visitors" (games: [(VisitCount, FewSteps); 2])
+    with scenarios {
+  set_time_limit(120s)
+  with_server(() => {
+    var model = Model(7)
+    for (visits, steps) in games {
+      take_step(edit model, :quit(:dan))
+      _ = start_modeled_game(edit model)
+      for _ in 0..visits {
+        for step in [Step.quit(:dan), :join(:dan)] { take_step(edit model, step) }
+      }
+
+      for step in steps + [:quit(:dan), :join(:dan)] { take_step(edit model, step) }
       finish_game(edit model)
     }
   })

@@ -47,6 +47,8 @@ pub type Model {
   before_name: Game? = none,
   pub readonly turns_begun: Int = 0,
   warned_turn: Int? = none,
+  // How many times a watcher has come or gone since the latest game began.
+  watcher_moves: Int = 0,
   unheard: Map<Person, Text> = Map(),
 }
 
@@ -102,7 +104,7 @@ fn Model.join(edit self, person: Person) -> Text {
     @tell_all("{latest} leaves.")
   }
 
-  @tell_all("{person.name} arrives.")
+  @tell_coming_or_going(person, "{person.name} arrives.")
   @members.push(person)
   @names.push(person.name)
   @tell(person, "Welcome to belfry.")
@@ -175,7 +177,7 @@ fn Model.remove(edit self, person: Person, farewell: Str, news: Str) {
   }
 
   @tell(person, farewell)
-  @tell_all(news)
+  @tell_coming_or_going(person, news)
   if edit @game is some(current) and current.seat_of(person.name) is some(seat) {
     current.leave(seat)
     @carry_on()
@@ -191,6 +193,7 @@ fn Model.start(edit self, person: Person) -> Text {
     started = Game(@names, @seed)
     @tell_all("{person.name} starts a game.\n{heading(started)}")
     @game = started
+    @watcher_moves = 0
     @turns_begun += 1
     @carry_on()
   }
@@ -321,6 +324,16 @@ fn Model.tell(edit self, person: Person, lines: Str) {
 
 fn Model.tell_all(edit self, lines: Str) {
   for member in copy @members { @tell(member, lines) }
+}
+
+fn Model.tell_coming_or_going(edit self, person: Person, news: Str) {
+  if @game is none or @game?.seat_of(person.name) is not none { return @tell_all(news) }
+
+  @watcher_moves += 1
+  if @watcher_moves <= 20 { @tell_all(news) }
+  if @watcher_moves == 21 {
+    @tell_all("Too many visitors to announce. To see who's here, type: look")
+  }
 }
 
 fn letters(notes: Tune, between: Str) -> Text {
