@@ -31,6 +31,7 @@
 15. The advice after a fine is true. I really could have made the move that it names, and no challenge
     would have fined me for it. I'm told that I had no safe name only when I had none.
 16. Advice changes no score, card, deal or turn.
+17. However many visitors come and go during my game, they add at most 21 lines to what I read.
 
 ## Other rules that a player would notice
 - A successful challenge fines whoever registered the latest name, even if an earlier name spoiled
@@ -46,6 +47,8 @@
   256 bytes closes it.
 - A town holds six members, counting computer players. A person who arrives during a game watches it,
   and plays in the next.
+- A watcher is any member without a seat in the game, even one with the name of a player who has left.
+  However a watcher goes, it counts towards the 20 announcements. A refused join doesn't.
 - The first player is drawn at random. Hands carry over between rounds, and the deck never runs out.
 - There's no passing, and the founders alone can't be challenged.
 - Scores may go below zero, a fine is paid to nobody, and a tie shares the win.

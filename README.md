@@ -40,6 +40,10 @@ A turn lasts five minutes at most, and you're warned when one is left. A player 
 is disconnected, and is out of the game as if they had quit. Only a client that's too slow to read
 can be dropped sooner.
 
+Somebody who joins during a game watches it. Each game announces the first 20 arrivals and departures
+of watchers, counted together. In place of the 21st it says `Too many visitors to announce. To see
+who's here, type: look`, and then no more are announced until it ends. A player's going always is.
+
 The best score after five rounds wins. With `--seed 7`, if ann and then bob join and start, and ann
 types `register G`, bob can type `challenge`:
 
@@ -165,6 +169,10 @@ Each person has an outbox, which holds what the server has yet to send them.
   unless they have fallen too far behind. If the roll can be read in two ways, the text says that the
   challenge succeeds, and spells out the run and two different lists of the roll's names that make
   it. A printed list reads back as the names in it. Otherwise the text says that the challenge fails.
+- A town's people are told of each departure, unless it's a watcher's and 21 lines have been counted
+  in that game. Each line about a watcher is counted, the 21st says that there are too many, and the
+  count only goes back when the game ends. That arrivals follow the same rule, and that nothing else a
+  visitor does reaches the players, are only tested.
 - Your connection moves only as you, and sends only from your outbox, leaving nothing out. That it
   sends promptly, and that the bytes arrive, is only tested.
 - An outbox is cut off exactly when it would pass 64 KB. Once the last of it is being sent, no more
@@ -197,6 +205,7 @@ without, compare every byte that players and watchers are sent with a plain mode
 also play over 200 games against each other on the built server, and check every ruling and line of
 advice by a different method. They play 100 more against the computer, and check when it challenges
 and how long it takes.
-Another script checks that a crowd that never reads is turned away before it can end anybody's game.
+Another script checks that a crowd that never reads is turned away before it can end anybody's game,
+and a third that 20,000 visitors can't.
 slow/turns.py, which is run by hand, times turns by the real clock in 500 towns, while one player
 floods the server and another stops reading.

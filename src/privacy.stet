@@ -25,10 +25,13 @@ pub type Twins { left: State, right: State, viewer: Member, has_same_decks: Bool
 spec fn are_alike(left: Town?, right: Town?, town: Text, viewer: Member) -> Bool {
   first = left else return right is none
   second = right else return false
-  first.members == second.members and first.clock == second.clock and match first.game {
-    some(current) => second.game is some(other) and are_games_alike(current, other, town, viewer)
-    none => second.game is none
-  }
+  first.members == second.members
+    and first.clock == second.clock
+    and first.visitor_lines == second.visitor_lines
+    and match first.game {
+      some(current) => second.game is some(other) and are_games_alike(current, other, town, viewer)
+      none => second.game is none
+    }
 }
 
 spec fn are_games_alike(left: Game, right: Game, town: Text, viewer: Member) -> Bool {

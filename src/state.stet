@@ -14,19 +14,27 @@ import ./turn_clock { TurnClock }
 import ./wording { Departure }
 
 const max_members = 6
+const max_visitor_news = 20  // arrivals and departures of watchers that one game announces
 
 pub shared port Shared = SharedState<State>
 
 // A town exists for as long as it has a person, so the listener's limit on connections bounds
 // these. Members are in order of arrival. Those who arrive during a game watch it, and play in the
 // next.
-type Town { members: List<Member> = [], game: Game? = none, clock: TurnClock? = none }
+type Town {
+  members: List<Member> = [],
+  game: Game? = none,
+  clock: TurnClock? = none,
+  visitor_lines: Size = 0,  // how many lines this game has been told of its watchers
+}
   claim @members.all_distinct(member => member.name)
   claim @members.size <= max_members
   // Computer players are never left on their own.
   claim @members.is_empty() or any member in @members { member.level is none }
   // No game is ever without a time limit.
   claim (@game is none) == (@clock is none)
+  // Visitors add at most 21 lines to a game, and each game counts afresh.
+  claim @visitor_lines <= 21 and (@game is not none or @visitor_lines == 0)
 
 fn Town.names(self) -> List<Text> { @members.map(member => member.name) }
 
@@ -85,6 +93,11 @@ pub type State {
     }
   }
 
+  // Nothing but the end of a game lets its visitors be announced again.
+  claim every pub method {
+    every name: Text { keeps_count(@towns.get(name), (old @towns).get(name)) }
+  }
+
 fn State.visit_tables(edit self, edit visitor: Visitor) {
   @towns.visit(edit visitor)
   @outboxes.visit(edit visitor)
@@ -133,7 +146,7 @@ fn State.admit(edit self, edit tx: Tx, town: Str, name: Str) -> Member {
 
   member = Member { town, name, serial: @next_serial }
   @next_serial += 1
-  @announce(edit tx, town, "{name} arrives.")
+  @announce_coming_or_going(edit tx, member, "{name} arrives.")
   @towns.at_to_edit(town).members.push(member)
   @outboxes.open(member)
   @outboxes.tell(edit tx, member, "Welcome to {town}.")
@@ -160,6 +173,7 @@ fn State.quit(edit self, edit tx: Tx, member: Member, now: MonotonicTime) {
   }
 
   claim @keeps_other_towns(old self, member.town)
+  claim keeps_count(@towns.get(member.town), (old @towns).get(member.town))
 
   @outboxes.close(member)
   if @towns.get(member.town) is some(town) and town.members.has(member) {
@@ -200,6 +214,7 @@ fn State.check_clock(edit self, edit tx: Tx, town_name: Str, now: MonotonicTime)
   }
 
   claim @keeps_other_towns(old self, town_name)
+  claim keeps_count(@towns.get(town_name), (old @towns).get(town_name))
 
   town = @towns.get(town_name) else return
   clock = town.clock else return
@@ -245,6 +260,7 @@ pub fn State.time_to_alarm(self, now: MonotonicTime) -> Duration {
 
 // Takes a member out of their town, and out of its game if they're playing.
 fn State.remove(edit self, edit tx: Tx, member: Member, how: Departure, now: MonotonicTime) {
+  claim keeps_count(@towns.get(member.town), (old @towns).get(member.town))
   claim @keeps_other_towns(old self, member.town)
   claim (old @towns).get(member.town) is some(town) and match @towns.get(member.town) {
     some(after) => after.members == town.members.filter(other => other != member)
@@ -267,10 +283,12 @@ fn State.depart(edit self, edit tx: Tx, member: Member, how: Departure) {
       and identical(after.game, town.game)
       and after.clock == town.clock
       and wording.departure(member.name, how) returns _
-      and has_told_only(
+      and has_told_of(
         @outboxes,
         old @outboxes,
-        after.people(),
+        after,
+        town,
+        member.name,
         wording.departure(member.name, how),
       )
     none => is_last_person(town, member) and identical(@outboxes, old @outboxes)
@@ -280,10 +298,11 @@ fn State.depart(edit self, edit tx: Tx, member: Member, how: Departure) {
   if town.people().all(person => person == member) { return @towns.remove(member.town) }
 
   town.remove(member)
-  @announce(edit tx, member.town, wording.departure(member.name, how))
+  @announce_coming_or_going(edit tx, member, wording.departure(member.name, how))
 }
 
 fn State.give_up_seat(edit self, edit tx: Tx, member: Member, now: MonotonicTime) {
+  claim keeps_count(@towns.get(member.town), (old @towns).get(member.town))
   claim @keeps_other_towns(old self, member.town)
   claim match (old @towns).get(member.town) {
     some(town) => @towns.get(member.town) is some(after)
@@ -615,6 +634,25 @@ fn State.move_on(edit self, edit tx: Tx, town_name: Str) {
   }
 
   if current.is_over() { @towns.put(town_name, Town { members: town.members }) }
+}
+
+// Anybody can come and go as often as they like, so a game is only told so much of its watchers.
+// Otherwise they could leave a player too far behind in reading.
+fn State.announce_coming_or_going(edit self, edit tx: Tx, member: Member, news: Str) {
+  claim @keeps_other_towns(old self, member.town)
+  claim (old @towns).get(member.town) is some(town)
+    and @towns.get(member.town) is some(after)
+    and identical(after, Town { ..town, visitor_lines: after.visitor_lines })
+    and has_told_of(@outboxes, old @outboxes, after, town, member.name, news)
+
+  edit town = @towns.at_to_edit(member.town)
+  is_watcher = town.game is some(current) and current.seat_of(member.name) is none
+  if not is_watcher { return @announce(edit tx, member.town, news) }
+  if town.visitor_lines > max_visitor_news { return }
+
+  line = if town.visitor_lines < max_visitor_news { news } else { wording.too_many_visitors }
+  town.visitor_lines += 1
+  @announce(edit tx, member.town, line)
 }
 
 fn State.announce(edit self, edit tx: Tx, town: Str, lines: Str) {

@@ -102,6 +102,8 @@ pub table Departure | words: Str {
 
 pub fn departure(member: Str, how: Departure) -> Text { "{member} {how.words}." }
 
+pub const too_many_visitors = "Too many visitors to announce. To see who's here, type: look"
+
 // The text gives the verdict's finding, with any confusion written out in full.
 pub spec fn shows_verdict(text: [u8], verdict: Verdict) -> Bool {
   opaque

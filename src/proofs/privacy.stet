@@ -24,7 +24,9 @@ spec fn has_moved_on(
     and if next.is_over() {
       changed.game is none
     } else {
-      identical(changed.game, next) and changed.clock == clock
+      identical(changed.game, next)
+        and changed.clock == clock
+        and changed.visitor_lines == town.visitor_lines
     }
     and if is_listening(town, viewer) {
       wording.what_follows(next, viewer.name) returns _
