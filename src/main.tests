@@ -85,11 +85,32 @@ test "of seven clients that join at once, six get in" with scenarios {
   })
 }
 
-test "a line that's too long ends the connection" with scenarios {
+const too_long = "Sorry. That line is too long.\n"
+
+test "a stranger whose line is too long can still join" with scenarios {
   with_server(() => {
-    reply = write_bytes("ann", "c".repeat(300), 1s)
-    expect reply.bytes().ends_with("That line is too long. Goodbye.\n")
-    expect reply.is_closed()
+    _ = receive("ann")
+    expect send("ann", "{"x".repeat(300)}\n") == too_long
+    expect send("ann", "join ann\n").starts_with("Welcome to belfry.\n")
+  })
+}
+
+test "a browser's request is closed, however long its first line is" with scenarios {
+  with_server(() => {
+    _ = send("ann", "join ann\n")
+    _ = receive("browser")
+    start = each("POST /", "OPTIONS /", "GET http://host/") + "a".repeat(each(1, 300, 100_000))
+    rest = " HTTP/1.1\r\nHost: host\r\n\r\njoin eve\n"
+    pieces: List<Text> = if each(true, false) { [start + rest] } else { [start, rest] }
+    var is_closed = false
+    for piece in pieces {
+      reply = write_bytes("browser", piece, 1s)
+      expect not reply.bytes().contains("Sorry.")
+      is_closed = reply.is_closed()
+      if is_closed { break }
+    }
+
+    expect is_closed and receive("ann") == ""
   })
 }
 
@@ -521,9 +542,44 @@ test "a member's line may have 256 bytes, in any pieces, and no more" with scena
     expect send("ann", "{"look".pad_end(256)}\r") == ""
     expect send("ann", "\n").starts_with("Here now: ann.\n")
 
-    reply = write_bytes("ann", each("{"look".pad_end(257)}\n", "look".pad_end(258)), 1s)
-    expect reply.bytes() == "That line is too long. Goodbye.\n"
-    expect reply.is_closed()
+    expect send("ann", "look".pad_end(each(257, 258))) == ""
+    expect send("ann", "\n") == too_long
+  })
+}
+
+test "a line that's too long costs a player nothing" with scenarios {
+  with_game(() => {
+    _ = move("ann", "register GG")
+    _ = receive("bob")
+    expect send("ann", "{"x".repeat(257)}\n") == too_long
+    for _ in 0..100 { expect send("ann", " ".repeat(10_000)) == "" }
+    expect send("ann", "quit\n") == too_long
+    expect receive("bob") == ""
+    expect send("ann", "look\n").contains("Scores: ann 5, bob 0\n")
+    expect send("ann", "{"x".repeat(256)}\n")
+      == "Sorry. That isn't a command. For a list, type: help\n"
+  })
+}
+
+// Sends one more x each second until just before `time`, and nothing may come back.
+fn dribble_until(connection: Str, time: MonotonicTime) {
+  while Clock.monotonic() + 2s < time { expect send(connection, "x") == "" }
+}
+
+test "a player whose line never ends is told the news, warned and timed out" with scenarios {
+  with_game(() => {
+    _ = move("ann", "register GG")
+    expect send("ann", "x".repeat(300)) == ""
+    dribble_until("ann", Clock.monotonic() + 10s)
+    began = move("bob", "register C")
+    news = write_bytes("ann", "", 100ms).bytes()
+    expect news.starts_with("\nbob registers C for 8 points.\n")
+    expect news.ends_with("Your turn: register NOTES, or challenge.\n")
+
+    dribble_until("ann", began + 4m)
+    expect hear_at("ann", began + 4m) == warning
+    dribble_until("ann", began + 5m)
+    expect hear_at("ann", began + 5m) == "You ran out of time. Goodbye.\n"
   })
 }
 

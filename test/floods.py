@@ -3,6 +3,8 @@
 import os
 import socket
 import subprocess
+import threading
+import time
 
 PORT = int(os.environ["PORT"])
 TOO_MANY = b"Too many visitors to announce. To see who's here, type: look\n"
@@ -56,11 +58,37 @@ def check_visitors():
     assert read_through(ann, b"Waiting for bob.\n").startswith(news)
 
 
+def check_long_line():
+    """The line is far more than a connection may hold, and never pauses until the news has come."""
+    ann, bob = start_game("harbor")
+    is_under_way, has_news = threading.Event(), threading.Event()
+
+    def send_line():
+        megabytes = 0
+        while not has_news.is_set():
+            ann.sendall(b" " * (1 << 20))
+            megabytes += 1
+            if megabytes == 20:
+                is_under_way.set()
+        ann.sendall(b"quit\nlook\n")
+
+    threading.Thread(target=send_line, daemon=True).start()
+    assert is_under_way.wait(30), "the line wasn't read"
+    began = time.monotonic()
+    bob.sendall(b"register C\n")
+    assert read_through(ann, b"or challenge.\n").startswith(b"\nbob registers C for 8 points.\n")
+    assert time.monotonic() - began < 2
+    has_news.set()
+    heard = read_through(ann, b"or challenge.\n")
+    assert heard.startswith(b"Sorry. That line is too long.\nHere now: ann, bob.\n"), heard
+
+
 command = [os.environ["PROGRAM"], "--listen", f"127.0.0.1:{PORT}", "--seed", "7"]
 with subprocess.Popen(command, stdout=subprocess.PIPE) as server:
     try:
         assert server.stdout.readline().startswith(b"listening")
         check_visitors()
+        check_long_line()
     finally:
         server.terminate()
 assert server.returncode == 0
