@@ -561,6 +561,40 @@ test "a line that's too long costs a player nothing" with scenarios {
   })
 }
 
+// These sizes, and sums of them, fall on both sides of the limit and of the server's buffers.
+table Padding   | size: Size {
+  nothing       | 0
+  byte          | 1
+  nearly_a_line | 250
+  line          | 256
+  page          | 4096
+  flood         | 70_000
+}
+
+// Each piece arrives by itself, and is a command followed by spaces.
+type Pieces = List<(Chatter, Padding)> where 1 <= it.size <= 6
+
+test "any long line is refused once, and none of it is carried out" (pieces: Pieces, has_cr: Bool)
+    with scenarios {
+  set_time_limit(120s)
+  with_game(() => {
+    _ = receive("stranger")
+    before = send("ann", "look\n")
+    texts = pieces.map(((word, padding)) => word.line + " ".repeat(padding.size))
+    filler = " ".repeat(max(257 - texts.sum(text => text.size), 0))
+    for name in ["ann", "stranger"] {
+      for text in [filler] + texts { expect send(name, text) == "" }
+      if has_cr { expect send(name, "\r") == "" }
+      expect send(name, "\nregister\n").lines() == [
+        too_long.trim(),
+        "Sorry. Write a name as one word, from the notes C, E and G: register CEG",
+      ]
+    }
+
+    expect send("ann", "look\n") == before and receive("bob") == ""
+  })
+}
+
 // Sends one more x each second until just before `time`, and nothing may come back.
 fn dribble_until(connection: Str, time: MonotonicTime) {
   while Clock.monotonic() + 2s < time { expect send(connection, "x") == "" }

@@ -25,6 +25,7 @@ pub type Step =
   | spend(Position, Count)
   | pounce
   | fidget(Person, Fidget)
+  | ramble(Person)
 
 // What a client can type that gets no answer.
 pub table Fidget | input: Str {
@@ -77,6 +78,10 @@ pub fn Model.take_step(edit self, step: Step) -> (Person, Text)? {
     }
     :pounce => @take_step(:challenge(try @mover()))
     :fidget(person, fidget) if @members.has(person) => (person, fidget.input)
+    :ramble(person) if @members.has(person) => {
+      @tell(person, "Sorry. That line is too long.")
+      (person, "{"challenge".pad_start(300)}\n")
+    }
     else => none
   }
 }
