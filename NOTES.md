@@ -32,6 +32,7 @@
     would have fined me for it. I'm told that I had no safe name only when I had none.
 16. Advice changes no score, card, deal or turn.
 17. However many visitors come and go during my game, they add at most 21 lines to what I read.
+18. A mistyped line of any length costs me nothing, and earns me no time.
 
 ## Other rules that a player would notice
 - A successful challenge fines whoever registered the latest name, even if an earlier name spoiled
@@ -43,8 +44,11 @@
 - A round starts with three founders on the roll. Any challenge ends it, and a game is five rounds.
 - No two citizens share a name, so one that's on the roll already is refused.
 - Commands, notes and names ignore case. A player's or a town's name is 1 to 16 letters or digits.
-- A mistyped command gets a line that begins "Sorry.", and the connection stays open. A line of over
-  256 bytes closes it.
+- A mistyped command gets a line that begins "Sorry.", and the connection stays open. So does a line of
+  over 256 bytes, not counting its LF or CR LF. It's answered once, when it ends, and none of it is
+  carried out.
+- A connection that begins as a browser's request does is closed with no answer, however long its first
+  line is.
 - A town holds six members, counting computer players. A person who arrives during a game watches it,
   and plays in the next.
 - A watcher is any member without a seat in the game, even one with the name of a player who has left.

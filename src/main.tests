@@ -114,6 +114,15 @@ test "a browser's request is closed, however long its first line is" with scenar
   })
 }
 
+test "no other long line is taken for a browser's request" with scenarios {
+  with_server(() => {
+    _ = receive("ann")
+    start = each("join ", "JOIN ", "cat /", " /", "GET READY ", "\nGET /")
+    expect send("ann", "{start}{"x".repeat(300)}\n") == too_long
+    expect send("ann", "join ann\n").starts_with("Welcome to belfry.\n")
+  })
+}
+
 test "a shutdown doesn't wait for an idle client" with scenarios {
   with_server(() => {
     _ = send("ann", "join ann\n")
@@ -359,7 +368,7 @@ test "nobody is dropped for silence while they wait or watch, even with half a l
     with scenarios {
   with_server(() => {
     _ = start_game_of_three()
-    _ = send("dan", "join dan\n")
+    _ = send("dan", "join dan\n{"x".repeat(each(0, 300))}")
     _ = send("bob", "chall")
     for (name, line) in [("cat", "register G"), ("ann", "register C")] {
       wait(4m + 50s)
@@ -368,7 +377,7 @@ test "nobody is dropped for silence while they wait or watch, even with half a l
 
     wait(4m + 50s)
     expect send("bob", "enge\n").contains("bob challenges ann!")
-    expect send("dan", "look\n").contains("Here now: ann, bob, cat, dan.\n")
+    expect send("dan", "\nlook\n").contains("Here now: ann, bob, cat, dan.\n")
   })
 }
 
@@ -521,7 +530,7 @@ test "between games, half a line earns a member ten minutes more" with scenarios
     _ = send("ann", "join ann\n")
     wait(9m)
     typed = Clock.monotonic()
-    _ = send("ann", "sta")
+    _ = send("ann", "sta".pad_end(each(3, 300)))
     expect hear_at("ann", typed + 10m) == "You were silent for too long. Goodbye.\n"
   })
 }

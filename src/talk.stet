@@ -10,6 +10,7 @@ import ./state { OutOfTime, Shared, Standing, State, TownRefusal }
 import ./wording
 
 const max_line_size = 256
+const too_long_size = max_line_size + 2  // This much is too long, even if it ends with a CR.
 const patience = 10m
 
 pub const options: listener.Options = listener.Options {
@@ -44,11 +45,16 @@ pub fn handle_connection(edit connection: Connection) {
 // Reads commands until the client has joined a town. Returns none if it quits first.
 //
 // People type these lines by hand, so a mistake doesn't end the connection. The listener itself
-// closes one that begins as a browser's request does.
+// closes one that begins as a browser's request does, even while its first line is being skipped.
 fn admit(edit connection: Connection) -> Visit? {
   loop {
     connection.mark_idle()
-    line = connection.read_line(max_line_size)
+    line = connection.read_line(max_line_size) catch :too_long {
+      connection.skip_line()
+      connection.send("{sorry(wording.too_long)}\n")
+      continue
+    }
+
     request = command.parse(line) catch mistake {
       connection.send("{sorry(mistake.reason)}\n")
       continue
@@ -130,9 +136,17 @@ fn collect(member: Member) -> (Outbox, Standing) {
   })
 }
 
-// Returns none if there's something to send first. Fails after `timeout` with no input.
+// Returns none if there may be something to send first. Fails after `timeout` with no input.
 fn next_line(edit connection: Connection, member: Member, timeout: Duration) -> List<u8>? {
-  while not is_whole_line(connection.buffered()) {
+  while not connection.buffered().has('\n') {
+    // Of a long line, just enough is kept for it to be refused when it ends. Its sender may never
+    // pause, so their news can't wait for that.
+    if connection.buffered_size() > too_long_size {
+      connection.skip(connection.buffered_size() - too_long_size)
+      connection.flush()
+      return none
+    }
+
     match connection.wait_for_more_input_or(member.bell(), timeout, () => has_news(member)) {
       :input => {}
       :condition_met => return none
@@ -141,11 +155,12 @@ fn next_line(edit connection: Connection, member: Member, timeout: Duration) -> 
   }
 
   // Unlike read_line, this lets the other members' tasks run between the lines of a burst.
-  connection.read_line_or(max_line_size, member.bell(), () => has_news(member))
+  connection.read_line_or(max_line_size, member.bell(), () => has_news(member)) catch :too_long {
+    connection.skip_line()
+    reply(member, sorry(wording.too_long))
+    none
+  }
 }
-
-// Whether a line can be read, or refused as too long, with no more input. The 1 allows for a CR.
-fn is_whole_line(input: [u8]) -> Bool { input.has('\n') or input.size > max_line_size + 1 }
 
 fn has_news(member: Member) -> Bool {
   shared_state.read(Shared, state => {
@@ -180,7 +195,6 @@ pub fn send_goodbye(socket: net.Conn, reason: listener.EndReason) {
     :full => "The server is full. Goodbye.\n"
     :draining => "The server is stopping. Goodbye.\n"
     :idle => "You were silent for too long. Goodbye.\n"
-    :too_long => "That line is too long. Goodbye.\n"
-    :stopped(_) | :closed | :aborted => return
+    :stopped(_) | :too_long | :closed | :aborted => return
   })
 }

@@ -13,6 +13,8 @@ pub const greeting = """
   To play, type: join NAME. For the rules, type: help
   """
 
+pub const too_long = "That line is too long."
+
 pub fn help() -> Text {
   points = List.filled_by(hand_size, i => "{points_for(i + 1)}")
   """
