@@ -807,6 +807,42 @@ test "an invitation or a dismissal gets the first refusal that applies" with sce
   })
 }
 
+test "a join, an invitation or a dismissal with the wrong words is told what to type"
+    with scenarios {
+  with_server(() => {
+    _ = receive("ann")
+    for line in ["join", "join a b c"] {
+      expect send("ann", "{line}\n") == "Sorry. Type: join NAME [TOWN]\n"
+    }
+
+    _ = send("ann", "join ann\n")
+    for line in ["invite", "invite hard", "invite EASY", "invite ruby hard now"] {
+      expect send("ann", "{line}\n") == "Sorry. Type: invite NAME [LEVEL]\n"
+    }
+
+    for line in ["dismiss", "dismiss ruby now"] {
+      expect send("ann", "{line}\n") == "Sorry. Type: dismiss NAME\n"
+    }
+
+    expect send("ann", "look\n").starts_with("Here now: ann.\n")
+    expect send("ann", "invite hard easy\n") == "ann invites hard (easy).\n"
+    expect send("ann", "dismiss hard\n") == "ann dismisses hard.\n"
+  })
+}
+
+test "it's told that before any other refusal, even before joining or in a game" with scenarios {
+  with_game(() => {
+    _ = receive("stranger")
+    name = each("stranger", "ann", "bob")
+    expect send(name, "join r-2 b c\ninvite medium\ndismiss r-2 now\n") == """
+      Sorry. Type: join NAME [TOWN]
+      Sorry. Type: invite NAME [LEVEL]
+      Sorry. Type: dismiss NAME
+
+      """
+  })
+}
+
 test "computer players go with the last person, however they leave" with scenarios {
   with_server(() => {
     invite(["ruby"])
