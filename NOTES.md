@@ -70,9 +70,12 @@
 - A client is also dropped if it falls 64 KB behind in reading, or reads nothing for a minute once
   the network's buffers are full. The town is told that they left.
 - When the server has no room for a client, it says that it's full, and the games carry on.
-- `invite` and `dismiss` are refused for the first of these that applies: a badly formed name, an
-  unknown level, a game under way, and then a name that's taken, a full town, or no such computer
-  player. A refusal changes nothing.
+- `join`, `invite` or `dismiss` with too few or too many words is told what to type, as in "Sorry.
+  Type: dismiss NAME". So is `invite` with a level alone, though `invite hard easy` is accepted. This
+  comes before any other refusal, even before joining or during a game.
+- After that, `invite` and `dismiss` are refused for the first of these that applies: a badly formed
+  name, an unknown level, a game under way, and then a name that's taken, a full town, or no such
+  computer player. A refusal changes nothing.
 - A computer player holds its name and stays from game to game. It's seated in order of arrival, and is
   dealt, scored, fined and announced as a person is. Only `Here now:` and its invitation give its level.
 - A computer player moves as soon as the turn comes to it, with no pause.

@@ -12,6 +12,9 @@ pub type Action = invite(Text, Level) | dismiss(Text) | start | register(Tune) |
 
 pub table Mistake | reason: Str {
   unknown         | "That isn't a command. For a list, type: help"
+  join_usage      | "Type: join NAME [TOWN]"
+  invite_usage    | "Type: invite NAME [LEVEL]"
+  dismiss_usage   | "Type: dismiss NAME"
   bad_name        | "A player's or a town's name is 1 to {max_name_size} letters or digits."
   bad_level       | "A level is easy, medium or hard."
   bad_notes       | "Write a name as one word, from the notes C, E and G: register CEG"
@@ -24,9 +27,12 @@ pub fn parse(line: [u8]) -> Command fails Mistake {
     [] => :blank
     ["join", name] => :join(default_town, checked_name(name))
     ["join", name, town] => :join(checked_name(town), checked_name(name))
-    ["invite", name] => :act(:invite(checked_name(name), :easy))
+    ["join", ..] => fail Mistake.join_usage
+    ["invite", name] if Level.from_name(name) is none => :act(:invite(checked_name(name), :easy))
     ["invite", name, level] => :act(:invite(checked_name(name), checked_level(level)))
+    ["invite", ..] => fail Mistake.invite_usage
     ["dismiss", name] => :act(:dismiss(checked_name(name)))
+    ["dismiss", ..] => fail Mistake.dismiss_usage
     ["start"] => :act(:start)
     ["register" | "r", word] => :act(:register(tune.parse(word) else fail Mistake.bad_notes))
     ["register" | "r", ..] => fail Mistake.bad_notes
@@ -54,13 +60,13 @@ expect parse("join ann") == :join("belfry", "ann")
 expect parse("join abcdefghijklmnop") is :join(_, _)
 expect parse("join abcdefghijklmnopq") fails :bad_name
 expect parse("join ann \u{1b}[2J") fails :bad_name
-expect parse("join") fails :unknown
+expect parse("join") fails :join_usage
 expect parse([0xff]) fails :unknown
 expect parse("invite Ruby") == :act(:invite("ruby", :easy))
 expect parse("invite ruby HARD") == :act(:invite("ruby", :hard))
 expect parse("invite ruby expert") fails :bad_level
 expect parse("invite ruby! expert") fails :bad_name
-expect parse("invite") fails :unknown
+expect parse("invite") fails :invite_usage
 expect parse("dismiss RUBY") == :act(:dismiss("ruby"))
 expect parse("dismiss ruby!") fails :bad_name
 expect parse("r Gc") == :act(:register([:g, :c]))
