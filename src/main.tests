@@ -1035,6 +1035,47 @@ test "a game ends when its last person goes, even if somebody is watching" with 
   })
 }
 
+// ann starts a game against five computer players, and `scenario` is given what she's then told.
+fn with_five_computers(seed: Int, scenario: fn(Text)) {
+  scenarios.run(main, settings: ["--listen", "127.0.0.1:8090", "--seed", "{seed}"], () => {
+    invite(["ruby", "jade", "onyx", "beryl", "opal hard"])
+    scenario(send("ann", "start\n"))
+  })
+}
+
+test "a person who has had no turn opens the last round" with scenarios {
+  with_five_computers(1891, heard => {
+    expect heard.count("beryl is fined") == 4 and heard.count("Your turn") == 1
+    expect heard.ends_with("""
+      == Round 5 of 5 ==
+      Scores: ann 0, ruby 8, jade 5, onyx 5, beryl -11, opal 0
+      Roll: EE EEC GEEG
+      Your cards: C E G G G
+      Your turn: register NOTES.
+
+      """)
+  })
+}
+
+test "they open it even if their turn would have come later in it" with scenarios {
+  with_five_computers(515, heard => {
+    (_, last_round) = heard.cut_text("== Round 5 of 5 ==\n")
+    expect last_round is some(text) and moves_in(text) == []
+    expect heard.contains("Roll: GE EEC GCEC\n") and heard.ends_with("Your turn: register NOTES.\n")
+  })
+}
+
+test "once a person has moved, the loser opens the last round" with scenarios {
+  with_five_computers(9, heard => {
+    expect heard.contains("== Round 4 of 5 ==") and not heard.contains("== Round 5 of 5 ==")
+    (fourth, fifth) = send("ann", "register GC\n").cut_text("== Round 5 of 5 ==\n")
+    expect fourth.contains("beryl is fined 10 points.\n")
+    expect fifth is some(text)
+      and text.lines()[1] == "Roll: GC EGE GGEG"
+      and text.lines()[3] == "Waiting for beryl."
+  })
+}
+
 // ann starts a game against ruby, and types these lines. Returns what she's told after the last.
 fn play_ruby(level: Str, lines: [Str]) -> Text {
   invite(["ruby {level}"])
