@@ -18,7 +18,7 @@
 8. A name spends the cards that spell it, and the deck replaces them.
 9. A game ends after five rounds, when fewer than two players remain, or when no person is still
    playing in it. The best score among those who remain wins. The loser of a challenge opens the next
-   round, unless they have left.
+   round, unless they have left, or it's round 5 and no person has moved yet.
 10. Nobody can keep a game waiting on one turn for more than five minutes, whatever they or anybody
     else does.
 11. I always get my full five minutes, and only the player whose turn it is can run out of time. The
@@ -33,6 +33,7 @@
 16. Advice changes no score, card, deal or turn.
 17. However many visitors come and go during my game, they add at most 21 lines to what I read.
 18. A mistyped line of any length costs me nothing, and earns me no time.
+19. No game plays all five rounds without a person having a turn.
 
 ## Other rules that a player would notice
 - A successful challenge fines whoever registered the latest name, even if an earlier name spoiled
@@ -78,6 +79,8 @@
   computer player. A refusal changes nothing.
 - A computer player holds its name and stays from game to game. It's seated in order of arrival, and is
   dealt, scored, fined and announced as a person is. Only `Here now:` and its invitation give its level.
+- In deciding who opens round 5, a move by a person who has since left counts. A refused move
+  doesn't, and nor does a turn that ended without a move.
 - A computer player moves as soon as the turn comes to it, with no pause.
 - A person who joins a full town between games replaces its most recently invited computer player, who
   "leaves" first. A refused join removes nobody, and during a game a full town refuses.

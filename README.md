@@ -92,6 +92,9 @@ Among names of one length, it takes the first in alphabetical order.
 People come first. One who joins a full town between games replaces its latest computer player. A game
 ends when no person is still playing in it, and computer players leave with a town's last person.
 
+If no person has registered or challenged by the end of round 4, round 5 is opened by the first person
+after the loser who is still playing, in seat order and wrapping round.
+
 ## What's proved, and what's tested
 
 The proofs don't rule out a panic, which is an internal error. One undoes the command that caused it,
@@ -108,14 +111,17 @@ a second later.
   registrant if it succeeds, and otherwise the challenger. Nobody challenges themselves, and there's
   no second challenge until another name is registered.
 
-**Moves and games** (src/game.stet, src/state.stet)
+**Moves and games** (src/game.stet, src/fairness.stet, src/state.stet)
 
 - While a game lasts, a name is accepted exactly when it's your turn, you're in time, it's new, and
   your cards spell it. A shorter name earns more. A refused move changes nothing in the game.
 - A name spends its cards, your others stay, and as many new ones come off the deck. No other hand
   changes, and a challenge or a departure changes none. That the deck is random is only tested.
 - The turn passes to the next player who remains. The loser opens the next round, or the challenger
-  does if the loser has left. Leaving changes no score.
+  does if the loser has left, but the next person opens round 5 if no person has moved. Leaving
+  changes no score.
+- No game plays all five rounds without the turn coming to a person, whatever moves are made and
+  whoever leaves. With several people, it may not come to each of them.
 - A game is over exactly when five rounds have been played, fewer than two players remain, or no
   person does. Its winners are exactly those of the remaining players who have the best score.
   Printing their names is only tested.

@@ -41,6 +41,8 @@ pub type Game {
   pub readonly rounds_played: Size = 0,
   // Whoever registered the latest name, and so vouched for the whole roll.
   pub readonly defender: Size? = none,
+  // Whether any person has registered or challenged, even one who has since left.
+  has_person_moved: Bool = false,
   // The cards at each seat. They're kept apart from `players`, which anyone may see.
   hands: List<Tune>,
   // What the defender held just before registering the latest name.
@@ -62,10 +64,21 @@ pub type Game {
 
 // Everyone who sits after `from` and before `to`, going around the table, has left.
 spec fn have_left_between(players: [Player], from: Int, to: Int) -> Bool {
-  every seat, player in players {
-    is_between = if from < to { from < seat < to } else { seat > from or seat < to }
-    not (is_between and player.is_present)
-  }
+  every seat, player in players { not (is_between(seat, from, to) and player.is_present) }
+}
+
+spec fn is_between(seat: Int, from: Int, to: Int) -> Bool {
+  if from < to { from < seat < to } else { seat > from or seat < to }
+}
+
+// Going around the table from `from`, the first person who is still playing sits at `to`.
+spec fn is_next_person(players: [Player], from: Int, to: Int) -> Bool {
+  0 <= to < players.size
+    and players[to].is_present
+    and players[to].is_person
+    and every seat, player in players {
+      not (is_between(seat, from, to) and player.is_present and player.is_person)
+    }
 }
 
 spec fn two_remain(players: [Player]) -> Bool {
@@ -121,7 +134,7 @@ pub table Refusal | reason: Str {
 pub fn Game.new(names: [Text], seed: Int, computers: [Text] = []) -> Game {
   require names.size >= min_players
   claim not is_ambiguous(result.roll) and result.defender is none and result.rounds_played == 0
-  claim result.players.map(player => player.name) == names
+  claim result.players.map(player => player.name) == names and not result.has_person_moved
   claim every player in result.players { player.is_present and player.score == 0 }
   claim every player in result.players { player.is_person == not computers.has(player.name) }
 
@@ -166,6 +179,9 @@ pub fn Game.register(edit self, seat: Size, name: Tune) -> Int fails Refusal {
   }
 
   claim if succeeds { @previous_hand == (old @hands)[seat] }
+  claim if succeeds {
+    @has_person_moved == (old @has_person_moved or @players[seat].is_person)
+  }
 
   // A name never ends a round or a game, and the turn passes to the next player who remains.
   claim @rounds_played == old @rounds_played and @is_over() == (old self).is_over()
@@ -192,6 +208,7 @@ pub fn Game.register(edit self, seat: Size, name: Tune) -> Int fails Refusal {
   @roll.push(name)
   @previous_hand = replace(edit @hands[seat], refilled(kept, edit @deck))
   @players[seat].score += points
+  if @players[seat].is_person { @has_person_moved = true }
   @defender = seat
   @turn = next_seat(@players, seat)
   points
@@ -223,9 +240,18 @@ pub fn Game.challenge(edit self, seat: Size) -> Verdict fails Refusal {
     }
   }
 
-  // The loser opens the next round. If they have left, the challenger does.
+  // The loser opens the next round. If they have left, the challenger does. But if no person has
+  // moved by the end of round 4, the next person after the loser does.
   claim if succeeds {
-    @turn == if (old @players)[result.loser()].is_present { result.loser() } else { seat }
+    @has_person_moved == (old @has_person_moved or @players[seat].is_person)
+  }
+
+  claim if succeeds {
+    if @rounds_played == 4 and not @has_person_moved {
+      is_next_person(@players, result.loser(), @turn)
+    } else {
+      @turn == if (old @players)[result.loser()].is_present { result.loser() } else { seat }
+    }
   }
 
   // The advice is right for the roll and the loser's cards just before the losing move.
@@ -267,7 +293,17 @@ pub fn Game.challenge(edit self, seat: Size) -> Verdict fails Refusal {
   @rounds_played += 1
   @roll = draw_founders(edit @deck)
   @defender = none
-  @turn = if @players[verdict.loser()].is_present { verdict.loser() } else { seat }
+  if @players[seat].is_person { @has_person_moved = true }
+
+  // Computer players could otherwise keep all five rounds to themselves.
+  @turn = if @rounds_played == round_count - 1 and not @has_person_moved {
+    next_person(@players, verdict.loser())
+  } else if @players[verdict.loser()].is_present {
+    verdict.loser()
+  } else {
+    seat
+  }
+
   verdict
 }
 
@@ -286,7 +322,7 @@ pub fn Game.leave(edit self, seat: Size) {
       and player.is_present == ((old @players)[other].is_present and other != seat)
   }
 
-  claim @rounds_played == old @rounds_played
+  claim @rounds_played == old @rounds_played and @has_person_moved == old @has_person_moved
   claim if seat == old @turn {
     have_left_between(@players, seat, @turn)
   } else {
@@ -326,6 +362,17 @@ fn next_seat(players: [Player], seat: Size) -> Size {
   }
 
   players[..seat].find_where(player => player.is_present) else seat
+}
+
+fn next_person(players: [Player], seat: Size) -> Size {
+  proved require seat < players.size and person_remains(players)
+  claim is_next_person(players, seat, result)
+
+  later = players[seat + 1..].find_where(player => player.is_present and player.is_person)
+  if later is some(offset) { return seat + 1 + offset }
+
+  players.find_where(player => player.is_present and player.is_person)
+    else panic("no person remains")
 }
 
 fn Game.check_turn(self, seat: Size) fails Refusal {
@@ -410,6 +457,7 @@ pub spec fn Game.looks_like(self, other: Game) -> Bool {
     and @turn == other.turn
     and @rounds_played == other.rounds_played
     and @defender == other.defender
+    and @has_person_moved == other.has_person_moved
 }
 
 pub spec fn Game.draws_alike(self, other: Game) -> Bool { @deck == other.deck }

@@ -183,6 +183,39 @@ test "a game ends with its fifth round, and each loser opens the next" (seed: In
   expect game.challenge(game.turn) fails :game_over
 }
 
+// It's ruby's turn in round 4, and nobody has moved. She and opal are the computer players.
+fn fourth_round() -> Game {
+  var game = Game(["ann", "bob", "ruby", "opal", "cat"], 7, computers: ["ruby", "opal"])
+  hands = game.hands.map(_ => notes("CCEEG"))
+  Game { ..game, roll: tunes("C E"), turn: 2, rounds_played: 3, hands }
+}
+
+test "if no person has moved, round 5 opens with the next one who is still playing" {
+  (leavers, opener): (List<Size>, Size) = each(([], 4), ([4], 0), ([4, 0], 1), ([0, 1], 4))
+  var game = fourth_round()
+  expect game.register(0, notes("G")) fails :not_your_turn
+  _ = game.register(2, notes(each("CE", "G")))
+  for seat in leavers { game.leave(seat) }
+
+  _ = game.challenge(3)
+  expect game.turn == opener
+}
+
+test "a person's move leaves round 5 to the loser, even if it ends round 4" {
+  var game = fourth_round()
+  _ = game.register(2, notes("CE"))
+  _ = game.register(3, notes("G"))
+  expect game.challenge(4).loser() == 3 and game.turn == 3
+}
+
+test "so does a move by a person who has since left" {
+  var game = Game { ..fourth_round(), turn: 1 }
+  _ = game.register(1, notes("G"))
+  game.leave(1)
+  _ = game.register(2, notes("CE"))
+  expect game.challenge(3).loser() == 2 and game.turn == 2
+}
+
 test "the best of those who remain wins, even with a score below zero" {
   var game = game_with("CE", "CCEEG")
   for seat, score in [20, -7, -2] { game.players[seat].score = score }

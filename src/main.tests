@@ -1304,6 +1304,16 @@ test "so is a town with computer players, from one game to the next" (
   })
 }
 
+test "so is a town whose computer players keep the first rounds to themselves" with scenarios {
+  seed = each(1891, 515, 9)
+  scenarios.run(main, settings: ["--listen", "127.0.0.1:8090", "--seed", "{seed}"], () => {
+    var model = Model(seed)
+    gather(edit model, List.filled(4, (Level.easy, false)) + [(Level.hard, false)])
+    take_step(edit model, :start(:ann))
+    finish_game(edit model)
+  })
+}
+
 type VisitCount = Int where 8 <= it <= 11
 
 test "so is a town whose games have many visitors" (games: [(VisitCount, FewSteps); 2])

@@ -195,7 +195,7 @@ fn Model.start(edit self, person: Person) -> Text {
   } else if @names.size < 2 {
     @tell(person, "Sorry. A game needs at least 2 players.")
   } else {
-    started = Game(@names, @seed)
+    started = Game(@names, @seed, computers: @levels.keys())
     @tell_all("{person.name} starts a game.\n{heading(started)}")
     @game = started
     @watcher_moves = 0
