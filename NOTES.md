@@ -1,11 +1,7 @@
 # Notes
 
 ## Open questions
-- Who should read the advice after a fine? Its ticket puts it after a line that the whole town reads.
-  But "could have registered GG" and "had no safe name" both tell of a hand that carries over to the
-  next round, and rules 7 and 12 keep that secret. So only the fined player is told those two, and
-  nobody is when a computer player is fined. "could have challenged" follows from the roll alone, so
-  the whole town is told it. Should that line be private too?
+None.
 
 ## Rules that must always hold
 1. A challenge succeeds exactly when two different lists of names on the roll make the same notes.

@@ -95,6 +95,16 @@ ends when no person is still playing in it, and computer players leave with a to
 If no person has registered or challenged by the end of round 4, round 5 is opened by the first person
 after the loser who is still playing, in seat order and wrapping round.
 
+## Limits
+
+- A lost connection loses the game.
+- A command that's typed ahead applies to the game as it stands by then, so a second `challenge` can
+  meet a new roll.
+- Anybody who knows a town's name can join it, dismiss and start, so friends should pick one that's
+  hard to guess.
+- The server doesn't stop a determined client from holding its places, or from flooding a town between
+  games.
+
 ## What's proved, and what's tested
 
 The proofs don't rule out a panic, which is an internal error. One undoes the command that caused it,
