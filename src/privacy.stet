@@ -62,6 +62,7 @@ pub fn Twins.admit(edit self, edit tx: Tx, town: Text, name: Text) -> Bool fails
   prove are_alike(@left.towns.get(town), @right.towns.get(town), town, @viewer)
   first = outcome(() => { _ = @left.admit(edit tx, town, name) })
   second = outcome(() => { _ = @right.admit(edit tx, town, name) })
+  prove are_alike(@left.towns.get(town), @right.towns.get(town), town, @viewer)
   first == second
 }
 
