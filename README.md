@@ -213,15 +213,15 @@ Each person has an outbox, which holds what the server has yet to send them.
 **Checked at run time.** Each time founders are drawn, the proved search checks that they can't be
 confused.
 
-**Only tested.** Reading commands, and refusing long lines; the first deal; the numbers of points, cards and the fine; that a
-town keeps each move's result and takes a leaver out of their game; the rest of the wording, including
-who is named in a ruling; and dropping silent clients. Generated games, with computer players and
-without, compare every byte that players and watchers are sent with a plain model of a town
-(src/town_model.tests), and check when each warning and each end of a turn comes. Scripted clients
-also play over 200 games against each other on the built server, and check every ruling and line of
-advice by a different method. They play 100 more against the computer, and check when it challenges
-and how long it takes.
-Another script checks that a crowd that never reads is turned away before it can end anybody's game,
-and a third that 20,000 visitors can't, and nor can a line of over 20 MB.
+**Only tested.** Reading commands, and refusing long lines; the first deal; the numbers of points,
+cards and the fine; that a town keeps each move's result and takes a leaver out of their game; the
+rest of the wording, including who is named in a ruling; and dropping silent clients. Generated games,
+with computer players and without, compare every byte that players and watchers are sent with a plain
+model of a town (src/town_model.tests), and check when each warning and each end of a turn comes.
+Scripted clients also play over 200 games against each other on the built server, and check every
+ruling and line of advice by a different method. They play 100 more against the computer, and check
+when it challenges and how long it takes.
+Another script checks that a crowd that never reads is turned away before it can end anybody's game.
+test/floods.py checks that a player plays on through 20,000 visitors, and a line of over 20 MB.
 slow/turns.py, which is run by hand, times turns by the real clock in 500 towns, while one player
 floods the server and another stops reading.
