@@ -1464,3 +1464,112 @@ test "without a seed, games are dealt differently" with scenarios {
     expect deals.size == 5
   })
 }
+
+test "a move gets the first refusal that applies" with scenarios {
+  with_game(() => {
+    for (line, reason) in [
+      ("challenge", "Nobody has registered a name yet, and the founders are never confusing."),
+      ("register CGGGGG", "A name has 1 to 5 notes."),
+      ("register EG", "You don't hold the cards for that name."),
+    ] {
+      expect send("ann", "{line}\n") == "Sorry. {reason}\n"
+    }
+
+    expect send("ann", "register GGCGG\n").starts_with("\nann registers GGCGG for 1 point.\n")
+    _ = receive("bob")
+    expect send("bob", "register EG\n") == "Sorry. That name is on the roll already.\n"
+  })
+}
+
+test "a one-word command with another word after it isn't a command" with scenarios {
+  with_game(() => {
+    for line in ["start now", "look x", "challenge bob", "help me", "quit now"] {
+      expect send("ann", "{line}\n") == "Sorry. That isn't a command. For a list, type: help\n"
+    }
+
+    expect receive("bob") == ""
+    expect send("ann", "look\n").ends_with("Your turn: register NOTES.\n")
+  })
+}
+
+test "a client has to join first, by a plain name, and only once" with scenarios {
+  with_server(() => {
+    bad_name = "Sorry. A player's or a town's name is 1 to 16 letters or digits.\n"
+    _ = receive("ann")
+    for line in ["look", "challenge"] {
+      expect send("ann", "{line}\n") == "Sorry. First type: join NAME\n"
+    }
+
+    expect send("ann", "join r-2\n") == bad_name
+    expect send("ann", "join\tANN\tHarbor\n").starts_with("Welcome to harbor.\nHere now: ann.\n")
+    expect send("ann", "join r-2\n") == bad_name
+    expect send("ann", "join bob\n") == "Sorry. You have joined a town already.\n"
+  })
+}
+
+test "a challenge that's typed ahead meets the computer's next name" with scenarios {
+  with_server(() => {
+    heard = play_ruby("easy", ["register G", "challenge\nchallenge"])
+    (first, rest) = heard.cut_text("== Round 2 of 5 ==\n")
+    second = rest else panic("round 2 didn't begin")
+    expect first.contains("ann challenges ruby!\nThe challenge succeeds.")
+    expect moves_in(second) == ["ruby registers E", "ann challenges ruby!"]
+    expect second.contains("The challenge fails.")
+    expect second.contains(
+      "ann could have registered G.\n\n== Round 3 of 5 ==\nScores: ann -2, ruby 6\n"
+    )
+  })
+}
+
+test "players who tie after five rounds are told that they share the win" with scenarios {
+  with_game(() => {
+    for (opener, name, challenger) in [
+      ("ann", "GCG", "bob"),
+      ("bob", "CE", "ann"),
+      ("ann", "EC", "bob"),
+      ("bob", "GG", "ann"),
+    ] {
+      _ = move(opener, "register {name}")
+      _ = move(challenger, "challenge")
+    }
+
+    _ = move("bob", "register G")
+    ending = """
+      == Game over ==
+      Scores: ann -12, bob -12
+      ann and bob share the win! To play again, type: start
+
+      """
+    expect send("ann", "challenge\n").ends_with(ending)
+    expect receive("bob").ends_with(ending)
+  })
+}
+
+test "each town counts its own visitors" with scenarios {
+  with_game(() => {
+    _ = send("cat", "join cat harbor\n")
+    _ = move("dan", "join dan harbor\nstart")
+    _ = receive("cat")
+    visit("eve", times: 11)
+    expect receive("ann") == "eve arrives.\neve leaves.\n".repeat(10) + too_many_visitors
+
+    _ = move("eve", "join eve harbor\nquit")
+    expect receive("cat") == "eve arrives.\neve leaves.\n"
+    expect receive("ann") == ""
+  })
+}
+
+test "a shutdown says goodbye to players, watchers and strangers" with scenarios {
+  with_game(() => {
+    _ = send("cat", "join cat\n")
+    _ = receive("stranger")
+    since = checkpoint()
+    send_sigterm()
+    expect since.exit_codes() == [0]
+    for name in ["ann", "bob", "cat", "stranger"] {
+      reply = write_bytes(name, "", 1s)
+      expect reply.bytes().ends_with("The server is stopping. Goodbye.\n")
+      expect reply.is_closed()
+    }
+  })
+}
