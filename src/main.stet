@@ -16,7 +16,7 @@ import ./timekeeper
 // a new step its proof there before you list it here. talk.reply can't see a game.
 claim never uses Game.cards_of except [
   State.computer_move,
-  State.give_up_seat,
+  State.remove_from_game,
   State.begin,
   State.look,
   State.challenge,
@@ -27,11 +27,11 @@ claim never uses Game.cards_of except [
 claim never uses Game.challenge except [State.challenge]
 
 claim never uses Outboxes.tell except [
-  State.admit,
+  State.add_person,
   State.invite,
   State.dismiss,
-  State.depart,
-  State.give_up_seat,
+  State.remove_from_town,
+  State.remove_from_game,
   State.begin,
   State.look,
   State.challenge,

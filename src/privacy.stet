@@ -56,12 +56,12 @@ inline fn outcome(step: fn() fails TownRefusal | game.Refusal) -> Outcome {
   :done
 }
 
-pub fn Twins.admit(edit self, edit tx: Tx, town: Text, name: Text) -> Bool fails nothing {
+pub fn Twins.add_person(edit self, edit tx: Tx, town: Text, name: Text) -> Bool fails nothing {
   claim result
 
   prove are_alike(@left.towns.get(town), @right.towns.get(town), town, @viewer)
-  first = outcome(() => { _ = @left.admit(edit tx, town, name) })
-  second = outcome(() => { _ = @right.admit(edit tx, town, name) })
+  first = outcome(() => { _ = @left.add_person(edit tx, town, name) })
+  second = outcome(() => { _ = @right.add_person(edit tx, town, name) })
   prove are_alike(@left.towns.get(town), @right.towns.get(town), town, @viewer)
   first == second
 }
@@ -88,14 +88,15 @@ pub fn Twins.dismiss(edit self, edit tx: Tx, host: Member, name: Text) -> Bool f
   first == second
 }
 
-pub fn Twins.depart(edit self, edit tx: Tx, member: Member, how: Departure) fails nothing {
+pub fn Twins.remove_from_town(edit self, edit tx: Tx, member: Member, how: Departure)
+    fails nothing {
   prove are_alike(@left.towns.get(member.town), @right.towns.get(member.town), member.town, @viewer)
-  @left.depart(edit tx, member, how)
-  @right.depart(edit tx, member, how)
+  @left.remove_from_town(edit tx, member, how)
+  @right.remove_from_town(edit tx, member, how)
   prove are_alike(@left.towns.get(member.town), @right.towns.get(member.town), member.town, @viewer)
 }
 
-pub fn Twins.give_up_seat(edit self, edit tx: Tx, member: Member, now: MonotonicTime)
+pub fn Twins.remove_from_game(edit self, edit tx: Tx, member: Member, now: MonotonicTime)
     fails nothing {
   prove are_alike(@left.towns.get(member.town), @right.towns.get(member.town), member.town, @viewer)
   proof {
@@ -107,8 +108,8 @@ pub fn Twins.give_up_seat(edit self, edit tx: Tx, member: Member, now: Monotonic
     }
   }
 
-  @left.traced_leave(edit tx, member, now, @viewer)
-  @right.traced_leave(edit tx, member, now, @viewer)
+  @left.traced_removal(edit tx, member, now, @viewer)
+  @right.traced_removal(edit tx, member, now, @viewer)
   prove are_alike(@left.towns.get(member.town), @right.towns.get(member.town), member.town, @viewer)
 }
 

@@ -52,7 +52,7 @@ fn Town.has_name(self, name: Str) -> Bool { @members.any(member => member.name =
 
 fn Town.is_full(self) -> Bool { @members.size >= max_members }
 
-fn Town.remove(edit self, member: Member) {
+fn Town.remove_member(edit self, member: Member) {
   proved require any other in @members { other != member and other.level is none }
   claim @members == (old @members).filter(other => other != member)
   claim every other in @members { (old @members).has(other) }
@@ -107,10 +107,11 @@ pub fn new(fixed_seed: Int?) -> SharedState<State> {
   shared_state.new(State { fixed_seed }, State.visit_tables)
 }
 
+// A full town has two refusals, since a newcomer can try another town and a host can't.
 pub table TownRefusal | reason: Str {
   name_taken          | "Somebody in that town has that name."
-  town_full           | "That town is full. Try another: join NAME TOWN"
-  no_room             | "This town is full."
+  too_full_to_join    | "That town is full. Try another: join NAME TOWN"
+  too_full_to_invite  | "This town is full."
   no_such_computer    | "No computer player here has that name."
   too_few             | "A game needs at least {game.min_players} players."
   under_way           | "A game is under way."
@@ -121,6 +122,7 @@ pub table TownRefusal | reason: Str {
 // What a member does after their time is up gets no answer but the goodbye.
 pub data OutOfTime {}
 
+// Makes room for a person if it can, adds them to the town, and shows them who is there.
 pub fn State.join(edit self, edit tx: Tx, town: Str, name: Str) -> Member {
   // An arrival neither gives nor takes any time.
   claim every other: Text { @clock_of(other) == (old self).clock_of(other) }
@@ -133,16 +135,20 @@ pub fn State.join(edit self, edit tx: Tx, town: Str, name: Str) -> Member {
         == if succeeds { staying(before.members) + [result] } else { before.members }
   }
 
-  if @towns.get(town)?.displaced_by(name) is some(guest) { @depart(edit tx, guest, :quit) }
-  member = @admit(edit tx, town, name)
+  if @towns.get(town)?.displaced_by(name) is some(guest) {
+    @remove_from_town(edit tx, guest, :left)
+  }
+
+  member = @add_person(edit tx, town, name)
   @look(edit tx, member)
   member
 }
 
-fn State.admit(edit self, edit tx: Tx, town: Str, name: Str) -> Member {
+// The step of `join` that may refuse, or else announces the person and gives them an outbox.
+fn State.add_person(edit self, edit tx: Tx, town: Str, name: Str) -> Member {
   found = @towns.get_or_insert(town, Town {})
   if found.has_name(name) { fail TownRefusal.name_taken }
-  if found.is_full() { fail TownRefusal.town_full }
+  if found.is_full() { fail TownRefusal.too_full_to_join }
 
   member = Member { town, name, serial: @next_serial }
   @next_serial += 1
@@ -153,14 +159,16 @@ fn State.admit(edit self, edit tx: Tx, town: Str, name: Str) -> Member {
   member
 }
 
-// Call this when a member's connection ends. One who has run out of time only leaves an outbox.
-pub fn State.leave(edit self, edit tx: Tx, member: Member, now: MonotonicTime) {
+// Call this when a member's connection ends, whether they quit, hung up or were dropped.
+pub fn State.disconnect(edit self, edit tx: Tx, member: Member, now: MonotonicTime) {
   @keep_time(edit tx, member.town, now)  // The timekeeper may be a moment behind.
-  @quit(edit tx, member, now)
+  @outboxes.close(member)
+  @remove_if_still_in_town(edit tx, member, now)
   @play_computers(edit tx, member.town, now)
 }
 
-fn State.quit(edit self, edit tx: Tx, member: Member, now: MonotonicTime) {
+// A member who ran out of time was removed then, before their connection ended.
+fn State.remove_if_still_in_town(edit self, edit tx: Tx, member: Member, now: MonotonicTime) {
   // A departure begins a turn only if it was the leaver's. Otherwise it's as it was, or is over.
   claim if (old @towns).get(member.town) is some(town) and town.members.has(member) {
     if town.game is some(current) and current.seat_of(member.name) == current.turn {
@@ -175,9 +183,8 @@ fn State.quit(edit self, edit tx: Tx, member: Member, now: MonotonicTime) {
   claim @keeps_other_towns(old self, member.town)
   claim keeps_count(@towns.get(member.town), (old @towns).get(member.town))
 
-  @outboxes.close(member)
   if @towns.get(member.town) is some(town) and town.members.has(member) {
-    @remove(edit tx, member, :quit, now)
+    @remove_from_town_and_game(edit tx, member, :left, now)
   }
 }
 
@@ -220,7 +227,7 @@ fn State.check_clock(edit self, edit tx: Tx, town_name: Str, now: MonotonicTime)
   clock = town.clock else return
   mover = town.mover() else panic("a game is waiting for somebody who has left")
   if clock.is_up(now) {
-    @remove(edit tx, mover, :out_of_time, now)
+    @remove_from_town_and_game(edit tx, mover, :out_of_time, now)
 
     // This step is only here to keep the proof quick.
     proof only_mover_goes(@towns.get(town_name), (old @towns).at(town_name), mover, now)
@@ -258,8 +265,14 @@ pub fn State.time_to_alarm(self, now: MonotonicTime) -> Duration {
   soonest
 }
 
-// Takes a member out of their town, and out of its game if they're playing.
-fn State.remove(edit self, edit tx: Tx, member: Member, how: Departure, now: MonotonicTime) {
+// These are two steps because a computer player who makes room for a person only takes the first.
+fn State.remove_from_town_and_game(
+  edit self,
+  edit tx: Tx,
+  member: Member,
+  how: Departure,
+  now: MonotonicTime,
+) {
   claim keeps_count(@towns.get(member.town), (old @towns).get(member.town))
   claim @keeps_other_towns(old self, member.town)
   claim (old @towns).get(member.town) is some(town) and match @towns.get(member.town) {
@@ -271,11 +284,12 @@ fn State.remove(edit self, edit tx: Tx, member: Member, how: Departure, now: Mon
     has_freed_seat(after, town, member.name, now)
   }
 
-  @depart(edit tx, member, how)
-  @give_up_seat(edit tx, member, now)
+  @remove_from_town(edit tx, member, how)
+  @remove_from_game(edit tx, member, now)
 }
 
-fn State.depart(edit self, edit tx: Tx, member: Member, how: Departure) {
+// Tells the others that the member has gone. A town that loses its last person is forgotten.
+fn State.remove_from_town(edit self, edit tx: Tx, member: Member, how: Departure) {
   claim @keeps_other_towns(old self, member.town)
   claim (old @towns).get(member.town) is some(town) and match @towns.get(member.town) {
     some(after) => after.members == town.members.filter(other => other != member)
@@ -297,11 +311,12 @@ fn State.depart(edit self, edit tx: Tx, member: Member, how: Departure) {
   edit town = @towns.at_to_edit(member.town)
   if town.people().all(person => person == member) { return @towns.remove(member.town) }
 
-  town.remove(member)
+  town.remove_member(member)
   @announce_coming_or_going(edit tx, member, wording.departure(member.name, how))
 }
 
-fn State.give_up_seat(edit self, edit tx: Tx, member: Member, now: MonotonicTime) {
+// Does nothing unless the member is playing. If it was their turn, the next one begins.
+fn State.remove_from_game(edit self, edit tx: Tx, member: Member, now: MonotonicTime) {
   claim keeps_count(@towns.get(member.town), (old @towns).get(member.town))
   claim @keeps_other_towns(old self, member.town)
   claim match (old @towns).get(member.town) {
@@ -440,7 +455,7 @@ fn State.invite(edit self, edit tx: Tx, host: Member, name: Text, level: Level) 
     } else if any member in town.members { member.name == name } {
       fails TownRefusal.name_taken
     } else if town.members.size >= 6 {
-      fails TownRefusal.no_room
+      fails TownRefusal.too_full_to_invite
     } else {
       succeeds
     }
@@ -464,7 +479,7 @@ fn State.invite(edit self, edit tx: Tx, host: Member, name: Text, level: Level) 
   edit town = @towns.at_to_edit(host.town)
   if town.game is not none { fail TownRefusal.under_way }
   if town.has_name(name) { fail TownRefusal.name_taken }
-  if town.is_full() { fail TownRefusal.no_room }
+  if town.is_full() { fail TownRefusal.too_full_to_invite }
 
   town.members.push(Member { town: host.town, name, serial: @next_serial, level })
   @next_serial += 1
@@ -501,7 +516,7 @@ fn State.dismiss(edit self, edit tx: Tx, host: Member, name: Text) {
   guest = copy town.members.first_where(member => member.name == name and not member.is_person())
     else fail TownRefusal.no_such_computer
 
-  town.remove(guest)
+  town.remove_member(guest)
   @announce(edit tx, host.town, wording.dismissal(host.name, name))
 }
 

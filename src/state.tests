@@ -23,7 +23,7 @@ test "a player whose time is up has run out, whoever's connection ends first" {
   began = Clock.monotonic()
   (ann, bob) = start_game(edit state, edit tx, began)
   cat = state.join(edit tx, "belfry", "cat")
-  state.leave(edit tx, each(ann, bob), began + 5m)
+  state.disconnect(edit tx, each(ann, bob), began + 5m)
 
   heard = state.outboxes.collect(cat).text
   expect heard.contains("ann ran out of time.\n") and heard.contains("bob wins!")

@@ -25,10 +25,10 @@ pub const options: listener.Options = listener.Options {
 }
 
 // However a connection ends, even in a panic, dropping this takes its member out of the town.
-unique type Visit { member: Member } cleanup leave(member)
+unique type Visit { member: Member } cleanup disconnect(member)
 
-fn leave(member: Member) {
-  shared_state.change(Shared, (state, tx) => state.leave(edit tx, member, Clock.monotonic()))
+fn disconnect(member: Member) {
+  shared_state.change(Shared, (state, tx) => state.disconnect(edit tx, member, Clock.monotonic()))
 }
 
 pub fn handle_connection(edit connection: Connection) {

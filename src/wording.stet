@@ -98,7 +98,7 @@ pub fn registration(player: Str, name: Tune, points: Int) -> Text {
 }
 
 pub table Departure | words: Str {
-  quit              | "leaves"
+  left              | "leaves"
   out_of_time       | "ran out of time"
 }
 

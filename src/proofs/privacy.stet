@@ -70,7 +70,7 @@ fn State.traced_begin(
   @begin(edit tx, member, started, now)
 }
 
-fn State.traced_leave(edit self, edit tx: Tx, member: Member, now: MonotonicTime, viewer: Member)
+fn State.traced_removal(edit self, edit tx: Tx, member: Member, now: MonotonicTime, viewer: Member)
     fails nothing {
   claim if (old @towns).get(member.town) is some(town)
       and town.game is some(current)
@@ -90,7 +90,7 @@ fn State.traced_leave(edit self, edit tx: Tx, member: Member, now: MonotonicTime
       and every name: Text { identical(@towns.get(name), (old @towns).get(name)) }
   }
 
-  @give_up_seat(edit tx, member, now)
+  @remove_from_game(edit tx, member, now)
 }
 
 fn State.traced_name(
