@@ -17,7 +17,7 @@ import ./timekeeper
 claim never uses Game.cards_of except [
   State.computer_move,
   State.remove_from_game,
-  State.begin,
+  State.put_in_play,
   State.look,
   State.challenge,
   State.register,
@@ -32,7 +32,7 @@ claim never uses Outboxes.tell except [
   State.dismiss,
   State.remove_from_town,
   State.remove_from_game,
-  State.begin,
+  State.put_in_play,
   State.look,
   State.challenge,
   State.register,
@@ -56,7 +56,7 @@ fn main() {
       port => Console.line("listening on {address.line_with_port(port)}"),
       connection => talk.handle_connection(edit connection),
       talk.send_goodbye,
-      background: timekeeper.keep_time,
+      background: timekeeper.run,
     )
     if not has_listened { tasks.quit(1) }
   }

@@ -121,7 +121,7 @@ pub fn Twins.warn(edit self, edit tx: Tx, member: Member) fails nothing {
 }
 
 // The others may be dealt anything.
-pub fn Twins.begin(
+pub fn Twins.put_in_play(
   edit self,
   edit tx: Tx,
   member: Member,
@@ -133,8 +133,8 @@ pub fn Twins.begin(
   proved require if @has_same_decks { left.draws_alike(right) }
 
   prove are_alike(@left.towns.get(member.town), @right.towns.get(member.town), member.town, @viewer)
-  @left.traced_begin(edit tx, member, left, now, @viewer)
-  @right.traced_begin(edit tx, member, right, now, @viewer)
+  @left.traced_put_in_play(edit tx, member, left, now, @viewer)
+  @right.traced_put_in_play(edit tx, member, right, now, @viewer)
   prove are_alike(@left.towns.get(member.town), @right.towns.get(member.town), member.town, @viewer)
   prove if @has_same_decks {
     are_decks_alike(@left.towns.get(member.town), @right.towns.get(member.town))

@@ -161,7 +161,7 @@ fn State.add_person(edit self, edit tx: Tx, town: Str, name: Str) -> Member {
 
 // Call this when a member's connection ends, whether they quit, hung up or were dropped.
 pub fn State.disconnect(edit self, edit tx: Tx, member: Member, now: MonotonicTime) {
-  @keep_time(edit tx, member.town, now)  // The timekeeper may be a moment behind.
+  @check_clock(edit tx, member.town, now)  // The timekeeper may be a moment behind.
   @outboxes.close(member)
   @remove_if_still_in_town(edit tx, member, now)
   @play_computers(edit tx, member.town, now)
@@ -189,14 +189,14 @@ fn State.remove_if_still_in_town(edit self, edit tx: Tx, member: Member, now: Mo
 }
 
 // Call this when a town is due. If its turn is over, the next may be a computer player's.
-pub fn State.keep_time(edit self, edit tx: Tx, town: Str, now: MonotonicTime) {
-  @check_clock(edit tx, town, now)
+pub fn State.check_clock(edit self, edit tx: Tx, town: Str, now: MonotonicTime) {
+  @warn_or_time_out(edit tx, town, now)
   @play_computers(edit tx, town, now)
 }
 
 // Warns a player who has a minute left, and takes one whose time is up out of the town. Their
 // outbox stays until their connection ends, so they're still sent what they have yet to read.
-fn State.check_clock(edit self, edit tx: Tx, town_name: Str, now: MonotonicTime) {
+fn State.warn_or_time_out(edit self, edit tx: Tx, town_name: Str, now: MonotonicTime) {
   // After five minutes the player on turn goes, and nobody else. Until then the turn goes on.
   claim if (old @towns).get(town_name) is some(town) {
     if town.clock is some(clock) and now - clock.began >= 5m {
@@ -331,7 +331,7 @@ fn State.remove_from_game(edit self, edit tx: Tx, member: Member, now: Monotonic
     had_turn = seat == current.turn
     current.leave(seat)
     if had_turn { town.clock = TurnClock(now) }
-    @move_on(edit tx, member.town)
+    @continue_or_end_game(edit tx, member.town)
   }
 }
 
@@ -388,7 +388,7 @@ pub fn State.act(edit self, edit tx: Tx, member: Member, action: Action, now: Mo
     :invite(name, level) => return @invite(edit tx, member, name, level)
     :dismiss(name) => return @dismiss(edit tx, member, name)
     :look => return @look(edit tx, member)
-    :start => @start(edit tx, member, now)
+    :start => @start_game(edit tx, member, now)
     :register(name) => @make_move(edit tx, member, :register(name), now)
     :challenge => @make_move(edit tx, member, :challenge, now)
   }
@@ -520,7 +520,8 @@ fn State.dismiss(edit self, edit tx: Tx, host: Member, name: Text) {
   @announce(edit tx, host.town, wording.dismissal(host.name, name))
 }
 
-fn State.start(edit self, edit tx: Tx, member: Member, now: MonotonicTime) {
+// Deals a game to everybody in the town, unless it has to refuse.
+fn State.start_game(edit self, edit tx: Tx, member: Member, now: MonotonicTime) {
   claim @keeps_other_towns(old self, member.town)
   claim if succeeds { begins_turn(@clock_of(member.town), now) } else { identical(self, old self) }
 
@@ -530,7 +531,7 @@ fn State.start(edit self, edit tx: Tx, member: Member, now: MonotonicTime) {
   }
 
   // Everybody is seated in order of arrival, and the game knows which of them are people.
-  claim before State.begin(_, _, _, started, _) {
+  claim before State.put_in_play(_, _, _, started, _) {
     (old @towns).get(member.town) is some(town)
       and started.players.size == town.members.size
       and every seat, player in started.players {
@@ -545,16 +546,18 @@ fn State.start(edit self, edit tx: Tx, member: Member, now: MonotonicTime) {
 
   seed = @fixed_seed else Random.below(Int.max_value())
   started = Game(town.names(), seed, computers: town.computers().map(guest => guest.name))
-  @begin(edit tx, member, started, now)
+  @put_in_play(edit tx, member, started, now)
 }
 
-fn State.begin(edit self, edit tx: Tx, member: Member, started: Game, now: MonotonicTime) {
+// Opens a game that has been dealt. This is a step of its own so that the proof of privacy can hand
+// it two different deals.
+fn State.put_in_play(edit self, edit tx: Tx, member: Member, started: Game, now: MonotonicTime) {
   edit town = @towns.at_to_edit(member.town)
   town.game = started
   town.clock = TurnClock(now)
   @announce(edit tx, member.town, wording.game_start(member.name))
   @announce(edit tx, member.town, wording.round_heading(started))
-  @move_on(edit tx, member.town)
+  @continue_or_end_game(edit tx, member.town)
 }
 
 // People and computer players both move by this.
@@ -583,7 +586,7 @@ fn State.register(edit self, edit tx: Tx, member: Member, name: Tune, now: Monot
   points = current.register(seat, name)
   town.clock = TurnClock(now)
   @announce(edit tx, member.town, wording.registration(member.name, name, points))
-  @move_on(edit tx, member.town)
+  @continue_or_end_game(edit tx, member.town)
 }
 
 fn State.challenge(edit self, edit tx: Tx, member: Member, now: MonotonicTime) {
@@ -593,7 +596,7 @@ fn State.challenge(edit self, edit tx: Tx, member: Member, now: MonotonicTime) {
   verdict = current.challenge(seat)
   town.clock = TurnClock(now)
   @announce_verdict(edit tx, member.town, verdict)
-  @move_on(edit tx, member.town)
+  @continue_or_end_game(edit tx, member.town)
 }
 
 // Everyone is told the same ruling, but not the same advice.
@@ -629,7 +632,7 @@ fn State.look(edit self, edit tx: Tx, member: Member) {
 }
 
 // After a game has changed, this tells each person what comes next. If it's over, it's put away.
-fn State.move_on(edit self, edit tx: Tx, town_name: Str) {
+fn State.continue_or_end_game(edit self, edit tx: Tx, town_name: Str) {
   claim @outboxes.keeps(old @outboxes)
   claim @keeps_other_towns(old self, town_name)
   claim (old @towns).get(town_name) is some(town)

@@ -35,7 +35,7 @@ test "the next player has five minutes from when a late timekeeper ends the turn
   began = Clock.monotonic()
   members = ["ann", "bob", "cat"].map(name => state.join(edit tx, "belfry", name))
   state.act(edit tx, members[0], :start, began)
-  for _ in 0..2 { state.check_clock(edit tx, "belfry", began + 1h) }
+  for _ in 0..2 { state.warn_or_time_out(edit tx, "belfry", began + 1h) }
 
   expect state.standing(members[0], began + 1h + 5m - 1us) is :in_game
   expect state.standing(members[0], began + 1h + 5m) is :out_of_time

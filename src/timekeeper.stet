@@ -7,12 +7,15 @@ import ./state { Shared }
 const retry_delay = 1s
 
 // Runs until it's canceled.
-pub fn keep_time() {
+pub fn run() {
   loop {
     var has_failed = false
     for town in shared_state.read(Shared, state => state.towns_due(Clock.monotonic())) {
       // A panic here would otherwise end the whole server.
-      tasks.isolated(() => check_clock(town)) catch stop {
+      tasks.isolated(() => {
+        now = Clock.monotonic()
+        shared_state.change(Shared, (state, tx) => state.check_clock(edit tx, town, now))
+      }) catch stop {
         Log.line("couldn't keep time in {town}: {stop}")
         has_failed = true
       }
@@ -21,8 +24,4 @@ pub fn keep_time() {
     pause = shared_state.read(Shared, state => state.time_to_alarm(Clock.monotonic()))
     if tasks.sleep(if has_failed { retry_delay } else { pause }) is not :woke { return }
   }
-}
-
-fn check_clock(town: Str) {
-  shared_state.change(Shared, (state, tx) => state.keep_time(edit tx, town, Clock.monotonic()))
 }

@@ -53,7 +53,7 @@ fn after_challenge(take current: Game, seat: Size) -> (game.Verdict, Game) {
   (current.challenge(seat), current)
 }
 
-fn State.traced_begin(
+fn State.traced_put_in_play(
   edit self,
   edit tx: Tx,
   member: Member,
@@ -67,7 +67,7 @@ fn State.traced_begin(
     and wording.round_heading(started) returns _
     and has_moved_on(self, old self, member.town, started, TurnClock(now), told, viewer)
 
-  @begin(edit tx, member, started, now)
+  @put_in_play(edit tx, member, started, now)
 }
 
 fn State.traced_removal(edit self, edit tx: Tx, member: Member, now: MonotonicTime, viewer: Member)
