@@ -1,4 +1,4 @@
-// The terms that the claims in state.stet use.
+// The terms that the claims about the state use.
 part of state
 
 spec fn has_turn(current: Game, name: Str) -> Bool {
