@@ -1,6 +1,10 @@
 // The state that all connections share: the towns, and their games. A change runs on a draft, so
 // if it fails or panics, the state stays as it was and the other connections carry on.
-part state/members, state/clocks, state/moves, state/terms, privacy, proofs/privacy
+//
+// This file has the data, its rules and `act`, which routes a member's commands. Each part in
+// state/ has the steps for one concern.
+part state/members, state/clocks, state/moves, state/announcements, state/visitors, state/terms
+part privacy, proofs/privacy
 
 import shared_state { SharedState, Table, Tx, Visitor }
 import ./command { Action }
@@ -147,70 +151,4 @@ pub fn State.act(edit self, edit tx: Tx, member: Member, action: Action, now: Mo
   }
 
   @play_computers(edit tx, member.town, now)
-}
-
-// Everyone is told the same ruling, but not the same advice.
-fn State.announce_verdict(edit self, edit tx: Tx, town_name: Str, verdict: game.Verdict) {
-  claim @outboxes.keeps(old @outboxes) and identical(@towns, old @towns)
-  claim @towns.get(town_name) is some(town)
-    and town.game is some(current)
-    and wording.ruling(current, verdict) returns _
-    and has_told_verdict(@outboxes, old @outboxes, town.people(), current, verdict)
-    and wording.shows_verdict(wording.ruling(current, verdict), verdict)
-    and has_reached(@outboxes, town.people(), wording.ruling(current, verdict))
-
-  town = @towns.at(town_name)
-  current = town.game else panic("the game that was challenged is gone")
-  ruling = wording.ruling(current, verdict)
-  people = town.people()
-  for at, member in people {
-    invariant @outboxes.keeps(old @outboxes) and has_reached(@outboxes, people[..at], ruling)
-    invariant has_told_verdict(@outboxes, old @outboxes, people[..at], current, verdict)
-
-    @outboxes.tell(edit tx, member, wording.end_of_round(ruling, current, verdict, member.name))
-  }
-}
-
-fn State.look(edit self, edit tx: Tx, member: Member) {
-  town = @towns.at(member.town)
-  names = town.members.map(other => wording.introduction(other.name, other.level))
-  @outboxes.tell(edit tx, member, "Here now: {names.join(", ")}.")
-  @outboxes.tell(edit tx, member, match town.game {
-    some(current) => "{wording.round_heading(current)}\n{wording.situation(current, member.name)}"
-    none => wording.between_games(town.members.size)
-  })
-}
-
-// Anybody can come and go as often as they like, so a game is only told so much of its watchers.
-// Otherwise they could leave a player too far behind in reading.
-fn State.announce_coming_or_going(edit self, edit tx: Tx, member: Member, news: Str) {
-  claim @keeps_other_towns(old self, member.town)
-  claim (old @towns).get(member.town) is some(town)
-    and @towns.get(member.town) is some(after)
-    and identical(after, Town { ..town, visitor_lines: after.visitor_lines })
-    and has_told_of(@outboxes, old @outboxes, after, town, member.name, news)
-
-  edit town = @towns.at_to_edit(member.town)
-  is_watcher = town.game is some(current) and current.seat_of(member.name) is none
-  if not is_watcher { return @announce(edit tx, member.town, news) }
-  if town.visitor_lines > max_visitor_news { return }
-
-  line = if town.visitor_lines < max_visitor_news { news } else { wording.too_many_visitors }
-  town.visitor_lines += 1
-  @announce(edit tx, member.town, line)
-}
-
-fn State.announce(edit self, edit tx: Tx, town: Str, lines: Str) {
-  claim @outboxes.keeps(old @outboxes) and identical(@towns, old @towns)
-  claim @towns.get(town) is some(found) and has_reached(@outboxes, found.people(), lines)
-  claim @towns.get(town) is some(found)
-    and has_told_only(@outboxes, old @outboxes, found.people(), lines)
-
-  people = @towns.at(town).people()
-  for at, member in people {
-    invariant @outboxes.keeps(old @outboxes) and has_reached(@outboxes, people[..at], lines)
-    invariant has_told_only(@outboxes, old @outboxes, people[..at], lines)
-
-    @outboxes.tell(edit tx, member, lines)
-  }
 }

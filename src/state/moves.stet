@@ -91,16 +91,11 @@ fn State.continue_or_end_game(edit self, edit tx: Tx, town_name: Str) {
     and after.members == town.members
     and if current.is_over() { after.game is none } else { identical(after, town) }
 
+  @announce_what_follows(edit tx, town_name)
   town = @towns.at(town_name)
-  current = town.game else panic("the game that changed is gone")
-  people = town.people()
-  for at, member in people {
-    invariant has_briefed(@outboxes, old @outboxes, people[..at], current)
-
-    @outboxes.tell(edit tx, member, wording.what_follows(current, member.name))
+  if town.game is some(current) and current.is_over() {
+    @towns.put(town_name, Town { members: town.members })
   }
-
-  if current.is_over() { @towns.put(town_name, Town { members: town.members }) }
 }
 
 // Makes moves for computer players until it's a person's turn, or the game is over. Each change
