@@ -1,19 +1,14 @@
 // These tests run the real main on a simulated network and clock.
 import tasks
-import server/scenarios { checkpoint, close, send_sigterm, wait, write_bytes, write_bytes_until }
+import server/scenarios { checkpoint, close, send_sigterm, wait, write_bytes }
 import ./computer { Level }
-import ./town_model { Guest, Model, Person, Step }
-
-fn with_server(scenario: fn()) {
-  scenarios.run(main, settings: ["--listen", "127.0.0.1:8090", "--seed", "7"], scenario)
+import ./town_model { Model, Person, Step }
+import ./scenes/helpers {
+  Chatter, Guests, SlowSteps, advice_in, dribble_until, expect_to_run_out, finish_game, gather,
+  hear_at, invite, make_noise, move, moves_in, play_ruby, play_slowly, receive, send,
+  start_game_of_three, start_modeled_game, stop_reading, take_step, too_long, too_many_visitors,
+  visit, wait_until, warning, with_five_computers, with_flags, with_game, with_seed, with_server,
 }
-
-// Sends text on the named connection, which stays open, and returns what arrives within a second.
-fn send(connection: Str, text: Str) -> Text {
-  write_bytes(connection, text, 1s).bytes().utf8_lossy()
-}
-
-fn receive(connection: Str) -> Text { send(connection, "") }
 
 test "a client is greeted, survives a typing mistake, joins and quits" with scenarios {
   with_server(() => {
@@ -85,8 +80,6 @@ test "of seven clients that join at once, six get in" with scenarios {
   })
 }
 
-const too_long = "Sorry. That line is too long.\n"
-
 test "a stranger whose line is too long can still join" with scenarios {
   with_server(() => {
     _ = receive("ann")
@@ -131,17 +124,6 @@ test "a shutdown doesn't wait for an idle client" with scenarios {
     expect since.exit_codes() == [0]
     expect checkpoint().at - since.at < 1000
     expect receive("ann") == "The server is stopping. Goodbye.\n"
-  })
-}
-
-// With the seed above, the roll is EG GGE ECEC. ann holds CGGGG and goes first, and bob has CCCEG.
-fn with_game(scenario: fn()) {
-  with_server(() => {
-    _ = send("ann", "join ann\n")
-    _ = send("bob", "join bob\n")
-    _ = send("ann", "start\n")
-    _ = receive("bob")
-    scenario()
   })
 }
 
@@ -192,8 +174,8 @@ test "somebody who arrives during a game watches it, and sees no cards" with sce
 
 test "taking the name of a player who has left doesn't take their seat" with scenarios {
   with_server(() => {
-    for name in ["ann", "bob", "cat"] { _ = send(name, "join {name}\n") }
-    _ = send("ann", "start\nquit\n")
+    _ = start_game_of_three()
+    _ = send("ann", "quit\n")
     seen = send("newcomer", "join ann\nr c\n")
     expect seen.contains("Scores: ann 0 (left), bob 0, cat 0\n")
     expect not seen.contains("Your cards")
@@ -265,8 +247,7 @@ test "when everyone challenges twice at once, one fine is paid" with scenarios {
 
 test "quitting just as one is challenged doesn't dodge the fine" with scenarios {
   with_server(() => {
-    for name in ["ann", "bob", "cat"] { _ = send(name, "join {name}\n") }
-    _ = send("ann", "start\n")
+    _ = start_game_of_three()
     _ = send("cat", "register G\n")
     expect send("ann", "register C\n").contains("Roll: C G EC ECC CEGC\n")
     moves = [("ann", "quit\n"), ("bob", "challenge\n")]
@@ -277,30 +258,6 @@ test "quitting just as one is challenged doesn't dodge the fine" with scenarios 
     expect heard.contains("== Round 2 of 5 ==\nScores: ann -2 (left), bob 0, cat 8\n")
     expect heard.ends_with("Waiting for bob.\n")
   })
-}
-
-fn wait_until(time: MonotonicTime) { wait(time - Clock.monotonic()) }
-
-// Returns when the turn that this move leads to began.
-fn move(connection: Str, line: Str) -> MonotonicTime {
-  began = Clock.monotonic()
-  expect not send(connection, "{line}\n").contains("Sorry.")
-  began
-}
-
-// Returns what a client is sent within a tenth of a second of `time`, and nothing may come before.
-fn hear_at(connection: Str, time: MonotonicTime) -> Text {
-  wait_until(time - 300ms)
-  expect write_bytes(connection, "", 200ms).bytes() == ""
-  write_bytes(connection, "", 200ms).bytes().utf8_lossy()
-}
-
-const warning = "One minute left for your turn.\n"
-
-// For a player who does nothing in the last minute of the turn that `began` then.
-fn expect_to_run_out(connection: Str, began: MonotonicTime) {
-  expect hear_at(connection, began + 4m) == warning
-  expect hear_at(connection, began + 5m) == "You ran out of time. Goodbye.\n"
 }
 
 test "a losing player can't win by never moving" with scenarios {
@@ -356,12 +313,6 @@ test "half a line doesn't hold up a game for ever" with scenarios {
     wait(5m)
     expect receive("bob").contains("bob wins!")
   })
-}
-
-// The turns go to cat, ann and bob, and the roll is EC ECC CEGC. Returns when cat's turn began.
-fn start_game_of_three() -> MonotonicTime {
-  for name in ["ann", "bob", "cat"] { _ = send(name, "join {name}\n") }
-  move("ann", "start")
 }
 
 test "nobody is dropped for silence while they wait or watch, even with half a line"
@@ -604,11 +555,6 @@ test "any long line is refused once, and none of it is carried out" (pieces: Pie
   })
 }
 
-// Sends one more x each second until just before `time`, and nothing may come back.
-fn dribble_until(connection: Str, time: MonotonicTime) {
-  while Clock.monotonic() + 2s < time { expect send(connection, "x") == "" }
-}
-
 test "a player whose line never ends is told the news, warned and timed out" with scenarios {
   with_game(() => {
     _ = move("ann", "register GG")
@@ -624,15 +570,6 @@ test "a player whose line never ends is told the news, warned and timed out" wit
     dribble_until("ann", began + 5m)
     expect hear_at("ann", began + 5m) == "You ran out of time. Goodbye.\n"
   })
-}
-
-// Each visit tells the town about 300 bytes, and takes a tenth of a second. The network holds 64 KB
-// for a client that isn't reading, and its outbox holds as much again.
-fn make_noise(visits: Int) {
-  for _ in 0..visits {
-    expect send("visitor", "join anoisyvisitor\nstart\nquit\n").ends_with("Goodbye.\n")
-    close("visitor")
-  }
 }
 
 test "a client that's less than 64 KB behind misses nothing" with scenarios {
@@ -666,15 +603,6 @@ test "a client that never reads again is dropped a minute after the network fill
     wait(61s)
     expect receive("bob") == "ann leaves.\n"
   })
-}
-
-const too_many_visitors = "Too many visitors to announce. To see who's here, type: look\n"
-
-fn visit(name: Str, times: Int = 1) {
-  for _ in 0..times {
-    expect send("visitor", "join {name}\nquit\n").contains("Welcome to belfry.\n")
-    close("visitor")
-  }
 }
 
 // test/floods.py has 20,000 visitors, who would take more than a turn here.
@@ -715,17 +643,6 @@ test "once visitors go unannounced, players don't, and the next game counts afre
   })
 }
 
-table Chatter | line: Str {
-  look        | "look"
-  start       | "start"
-  register    | "register C"
-  challenge   | "challenge"
-  invite      | "invite jet"
-  dismiss     | "dismiss jet"
-  mistake     | "hello"
-  quit        | "quit"
-}
-
 // Each visitor tries for a name and types two lines. They hang up once all of them have.
 type Visitors = List<(Person, [Chatter; 2])> where 1 <= it.size <= 6
 
@@ -748,14 +665,6 @@ test "whatever visitors do, they add at most 21 lines to what a player reads" (v
     for name in ["ann", "bob"] { expect receive(name).lines().size <= 21 }
     expect send("ann", "look\n").contains("Scores: ann 0, bob 0, cat 0 (left)\n")
   })
-}
-
-// ann joins, and invites each of these.
-fn invite(guests: [Str]) {
-  _ = send("ann", "join ann\n")
-  for guest in guests {
-    expect send("ann", "invite {guest}\n").starts_with("ann invites ")
-  }
 }
 
 test "a town's only member is told how to play the computer" with scenarios {
@@ -903,13 +812,6 @@ test "when people join and invite at once, the people get the seats" with scenar
   })
 }
 
-// The moves that are announced in some text, as in "ruby registers C" or "ruby challenges ann!".
-fn moves_in(heard: Str) -> List<Text> {
-  heard.lines()
-    .filter(line => line.contains(" registers ") or line.contains(" challenges "))
-    .map(line => "{line.cut_text(" for ").0}")
-}
-
 test "an easy player misses a run of four notes, and is fined as a person would be" with scenarios {
   with_server(() => {
     invite(["ruby"])
@@ -1035,14 +937,6 @@ test "a game ends when its last person goes, even if somebody is watching" with 
   })
 }
 
-// ann starts a game against five computer players, and `scenario` is given what she's then told.
-fn with_five_computers(seed: Int, scenario: fn(Text)) {
-  scenarios.run(main, settings: ["--listen", "127.0.0.1:8090", "--seed", "{seed}"], () => {
-    invite(["ruby", "jade", "onyx", "beryl", "opal hard"])
-    scenario(send("ann", "start\n"))
-  })
-}
-
 test "a person who has had no turn opens the last round" with scenarios {
   with_five_computers(1891, heard => {
     expect heard.count("beryl is fined") == 4 and heard.count("Your turn") == 1
@@ -1074,20 +968,6 @@ test "once a person has moved, the loser opens the last round" with scenarios {
       and text.lines()[1] == "Roll: GC EGE GGEG"
       and text.lines()[3] == "Waiting for beryl."
   })
-}
-
-// ann starts a game against ruby, and types these lines. Returns what she's told after the last.
-fn play_ruby(level: Str, lines: [Str]) -> Text {
-  invite(["ruby {level}"])
-  var heard = send("ann", "start\n")
-  for line in lines { heard = send("ann", "{line}\n") }
-  heard
-}
-
-fn advice_in(heard: Str) -> List<Text> {
-  heard.lines()
-    .filter(line => line.contains(" could have ") or line.contains(" safe name"))
-    .map(line => "{line}")
 }
 
 test "a fined player is told a safe name, once" with scenarios {
@@ -1232,53 +1112,11 @@ test "a newcomer isn't told of the cards of a fined player who had their name" w
   })
 }
 
-// Takes a step on the server and in the model, and compares every byte that anybody is sent.
-fn take_step(edit model: Model, step: Step) {
-  (person, input) = model.take_step(step) else return
-  expect send(person.name, input) == model.hears(person)
-  if input.ends_with("quit\n") { close(person.name) }
-  check_others(edit model, person)
-}
-
-fn check_others(edit model: Model, person: Person) {
-  for other in copy model.members {
-    if other != person { expect receive(other.name) == model.hears(other) }
-  }
-}
-
-// Returns when the first turn began.
-fn start_modeled_game(edit model: Model) -> MonotonicTime {
-  for person in [Person.ann, :bob, :cat] { take_step(edit model, :join(person)) }
-  began = Clock.monotonic()
-  take_step(edit model, :start(:bob))
-  take_step(edit model, :join(:dan))
-  began
-}
-
-// A computer player's level, and whether a person arrives after it.
-type Guests = List<(Level, Bool)> where 1 <= it.size <= 5
-
-fn gather(edit model: Model, guests: Guests) {
-  take_step(edit model, :join(:ann))
-  for i, (level, is_followed) in guests {
-    take_step(edit model, :invite(:ann, Guest.all[i], level))
-    if is_followed { take_step(edit model, :join(Person.all[1 + i % 3])) }
-  }
-}
-
-// Few generated steps would reach the later rounds.
-fn finish_game(edit model: Model) {
-  while model.game is not none {
-    take_step(edit model, :spend(0, 1))
-    take_step(edit model, :pounce)
-  }
-}
-
 type Steps = List<Step> where it.size <= 60
 
 test "a town is told just what a plain model says" (seed: u16, steps: Steps) with scenarios {
   set_time_limit(120s)
-  scenarios.run(main, settings: ["--listen", "127.0.0.1:8090", "--seed", "{seed}"], () => {
+  with_seed(seed, () => {
     var model = Model(seed)
     _ = start_modeled_game(edit model)
     for step in steps { take_step(edit model, step) }
@@ -1294,7 +1132,7 @@ test "so is a town with computer players, from one game to the next" (
   games: [(FewSteps, FewSteps); 2],
 ) with scenarios {
   set_time_limit(120s)
-  scenarios.run(main, settings: ["--listen", "127.0.0.1:8090", "--seed", "{seed}"], () => {
+  with_seed(seed, () => {
     var model = Model(seed)
     gather(edit model, guests)
     for (before, during) in games {
@@ -1306,7 +1144,7 @@ test "so is a town with computer players, from one game to the next" (
 
 test "so is a town whose computer players keep the first rounds to themselves" with scenarios {
   seed = each(1891, 515, 9)
-  scenarios.run(main, settings: ["--listen", "127.0.0.1:8090", "--seed", "{seed}"], () => {
+  with_seed(seed, () => {
     var model = Model(seed)
     gather(edit model, List.filled(4, (Level.easy, false)) + [(Level.hard, false)])
     take_step(edit model, :start(:ann))
@@ -1334,43 +1172,6 @@ test "so is a town whose games have many visitors" (games: [(VisitCount, FewStep
   })
 }
 
-type Pause = Int where 0 <= it <= 12  // in half minutes
-type SlowSteps = List<(Pause, Step)> where it.size <= 16
-
-// Lets time pass until `until`, or the end of the game. On the way, a player has to be warned just
-// as their turn reaches four minutes, and be out at five. `began` is when the current turn did.
-fn pass_time(edit model: Model, edit began: MonotonicTime, until: MonotonicTime) {
-  while model.mover() is some(mover) {
-    // A step takes a few seconds, and has to be over before the alarm.
-    alarm = began + if model.has_warned() { 5m } else { 4m }
-    next_step = max(until, Clock.monotonic())
-    if next_step + 5s < alarm { return wait_until(next_step) }
-
-    if model.has_warned() {
-      model.run_out_of_time(mover)
-      began = alarm
-    } else {
-      model.warn(mover)
-    }
-
-    expect hear_at(mover.name, alarm) == model.hears(mover)
-    if not model.members.has(mover) { close(mover.name) }
-    check_others(edit model, mover)
-  }
-}
-
-fn play_slowly(edit model: Model, take began: MonotonicTime, steps: SlowSteps) {
-  for (pause, step) in steps {
-    pass_time(edit model, edit began, Clock.monotonic() + 30s * pause)
-    now = Clock.monotonic()
-    turns_before = model.turns_begun
-    take_step(edit model, step)
-    if model.turns_begun != turns_before { began = now }
-  }
-
-  pass_time(edit model, edit began, Clock.monotonic() + 1h)
-}
-
 test "a turn with no move lasts exactly five minutes, whatever anybody does" (steps: SlowSteps)
     with scenarios {
   set_time_limit(120s)
@@ -1391,11 +1192,6 @@ test "computer players take none of a person's five minutes" (guests: Guests, st
     take_step(edit model, :start(:ann))
     play_slowly(edit model, began, steps)
   })
-}
-
-// The replies are more than the network holds, so the server is left waiting to send them.
-fn stop_reading(connection: Str, last_line: Str) {
-  _ = write_bytes_until(connection, "{"help\n".repeat(300)}{last_line}\n", 0s, _ => true)
 }
 
 test "a player who is slow to read runs out on time, and their late move isn't taken"
@@ -1453,7 +1249,7 @@ test "a player who ran out may watch at once, whatever their old connection does
 }
 
 test "without a seed, games are dealt differently" with scenarios {
-  scenarios.run(main, settings: ["--listen", "127.0.0.1:8090"], () => {
+  with_flags([], () => {
     var deals = Set<Text>()
     for i in 0..5 {
       _ = send("ann{i}", "join ann town{i}\n")
