@@ -22,7 +22,7 @@ test "there's no safe name when each one is confusing, or on the roll" {
 
 type Name = Tune where 1 <= it.size <= 5
 
-test "it advises as a plain model does" (drawn: [Name; 6], count: u8, cards: [Note; 5]) {
+test "advice agrees with a plain model" (drawn: [Name; 6], count: u8, cards: [Note; 5]) {
   var roll = List<Tune>()
   for name in drawn[..count % 7] { roll.push_unique(name) }
   expect advise(roll, cards) == plain_advice(roll, cards)

@@ -17,7 +17,7 @@ test "each level hears runs up to its own length" {
   expect move_for(:hard, "EG GGE ECEC GG C GE", "CCCEG") == "challenge"
 }
 
-test "it takes the shortest name that it hears no confusion in, and the first of those" {
+test "a computer player takes the first of the shortest names that it hears no confusion in" {
   expect move_for(each(Level.all), "GG", "GECEC") == "C"
   expect move_for(each(Level.all), "C CE", "CCCEE") == "EE"
 
@@ -26,7 +26,7 @@ test "it takes the shortest name that it hears no confusion in, and the first of
   expect move_for(:medium, "C CE", "CCCCE") == "ECCCC"
 }
 
-test "with no safe name, it bluffs with the shortest that's new" {
+test "a computer player with no safe name bluffs with the shortest that's new" {
   expect move_for(:medium, "C", "CCCCC") == "CC"
   expect move_for(:hard, "C CE", "CCCCE") == "E"
   expect move_for(:hard, "C E G", "GGECG") == "CE"
@@ -34,7 +34,7 @@ test "with no safe name, it bluffs with the shortest that's new" {
 
 type Name = Tune where 1 <= it.size <= 5
 
-test "it moves as a plain model does" (
+test "a computer player moves as a plain model does" (
   level: Level,
   drawn: [Name; 6],
   count: u8,
@@ -45,7 +45,7 @@ test "it moves as a plain model does" (
   expect choose(level, roll, cards) == plain_move(level, roll, cards)
 }
 
-test "it has a move until it challenges, however full the roll gets" (
+test "a computer player has a move until it challenges, however full the roll gets" (
   level: Level,
   cards: [Note; 5],
 ) {

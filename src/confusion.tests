@@ -15,7 +15,7 @@ expect find(tunes("CE CE")) is none
 // The textbook's example, in which the lead changes hands.
 expect find(tunes("E CEE CEEEC EEEC ECCEE")) == confusion_of("CEEEC CEE", "CEE ECCEE")
 
-test "one name beginning with another isn't enough" {
+test "one name beginning with another isn't enough to confuse a roll" {
   expect find(tunes("C CE")) is none
   expect find(tunes("C CE CEE CEEE")) is none
 
@@ -28,7 +28,10 @@ test "one name beginning with another isn't enough" {
 
 type ShortName = Tune where 1 <= it.size <= 4
 
-test "it agrees with chiming every list" (drawn: [ShortName; 5], count: u8) {
+test "the search for a confusion agrees with chiming every list" (
+  drawn: [ShortName; 5],
+  count: u8,
+) {
   var names = List<Tune>()
   for name in drawn[..count % 6] { names.push_unique(name) }
 
@@ -61,7 +64,7 @@ fn every_name_of(size: Int) -> List<Tune> {
   every_name_of(size - 1).flat_map(name => Note.all.map(note => name + [note]))
 }
 
-test "the fullest rolls that a game allows" {
+test "the search decides the fullest rolls that a game allows" {
   expect find(every_name_of(5)) is none
   expect find(every_name_of(5) + tunes("CEGC")) is not none
 

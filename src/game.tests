@@ -60,7 +60,7 @@ test "a refused name changes nothing" {
   expect game.hands == before.hands
 }
 
-test "a successful challenge fines whoever registered last, even if it was confusing before" {
+test "a successful challenge fines whoever registered last, even if the roll was confusing before" {
   var game = game_with("C E", "CCEEG")
   _ = game.register(0, notes("CE"))
   _ = game.register(1, notes("G"))
@@ -208,7 +208,7 @@ test "a person's move leaves round 5 to the loser, even if it ends round 4" {
   expect game.challenge(4).loser() == 3 and game.turn == 3
 }
 
-test "so does a move by a person who has since left" {
+test "a move by a person who has since left still leaves round 5 to the loser" {
   var game = Game { ..fourth_round(), turn: 1 }
   _ = game.register(1, notes("G"))
   game.leave(1)

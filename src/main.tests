@@ -107,7 +107,8 @@ test "a browser's request is closed, however long its first line is" with scenar
   })
 }
 
-test "no other long line is taken for a browser's request" with scenarios {
+test "a long line that only resembles a browser's request is refused, and the client can join"
+    with scenarios {
   with_server(() => {
     _ = receive("ann")
     start = each("join ", "JOIN ", "cat /", " /", "GET READY ", "\nGET /")
@@ -606,7 +607,8 @@ test "a client that never reads again is dropped a minute after the network fill
 }
 
 // test/floods.py has 20,000 visitors, who would take more than a turn here.
-test "a player who isn't reading is told of ten visits, and plays on" with scenarios {
+test "a player who isn't reading is told of only ten visits in a hundred, and plays on"
+    with scenarios {
   with_game(() => {
     _ = move("ann", "register GG")
     _ = move("bob", "challenge\nregister C")
@@ -739,7 +741,8 @@ test "a join, an invitation or a dismissal with the wrong words is told what to 
   })
 }
 
-test "it's told that before any other refusal, even before joining or in a game" with scenarios {
+test "a command's usage comes before any other refusal, even before joining or in a game"
+    with scenarios {
   with_game(() => {
     _ = receive("stranger")
     name = each("stranger", "ann", "bob")
@@ -951,7 +954,8 @@ test "a person who has had no turn opens the last round" with scenarios {
   })
 }
 
-test "they open it even if their turn would have come later in it" with scenarios {
+test "a person who has had no turn opens the last round, even if it would have reached them"
+    with scenarios {
   with_five_computers(515, heard => {
     (_, last_round) = heard.cut_text("== Round 5 of 5 ==\n")
     expect last_round is some(text) and moves_in(text) == []
@@ -1009,7 +1013,7 @@ test "a player who missed a confusion is told that they could have challenged" w
   })
 }
 
-test "a failed challenge gets advice too" with scenarios {
+test "a challenger who loses is told a safe name" with scenarios {
   with_server(() => {
     expect play_ruby("hard", ["register C", "challenge"]).contains("""
       ann is fined 10 points.
@@ -1021,7 +1025,8 @@ test "a failed challenge gets advice too" with scenarios {
   })
 }
 
-test "a trapped player is told so, whatever they tried and then drew" with scenarios {
+test "a trapped player is told that they had no safe name, whatever they tried and then drew"
+    with scenarios {
   with_server(() => {
     expect play_ruby("hard", ["register C", "register GG"])
       .ends_with("Your cards: C C G G G\nYour turn: register NOTES, or challenge.\n")
@@ -1069,7 +1074,7 @@ test "README.md's example runs as shown" with scenarios {
   })
 }
 
-test "the others are only told advice that follows from the roll" with scenarios {
+test "those who weren't fined are only told advice that follows from the roll" with scenarios {
   with_game(() => {
     _ = send("cat", "join cat\n")
     (names, line, is_public) = each(
@@ -1126,7 +1131,7 @@ test "a town is told just what a plain model says" (seed: u16, steps: Steps) wit
 
 type FewSteps = List<Step> where it.size <= 20
 
-test "so is a town with computer players, from one game to the next" (
+test "a town with computer players agrees with the model, from one game to the next" (
   seed: u16,
   guests: Guests,
   games: [(FewSteps, FewSteps); 2],
@@ -1142,7 +1147,7 @@ test "so is a town with computer players, from one game to the next" (
   })
 }
 
-test "so is a town whose computer players keep the first rounds to themselves" with scenarios {
+test "a town whose computer players keep the first rounds agrees with the model" with scenarios {
   seed = each(1891, 515, 9)
   with_seed(seed, () => {
     var model = Model(seed)
@@ -1154,7 +1159,7 @@ test "so is a town whose computer players keep the first rounds to themselves" w
 
 type VisitCount = Int where 8 <= it <= 11
 
-test "so is a town whose games have many visitors" (games: [(VisitCount, FewSteps); 2])
+test "a town with many visitors agrees with the model" (games: [(VisitCount, FewSteps); 2])
     with scenarios {
   set_time_limit(120s)
   with_server(() => {
@@ -1223,7 +1228,8 @@ test "a computer player doesn't wait for a stuck client that has run out of time
   })
 }
 
-test "a player who ran out may watch at once, whatever their old connection does" with scenarios {
+test "a player who ran out of time may watch at once, whatever their old connection does"
+    with scenarios {
   with_server(() => {
     began = start_game_of_three()
     wait_until(began + 4m + 30s)
