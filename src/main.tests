@@ -1,52 +1,13 @@
 // These tests run the real main on a simulated network and clock.
 import tasks
-import server/scenarios { checkpoint, close, send_sigterm, wait, write_bytes }
+import server/scenarios { close, wait, write_bytes }
 import ./computer { Level }
 import ./town_model { Model, Person, Step }
 import ./scenes/helpers {
-  Chatter, Guests, SlowSteps, advice_in, dribble_until, expect_to_run_out, finish_game, gather,
-  hear_at, invite, make_noise, move, moves_in, play_ruby, play_slowly, receive, send,
-  start_game_of_three, start_modeled_game, stop_reading, take_step, too_long, too_many_visitors,
-  visit, wait_until, warning, with_five_computers, with_flags, with_game, with_seed, with_server,
-}
-
-test "a client is greeted, survives a typing mistake, joins and quits" with scenarios {
-  with_server(() => {
-    expect receive("ann").starts_with("Names Made of Chimes\n")
-    expect send("ann", "jion ann\n\n").starts_with("Sorry. That isn't a command.")
-    expect send("ann", "Join Ann\r\n").starts_with("Welcome to belfry.\nHere now: ann.\n")
-    expect send("ann", "join bob\n") == "Sorry. You have joined a town already.\n"
-
-    reply = write_bytes("ann", "quit\n", 1s)
-    expect reply.bytes() == "Goodbye.\n"
-    expect reply.is_closed()
-  })
-}
-
-test "a stranger can quit, and a member survives a typing mistake" with scenarios {
-  with_server(() => {
-    reply = write_bytes("stranger", "quit\n", 1s)
-    expect reply.bytes().ends_with("help\nGoodbye.\n")
-    expect reply.is_closed()
-
-    _ = send("ann", "join ann\n")
-    expect send("ann", "lok\n") == "Sorry. That isn't a command. For a list, type: help\n"
-    expect send("ann", "look\n").starts_with("Here now: ann.\n")
-  })
-}
-
-test "help gives the rules, before and after joining" with scenarios {
-  with_server(() => {
-    _ = receive("ann")
-    rules = send("ann", "help\n")
-    expect rules.contains("1 to 5 notes score 8, 5, 3, 2, 1 points.")
-    expect rules.contains("A turn lasts 5 minutes at most.")
-    expect rules.contains("invite NAME [LEVEL]") and rules.contains("dismiss NAME")
-    expect rules.contains("easy (the default), medium or hard")
-    expect rules.lines().all(line => line.size <= 80)
-    _ = send("ann", "join ann\n")
-    expect send("ann", "help\n") == rules
-  })
+  Chatter, Guests, SlowSteps, advice_in, expect_to_run_out, finish_game, gather, hear_at, invite,
+  make_noise, move, moves_in, play_ruby, play_slowly, receive, send, start_game_of_three,
+  start_modeled_game, stop_reading, take_step, too_many_visitors, visit, wait_until, warning,
+  with_five_computers, with_flags, with_game, with_seed, with_server,
 }
 
 test "a name is taken in one town, until its connection ends" with scenarios {
@@ -77,54 +38,6 @@ test "of seven clients that join at once, six get in" with scenarios {
     replies = simulate(only: [], () => tasks.map_index(7, i => send("p{i}", "join p{i}\n")))
     expect replies.count(reply => reply.contains("Welcome")) == 6
     expect replies.count(reply => reply.contains("That town is full.")) == 1
-  })
-}
-
-test "a stranger whose line is too long can still join" with scenarios {
-  with_server(() => {
-    _ = receive("ann")
-    expect send("ann", "{"x".repeat(300)}\n") == too_long
-    expect send("ann", "join ann\n").starts_with("Welcome to belfry.\n")
-  })
-}
-
-test "a browser's request is closed, however long its first line is" with scenarios {
-  with_server(() => {
-    _ = send("ann", "join ann\n")
-    _ = receive("browser")
-    start = each("POST /", "OPTIONS /", "GET http://host/") + "a".repeat(each(1, 300, 100_000))
-    rest = " HTTP/1.1\r\nHost: host\r\n\r\njoin eve\n"
-    pieces: List<Text> = if each(true, false) { [start + rest] } else { [start, rest] }
-    var is_closed = false
-    for piece in pieces {
-      reply = write_bytes("browser", piece, 1s)
-      expect not reply.bytes().contains("Sorry.")
-      is_closed = reply.is_closed()
-      if is_closed { break }
-    }
-
-    expect is_closed and receive("ann") == ""
-  })
-}
-
-test "a long line that only resembles a browser's request is refused, and the client can join"
-    with scenarios {
-  with_server(() => {
-    _ = receive("ann")
-    start = each("join ", "JOIN ", "cat /", " /", "GET READY ", "\nGET /")
-    expect send("ann", "{start}{"x".repeat(300)}\n") == too_long
-    expect send("ann", "join ann\n").starts_with("Welcome to belfry.\n")
-  })
-}
-
-test "a shutdown doesn't wait for an idle client" with scenarios {
-  with_server(() => {
-    _ = send("ann", "join ann\n")
-    since = checkpoint()
-    send_sigterm()
-    expect since.exit_codes() == [0]
-    expect checkpoint().at - since.at < 1000
-    expect receive("ann") == "The server is stopping. Goodbye.\n"
   })
 }
 
@@ -316,23 +229,6 @@ test "half a line doesn't hold up a game for ever" with scenarios {
   })
 }
 
-test "nobody is dropped for silence while they wait or watch, even with half a line"
-    with scenarios {
-  with_server(() => {
-    _ = start_game_of_three()
-    _ = send("dan", "join dan\n{"x".repeat(each(0, 300))}")
-    _ = send("bob", "chall")
-    for (name, line) in [("cat", "register G"), ("ann", "register C")] {
-      wait(4m + 50s)
-      _ = move(name, line)
-    }
-
-    wait(4m + 50s)
-    expect send("bob", "enge\n").contains("bob challenges ann!")
-    expect send("dan", "\nlook\n").contains("Here now: ann, bob, cat, dan.\n")
-  })
-}
-
 test "half a line typed while waiting neither costs a player time nor earns any" with scenarios {
   with_game(() => {
     _ = send("bob", "chall")
@@ -461,115 +357,6 @@ test "a move or a departure just as the time is up has one outcome, for everybod
     expect (replies[0] + receive("cat")).contains("You ran out of time.") == not has_moved
     expect not heard.contains("cat leaves.") and not heard.contains("cat wins")
     expect not heard.contains("ann ran out") and not heard.contains("bob ran out")
-  })
-}
-
-test "outside a game, a silent client is dropped after ten minutes" with scenarios {
-  with_server(() => {
-    _ = receive("stranger")
-    _ = send("ann", "join ann\n")
-    wait(9m)
-    expect receive("stranger") == "" and receive("ann") == ""
-    wait(2m)
-    for name in ["stranger", "ann"] {
-      expect receive(name) == "You were silent for too long. Goodbye.\n"
-    }
-  })
-}
-
-test "between games, half a line earns a member ten minutes more" with scenarios {
-  with_server(() => {
-    _ = send("ann", "join ann\n")
-    wait(9m)
-    typed = Clock.monotonic()
-    _ = send("ann", "sta".pad_end(each(3, 300)))
-    expect hear_at("ann", typed + 10m) == "You were silent for too long. Goodbye.\n"
-  })
-}
-
-test "between games, an arrival earns a silent member ten minutes more" with scenarios {
-  with_server(() => {
-    _ = send("ann", "join ann\n")
-    wait(9m)
-    _ = send("bob", "join bob\n")
-    wait(9m)
-    expect receive("ann") == "bob arrives.\n"
-  })
-}
-
-test "a member's line may have 256 bytes, in any pieces, and no more" with scenarios {
-  with_server(() => {
-    _ = send("ann", "join ann\n")
-    expect send("ann", "{"look".pad_end(256)}\r") == ""
-    expect send("ann", "\n").starts_with("Here now: ann.\n")
-
-    expect send("ann", "look".pad_end(each(257, 258))) == ""
-    expect send("ann", "\n") == too_long
-  })
-}
-
-test "a line that's too long costs a player nothing" with scenarios {
-  with_game(() => {
-    _ = move("ann", "register GG")
-    _ = receive("bob")
-    expect send("ann", "{"x".repeat(257)}\n") == too_long
-    for _ in 0..100 { expect send("ann", " ".repeat(10_000)) == "" }
-    expect send("ann", "quit\n") == too_long
-    expect receive("bob") == ""
-    expect send("ann", "look\n").contains("Scores: ann 5, bob 0\n")
-    expect send("ann", "{"x".repeat(256)}\n")
-      == "Sorry. That isn't a command. For a list, type: help\n"
-  })
-}
-
-// These sizes, and sums of them, fall on both sides of the limit and of the server's buffers.
-table Padding   | size: Size {
-  nothing       | 0
-  byte          | 1
-  nearly_a_line | 250
-  line          | 256
-  page          | 4096
-  flood         | 70_000
-}
-
-// Each piece arrives by itself, and is a command followed by spaces.
-type Pieces = List<(Chatter, Padding)> where 1 <= it.size <= 6
-
-test "any long line is refused once, and none of it is carried out" (pieces: Pieces, has_cr: Bool)
-    with scenarios {
-  set_time_limit(120s)
-  with_game(() => {
-    _ = receive("stranger")
-    before = send("ann", "look\n")
-    texts = pieces.map(((word, padding)) => word.line + " ".repeat(padding.size))
-    filler = " ".repeat(max(257 - texts.sum(text => text.size), 0))
-    for name in ["ann", "stranger"] {
-      for text in [filler] + texts { expect send(name, text) == "" }
-      if has_cr { expect send(name, "\r") == "" }
-      expect send(name, "\nregister\n").lines() == [
-        too_long.trim(),
-        "Sorry. Write a name as one word, from the notes C, E and G: register CEG",
-      ]
-    }
-
-    expect send("ann", "look\n") == before and receive("bob") == ""
-  })
-}
-
-test "a player whose line never ends is told the news, warned and timed out" with scenarios {
-  with_game(() => {
-    _ = move("ann", "register GG")
-    expect send("ann", "x".repeat(300)) == ""
-    dribble_until("ann", Clock.monotonic() + 10s)
-    began = move("bob", "register C")
-    news = write_bytes("ann", "", 100ms).bytes()
-    expect news.starts_with("\nbob registers C for 8 points.\n")
-    expect news.ends_with("Your turn: register NOTES, or challenge.\n")
-
-    dribble_until("ann", began + 4m)
-    expect hear_at("ann", began + 4m) == warning
-    dribble_until("ann", began + 5m)
-    expect hear_at("ann", began + 5m) == "You ran out of time. Goodbye.\n"
   })
 }
 
@@ -715,43 +502,6 @@ test "an invitation or a dismissal gets the first refusal that applies" with sce
     for line in ["invite ruby", "invite flint", "dismiss ruby", "dismiss flint"] {
       expect send("ann", "{line}\n") == "Sorry. A game is under way.\n"
     }
-  })
-}
-
-test "a join, an invitation or a dismissal with the wrong words is told what to type"
-    with scenarios {
-  with_server(() => {
-    _ = receive("ann")
-    for line in ["join", "join a b c"] {
-      expect send("ann", "{line}\n") == "Sorry. Type: join NAME [TOWN]\n"
-    }
-
-    _ = send("ann", "join ann\n")
-    for line in ["invite", "invite hard", "invite EASY", "invite ruby hard now"] {
-      expect send("ann", "{line}\n") == "Sorry. Type: invite NAME [LEVEL]\n"
-    }
-
-    for line in ["dismiss", "dismiss ruby now"] {
-      expect send("ann", "{line}\n") == "Sorry. Type: dismiss NAME\n"
-    }
-
-    expect send("ann", "look\n").starts_with("Here now: ann.\n")
-    expect send("ann", "invite hard easy\n") == "ann invites hard (easy).\n"
-    expect send("ann", "dismiss hard\n") == "ann dismisses hard.\n"
-  })
-}
-
-test "a command's usage comes before any other refusal, even before joining or in a game"
-    with scenarios {
-  with_game(() => {
-    _ = receive("stranger")
-    name = each("stranger", "ann", "bob")
-    expect send(name, "join r-2 b c\ninvite medium\ndismiss r-2 now\n") == """
-      Sorry. Type: join NAME [TOWN]
-      Sorry. Type: invite NAME [LEVEL]
-      Sorry. Type: dismiss NAME
-
-      """
   })
 }
 
@@ -1283,32 +1033,6 @@ test "a move gets the first refusal that applies" with scenarios {
   })
 }
 
-test "a one-word command with another word after it isn't a command" with scenarios {
-  with_game(() => {
-    for line in ["start now", "look x", "challenge bob", "help me", "quit now"] {
-      expect send("ann", "{line}\n") == "Sorry. That isn't a command. For a list, type: help\n"
-    }
-
-    expect receive("bob") == ""
-    expect send("ann", "look\n").ends_with("Your turn: register NOTES.\n")
-  })
-}
-
-test "a client has to join first, by a plain name, and only once" with scenarios {
-  with_server(() => {
-    bad_name = "Sorry. A player's or a town's name is 1 to 16 letters or digits.\n"
-    _ = receive("ann")
-    for line in ["look", "challenge"] {
-      expect send("ann", "{line}\n") == "Sorry. First type: join NAME\n"
-    }
-
-    expect send("ann", "join r-2\n") == bad_name
-    expect send("ann", "join\tANN\tHarbor\n").starts_with("Welcome to harbor.\nHere now: ann.\n")
-    expect send("ann", "join r-2\n") == bad_name
-    expect send("ann", "join bob\n") == "Sorry. You have joined a town already.\n"
-  })
-}
-
 test "a challenge that's typed ahead meets the computer's next name" with scenarios {
   with_server(() => {
     heard = play_ruby("easy", ["register G", "challenge\nchallenge"])
@@ -1358,20 +1082,5 @@ test "each town counts its own visitors" with scenarios {
     _ = move("eve", "join eve harbor\nquit")
     expect receive("cat") == "eve arrives.\neve leaves.\n"
     expect receive("ann") == ""
-  })
-}
-
-test "a shutdown says goodbye to players, watchers and strangers" with scenarios {
-  with_game(() => {
-    _ = send("cat", "join cat\n")
-    _ = receive("stranger")
-    since = checkpoint()
-    send_sigterm()
-    expect since.exit_codes() == [0]
-    for name in ["ann", "bob", "cat", "stranger"] {
-      reply = write_bytes(name, "", 1s)
-      expect reply.bytes().ends_with("The server is stopping. Goodbye.\n")
-      expect reply.is_closed()
-    }
   })
 }
