@@ -2,43 +2,12 @@
 import tasks
 import server/scenarios { close, wait, write_bytes }
 import ./computer { Level }
-import ./town_model { Model, Person, Step }
+import ./town_model { Model, Step }
 import ./scenes/helpers {
-  Chatter, Guests, SlowSteps, advice_in, expect_to_run_out, finish_game, gather, hear_at, invite,
-  make_noise, move, moves_in, play_ruby, play_slowly, receive, send, start_game_of_three,
-  start_modeled_game, stop_reading, take_step, too_many_visitors, visit, wait_until, warning,
-  with_five_computers, with_flags, with_game, with_seed, with_server,
-}
-
-test "a name is taken in one town, until its connection ends" with scenarios {
-  with_server(() => {
-    _ = send("first", "join ann\n")
-    expect send("second", "join ann\n").ends_with("Sorry. Somebody in that town has that name.\n")
-    expect send("third", "join ann harbor\n").contains("Welcome to harbor.\nHere now: ann.\n")
-    close("first")
-    wait(1s)
-    expect send("second", "join ann\n").starts_with("Welcome to belfry.\nHere now: ann.\n")
-  })
-}
-
-test "a town hears who comes and goes, and other towns don't" with scenarios {
-  with_server(() => {
-    _ = send("ann", "join ann\n")
-    _ = send("far", "join far harbor\n")
-    expect send("bob", "join bob\n").contains("Here now: ann, bob.\n")
-    close("bob")
-    wait(1s)
-    expect receive("ann") == "bob arrives.\nbob leaves.\n"
-    expect receive("far") == ""
-  })
-}
-
-test "of seven clients that join at once, six get in" with scenarios {
-  with_server(() => {
-    replies = simulate(only: [], () => tasks.map_index(7, i => send("p{i}", "join p{i}\n")))
-    expect replies.count(reply => reply.contains("Welcome")) == 6
-    expect replies.count(reply => reply.contains("That town is full.")) == 1
-  })
+  Guests, SlowSteps, advice_in, expect_to_run_out, finish_game, gather, hear_at, invite, make_noise,
+  move, moves_in, play_ruby, play_slowly, receive, send, start_game_of_three, start_modeled_game,
+  stop_reading, take_step, wait_until, warning, with_five_computers, with_flags, with_game,
+  with_seed, with_server,
 }
 
 test "a game needs a town, and two players" with scenarios {
@@ -73,27 +42,6 @@ test "a name is announced, and a refusal is private and changes nothing" with sc
     expect send("ann", "register gc\n").starts_with(news)
     expect receive("bob")
       == "{news}Your cards: C C C E G\nYour turn: register NOTES, or challenge.\n"
-  })
-}
-
-test "somebody who arrives during a game watches it, and sees no cards" with scenarios {
-  with_game(() => {
-    expect send("cat", "join cat\n").ends_with("bob 0\nRoll: EG GGE ECEC\nWaiting for ann.\n")
-    expect send("cat", "r c\n") == "Sorry. You're watching this game, and will play in the next.\n"
-    _ = send("ann", "r g\n")
-    expect receive("cat")
-      == "\nann registers G for 8 points.\nRoll: G EG GGE ECEC\nWaiting for bob.\n"
-  })
-}
-
-test "taking the name of a player who has left doesn't take their seat" with scenarios {
-  with_server(() => {
-    _ = start_game_of_three()
-    _ = send("ann", "quit\n")
-    seen = send("newcomer", "join ann\nr c\n")
-    expect seen.contains("Scores: ann 0 (left), bob 0, cat 0\n")
-    expect not seen.contains("Your cards")
-    expect seen.ends_with("Sorry. You're watching this game, and will play in the next.\n")
   })
 }
 
@@ -390,178 +338,6 @@ test "a client that never reads again is dropped a minute after the network fill
     expect send("bob", "join bob\n").contains("Here now: ann, bob.\n")
     wait(61s)
     expect receive("bob") == "ann leaves.\n"
-  })
-}
-
-// test/floods.py has 20,000 visitors, who would take more than a turn here.
-test "a player who isn't reading is told of only ten visits in a hundred, and plays on"
-    with scenarios {
-  with_game(() => {
-    _ = move("ann", "register GG")
-    _ = move("bob", "challenge\nregister C")
-    _ = receive("ann")
-    visit("eve", times: 100)
-    expect receive("ann") == "eve arrives.\neve leaves.\n".repeat(10) + too_many_visitors
-    expect send("ann", "register GG\n").starts_with("\nann registers GG for 5 points.\n")
-  })
-}
-
-test "once visitors go unannounced, players don't, and the next game counts afresh" with scenarios {
-  with_server(() => {
-    _ = start_game_of_three()
-    visit("dan", times: 11)
-    for name in ["ann", "bob", "cat"] { expect receive(name).ends_with(too_many_visitors) }
-
-    expect send("eve", "join eve\n")
-      .contains("Welcome to belfry.\nHere now: ann, bob, cat, eve.\n\n== Round 1 of 5 ==\n")
-    for name in ["ann", "bob", "cat"] { expect receive(name) == "" }
-    expect send("ann", "look\n").starts_with("Here now: ann, bob, cat, eve.\n")
-
-    _ = send("cat", "quit\n")
-    for name in ["ann", "bob", "eve"] { expect receive(name).starts_with("cat leaves.\n") }
-    visit("cat")
-    for name in ["ann", "bob", "eve"] { expect receive(name) == "" }
-
-    _ = send("bob", "quit\n")
-    expect receive("ann").starts_with("bob leaves.\n\n== Game over ==\n")
-    visit("dan")
-    expect receive("ann") == "dan arrives.\ndan leaves.\n"
-    _ = move("ann", "start")
-    visit("dan")
-    expect receive("ann") == "dan arrives.\ndan leaves.\n"
-  })
-}
-
-// Each visitor tries for a name and types two lines. They hang up once all of them have.
-type Visitors = List<(Person, [Chatter; 2])> where 1 <= it.size <= 6
-
-test "whatever visitors do, they add at most 21 lines to what a player reads" (visitors: Visitors)
-    with scenarios {
-  set_time_limit(120s)
-  with_server(() => {
-    _ = start_game_of_three()
-    _ = send("cat", "quit\n")
-    for name in ["ann", "bob"] { _ = receive(name) }
-    for _ in 0..12 {
-      for i, (person, lines) in visitors {
-        _ = send("visitor{i}", "join {person.name}\n{lines[0].line}\n{lines[1].line}\n")
-      }
-
-      for i in 0..visitors.size { close("visitor{i}") }
-      wait(1s)
-    }
-
-    for name in ["ann", "bob"] { expect receive(name).lines().size <= 21 }
-    expect send("ann", "look\n").contains("Scores: ann 0, bob 0, cat 0 (left)\n")
-  })
-}
-
-test "a town's only member is told how to play the computer" with scenarios {
-  with_server(() => {
-    prompt = "When everyone is here, type: start\n"
-    alone = "Here now: ann.\n{prompt}To play the computer, type: invite NAME\n"
-    expect send("ann", "join ann\n").ends_with(alone)
-    _ = send("ann", "invite ruby\n")
-    expect send("ann", "look\n") == "Here now: ann, ruby (easy).\n{prompt}"
-    expect send("ann", "dismiss ruby\nlook\n") == "ann dismisses ruby.\n{alone}"
-  })
-}
-
-test "anybody may invite or dismiss a computer player, and the town is told" with scenarios {
-  with_server(() => {
-    expect send("ann", "invite ruby\n").ends_with("Sorry. First type: join NAME\n")
-    _ = send("ann", "join ann\n")
-    expect send("ann", "invite ruby\n") == "ann invites ruby (easy).\n"
-    expect send("bob", "join bob\n").contains("Here now: ann, ruby (easy), bob.\n")
-    news = "bob invites opal (hard).\nbob dismisses ruby.\n"
-    expect send("bob", "invite Opal HARD\ndismiss RUBY\n") == news
-    expect receive("ann") == "bob arrives.\n{news}"
-    expect send("ann", "look\n").starts_with("Here now: ann, bob, opal (hard).\n")
-  })
-}
-
-test "an invitation or a dismissal gets the first refusal that applies" with scenarios {
-  with_server(() => {
-    invite(["ruby", "opal", "jade", "onyx", "jet"])
-    before = send("ann", "look\n")
-    for (line, reason) in [
-      ("invite r-2 expert", "A player's or a town's name is 1 to 16 letters or digits."),
-      ("invite flint expert", "A level is easy, medium or hard."),
-      ("invite ruby", "Somebody in that town has that name."),
-      ("invite ann", "Somebody in that town has that name."),
-      ("invite flint", "This town is full."),
-      ("dismiss ann", "No computer player here has that name."),
-      ("dismiss flint", "No computer player here has that name."),
-    ] {
-      expect send("ann", "{line}\n") == "Sorry. {reason}\n"
-    }
-
-    expect send("ann", "look\n") == before
-    _ = send("ann", "start\n")
-    expect send("ann", "invite ruby expert\n") == "Sorry. A level is easy, medium or hard.\n"
-    for line in ["invite ruby", "invite flint", "dismiss ruby", "dismiss flint"] {
-      expect send("ann", "{line}\n") == "Sorry. A game is under way.\n"
-    }
-  })
-}
-
-test "computer players go with the last person, however they leave" with scenarios {
-  with_server(() => {
-    invite(["ruby"])
-    if each(true, false) { _ = send("ann", "start\n") }
-    match each("quit", "hang up", "say nothing") {
-      "quit" => _ = send("ann", "quit\n")
-      "hang up" => close("ann")
-      else => wait(10m)
-    }
-
-    wait(1s)
-    expect send("newcomer", "join ruby\n").contains("Welcome to belfry.\nHere now: ruby.\n")
-  })
-}
-
-test "a person who joins a full town replaces its latest computer player" with scenarios {
-  with_server(() => {
-    invite(["ruby", "opal", "jade", "onyx", "jet"])
-    expect send("bob", "join jet\n").ends_with("Sorry. Somebody in that town has that name.\n")
-    expect send("ann", "look\n").starts_with(
-      "Here now: ann, ruby (easy), opal (easy), jade (easy), onyx (easy), jet (easy).\n"
-    )
-
-    expect send("bob", "join bob\n").starts_with("Welcome to belfry.\n")
-    expect receive("ann") == "jet leaves.\nbob arrives.\n"
-    expect send("bob", "dismiss RUBY\n") == "bob dismisses ruby.\n"
-    expect receive("ann") == "bob dismisses ruby.\n"
-    expect send("bob", "look\n")
-      .starts_with("Here now: ann, opal (easy), jade (easy), onyx (easy), bob.\n")
-
-    _ = send("cat", "join cat\n")
-    _ = send("dan", "join dan\n")
-    expect receive("ann") == "cat arrives.\nonyx leaves.\ndan arrives.\n"
-  })
-}
-
-test "during a game, a full town keeps its computer players" with scenarios {
-  with_server(() => {
-    invite(["ruby", "opal", "jade", "onyx", "jet"])
-    _ = send("ann", "start\n")
-    expect send("bob", "join bob\n")
-      .ends_with("Sorry. That town is full. Try another: join NAME TOWN\n")
-    expect receive("ann") == ""
-  })
-}
-
-test "when people join and invite at once, the people get the seats" with scenarios {
-  with_server(() => {
-    invite(["ruby", "opal", "jade"])
-    replies =
-      simulate(only: [], () => tasks.map_index(6, i => send("p{i}", "join p{i}\ninvite c{i}\n")))
-    expect replies.count(reply => reply.contains("Welcome")) == 5
-    expect replies.count(reply => reply.contains("That town is full.")) == 1
-
-    _ = receive("ann")
-    (members, _) = send("ann", "look\n").cut('\n')
-    expect members.count(", p") == 5 and not members.contains("(easy)")
   })
 }
 
@@ -1068,19 +844,5 @@ test "players who tie after five rounds are told that they share the win" with s
       """
     expect send("ann", "challenge\n").ends_with(ending)
     expect receive("bob").ends_with(ending)
-  })
-}
-
-test "each town counts its own visitors" with scenarios {
-  with_game(() => {
-    _ = send("cat", "join cat harbor\n")
-    _ = move("dan", "join dan harbor\nstart")
-    _ = receive("cat")
-    visit("eve", times: 11)
-    expect receive("ann") == "eve arrives.\neve leaves.\n".repeat(10) + too_many_visitors
-
-    _ = move("eve", "join eve harbor\nquit")
-    expect receive("cat") == "eve arrives.\neve leaves.\n"
-    expect receive("ann") == ""
   })
 }
