@@ -1,10 +1,7 @@
-// These tests run the real main on a simulated network and clock.
+// The advice after a fine, and who reads it.
 import server/scenarios
-import ./computer { Level }
-import ./town_model { Model, Step }
-import ./scenes/helpers {
-  Guests, advice_in, finish_game, gather, move, play_ruby, receive, send, start_game_of_three,
-  start_modeled_game, take_step, with_game, with_seed, with_server,
+import ./helpers {
+  advice_in, move, play_ruby, receive, send, start_game_of_three, with_game, with_server,
 }
 
 test "a fined player is told a safe name, once" with scenarios {
@@ -125,65 +122,5 @@ test "a newcomer isn't told of the cards of a fined player who had their name" w
     news = "ann is fined 10 points.\n\n== Round 2 of 5 ==\n"
     expect send("bob", "challenge\n").contains(news)
     expect receive("newcomer").contains(news)
-  })
-}
-
-type Steps = List<Step> where it.size <= 60
-
-test "a town is told just what a plain model says" (seed: u16, steps: Steps) with scenarios {
-  set_time_limit(120s)
-  with_seed(seed, () => {
-    var model = Model(seed)
-    _ = start_modeled_game(edit model)
-    for step in steps { take_step(edit model, step) }
-    finish_game(edit model)
-  })
-}
-
-type FewSteps = List<Step> where it.size <= 20
-
-test "a town with computer players agrees with the model, from one game to the next" (
-  seed: u16,
-  guests: Guests,
-  games: [(FewSteps, FewSteps); 2],
-) with scenarios {
-  set_time_limit(120s)
-  with_seed(seed, () => {
-    var model = Model(seed)
-    gather(edit model, guests)
-    for (before, during) in games {
-      for step in before + [:join(:ann), :start(:ann)] + during { take_step(edit model, step) }
-      finish_game(edit model)
-    }
-  })
-}
-
-test "a town whose computer players keep the first rounds agrees with the model" with scenarios {
-  seed = each(1891, 515, 9)
-  with_seed(seed, () => {
-    var model = Model(seed)
-    gather(edit model, List.filled(4, (Level.easy, false)) + [(Level.hard, false)])
-    take_step(edit model, :start(:ann))
-    finish_game(edit model)
-  })
-}
-
-type VisitCount = Int where 8 <= it <= 11
-
-test "a town with many visitors agrees with the model" (games: [(VisitCount, FewSteps); 2])
-    with scenarios {
-  set_time_limit(120s)
-  with_server(() => {
-    var model = Model(7)
-    for (visits, steps) in games {
-      take_step(edit model, :quit(:dan))
-      _ = start_modeled_game(edit model)
-      for _ in 0..visits {
-        for step in [Step.quit(:dan), :join(:dan)] { take_step(edit model, step) }
-      }
-
-      for step in steps + [:quit(:dan), :join(:dan)] { take_step(edit model, step) }
-      finish_game(edit model)
-    }
   })
 }
