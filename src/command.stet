@@ -10,6 +10,7 @@ pub type Command = join(town: Text, name: Text) | act(Action) | help | quit | bl
 // What only a member of a town can do.
 pub type Action = invite(Text, Level) | dismiss(Text) | start | register(Tune) | challenge | look
 
+// `parse` can't find the last three, which depend on the connection.
 pub table Mistake | reason: Str {
   unknown         | "That isn't a command. For a list, type: help"
   join_usage      | "Type: join NAME [TOWN]"
@@ -18,6 +19,9 @@ pub table Mistake | reason: Str {
   bad_name        | "A player's or a town's name is 1 to {max_name_size} letters or digits."
   bad_level       | "A level is easy, medium or hard."
   bad_notes       | "Write a name as one word, from the notes C, E and G: register CEG"
+  too_long        | "That line is too long."
+  not_joined      | "First type: join NAME"
+  already_joined  | "You have joined a town already."
 }
 
 // Upper and lower case mean the same.

@@ -3,6 +3,7 @@
 import shared_state { Table, Tx, Visitor }
 import tasks
 import ./computer { Level }
+import ./wording
 
 const max_size = 64 << 10  // A client that falls further behind than this is disconnected.
 const output_added = tasks.Notify.new()
@@ -84,7 +85,7 @@ pub fn Outboxes.tell(edit self, edit tx: Tx, member: Member, lines: Str) {
   edit outbox = @by_member.at_to_edit(member)
   if outbox.is_last { return }
   outbox.is_last = outbox.text.size + lines.size >= max_size
-  outbox.text.add(if outbox.is_last { "You fell too far behind.\n" } else { "{lines}\n" })
+  outbox.text.add("{if outbox.is_last { wording.too_far_behind } else { lines }}\n")
   tx.wake_all(member.bell())
 }
 

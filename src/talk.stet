@@ -3,11 +3,11 @@ import net
 import shared_state
 import tasks
 import server/listener { Connection }
-import ./command { Action }
+import ./command { Action, Mistake }
 import ./game { Refusal }
 import ./outbox { Member, Outbox, Outboxes }
 import ./state { OutOfTime, Shared, Standing, State, TownRefusal }
-import ./wording
+import ./wording { sorry }
 
 const max_line_size = 256
 const too_long_size = max_line_size + 2  // This much is too long, even if it ends with a CR.
@@ -33,13 +33,13 @@ fn disconnect(member: Member) {
 
 pub fn handle_connection(edit connection: Connection) {
   connection.send("{wording.greeting}\n")
-  var farewell = "Goodbye.\n"
+  var farewell = wording.goodbye
   if admit(edit connection) is some(visit) {
     serve_member(edit connection, visit.member)
-    if is_out_of_time(visit.member) { farewell = "You ran out of time. Goodbye.\n" }
+    if is_out_of_time(visit.member) { farewell = wording.goodbye_out_of_time }
   }
 
-  connection.send(farewell)
+  connection.send("{farewell}\n")
 }
 
 // Reads commands until the client has joined a town. Returns none if it quits first.
@@ -51,7 +51,7 @@ fn admit(edit connection: Connection) -> Visit? {
     connection.mark_idle()
     line = connection.read_line(max_line_size) catch :too_long {
       connection.skip_line()
-      connection.send("{sorry(wording.too_long)}\n")
+      connection.send("{sorry(Mistake.too_long.reason)}\n")
       continue
     }
 
@@ -72,7 +72,7 @@ fn admit(edit connection: Connection) -> Visit? {
 
         return Visit { member }
       }
-      :act(_) => connection.send("{sorry("First type: join NAME")}\n")
+      :act(_) => connection.send("{sorry(Mistake.not_joined.reason)}\n")
       :help => connection.send("{wording.help()}\n")
       :quit => return none
       :blank => {}
@@ -117,7 +117,7 @@ fn serve_member(edit connection: Connection, member: Member) {
     }
 
     match request {
-      :join(_, _) => reply(member, sorry("You have joined a town already."))
+      :join(_, _) => reply(member, sorry(Mistake.already_joined.reason))
       :act(action) => act(member, action)
       :help => reply(member, wording.help())
       :quit => return
@@ -157,7 +157,7 @@ fn next_line(edit connection: Connection, member: Member, timeout: Duration) -> 
   // Unlike read_line, this lets the other members' tasks run between the lines of a burst.
   connection.read_line_or(max_line_size, member.bell(), () => has_news(member)) catch :too_long {
     connection.skip_line()
-    reply(member, sorry(wording.too_long))
+    reply(member, sorry(Mistake.too_long.reason))
     none
   }
 }
@@ -187,14 +187,14 @@ fn reply(member: Member, lines: Str) {
   shared_state.change(Shared, (state, tx) => state.outboxes.tell(edit tx, member, lines))
 }
 
-fn sorry(reason: Str) -> Text { "Sorry. {reason}" }
-
 // The listener calls this whenever a connection ends, unless handle_connection returned normally.
 pub fn send_goodbye(socket: net.Conn, reason: listener.EndReason) {
-  _ = Net.write(socket, match reason {
-    :full => "The server is full. Goodbye.\n"
-    :draining => "The server is stopping. Goodbye.\n"
-    :idle => "You were silent for too long. Goodbye.\n"
+  farewell = match reason {
+    :full => wording.goodbye_server_full
+    :draining => wording.goodbye_server_stopping
+    :idle => wording.goodbye_silent
     :stopped(_) | :too_long | :closed | :aborted => return
-  })
+  }
+
+  _ = Net.write(socket, "{farewell}\n")
 }

@@ -1,4 +1,4 @@
-// Puts a game into words for its players.
+// What players read, except that a refusal's reason is in the table that declares that refusal.
 part proofs/wording
 
 import ./computer { Level }
@@ -13,7 +13,15 @@ pub const greeting = """
   To play, type: join NAME. For the rules, type: help
   """
 
-pub const too_long = "That line is too long."
+pub const goodbye = "Goodbye."
+pub const goodbye_out_of_time = "You ran out of time. Goodbye."
+pub const goodbye_silent = "You were silent for too long. Goodbye."
+pub const goodbye_server_full = "The server is full. Goodbye."
+pub const goodbye_server_stopping = "The server is stopping. Goodbye."
+pub const too_far_behind = "You fell too far behind."
+pub const time_warning = "One minute left for your turn."
+
+pub fn sorry(reason: Str) -> Text { "Sorry. {reason}" }
 
 pub fn help() -> Text {
   points = List.filled_by(hand_size, i => "{points_for(i + 1)}")
@@ -62,6 +70,12 @@ pub fn situation(game: Game, viewer: Str) -> Text {
   if seat != game.turn { return "{text}Waiting for {game.players[game.turn].name}." }
   "{text}Your turn: register NOTES{if game.defender is none { "" } else { ", or challenge" }}."
 }
+
+pub fn welcome(town: Str) -> Text { "Welcome to {town}." }
+
+pub fn arrival(member: Str) -> Text { "{member} arrives." }
+
+pub fn here_now(introductions: [Text]) -> Text { "Here now: {introductions.join(", ")}." }
 
 // Only the list of members and an invitation give a computer player's level.
 pub fn introduction(name: Str, level: Level?) -> Text {

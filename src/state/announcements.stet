@@ -60,8 +60,8 @@ fn State.announce_what_follows(edit self, edit tx: Tx, town_name: Str) {
 
 fn State.look(edit self, edit tx: Tx, member: Member) {
   town = @towns.at(member.town)
-  names = town.members.map(other => wording.introduction(other.name, other.level))
-  @outboxes.tell(edit tx, member, "Here now: {names.join(", ")}.")
+  introductions = town.members.map(other => wording.introduction(other.name, other.level))
+  @outboxes.tell(edit tx, member, wording.here_now(introductions))
   @outboxes.tell(edit tx, member, match town.game {
     some(current) => "{wording.round_heading(current)}\n{wording.situation(current, member.name)}"
     none => wording.between_games(town.members.size)

@@ -73,7 +73,7 @@ fn State.warn(edit self, edit tx: Tx, mover: Member) {
   claim has_told_only(@outboxes, old @outboxes, [mover], "One minute left for your turn.")
 
   if edit @towns.at_to_edit(mover.town).clock is some(clock) { clock.mark_warned() }
-  @outboxes.tell(edit tx, mover, "One minute left for your turn.")
+  @outboxes.tell(edit tx, mover, wording.time_warning)
 }
 
 // Returns the towns in which `check_clock` has something to do.

@@ -31,10 +31,10 @@ fn State.add_person(edit self, edit tx: Tx, town: Str, name: Str) -> Member {
 
   member = Member { town, name, serial: @next_serial }
   @next_serial += 1
-  @announce_coming_or_going(edit tx, member, "{name} arrives.")
+  @announce_coming_or_going(edit tx, member, wording.arrival(name))
   @towns.at_to_edit(town).members.push(member)
   @outboxes.open(member)
-  @outboxes.tell(edit tx, member, "Welcome to {town}.")
+  @outboxes.tell(edit tx, member, wording.welcome(town))
   member
 }
 
