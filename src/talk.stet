@@ -1,16 +1,16 @@
-// Handles one connection: it reads each line, runs its command, and sends the reply.
+// Handles one connection: it carries out each request, and sends the reply. A client is a stranger
+// until it joins a town, and then a member.
 import net
 import shared_state
 import tasks
 import server/listener { Connection }
 import ./command { Action, Mistake }
 import ./game { Refusal }
+import ./input
 import ./outbox { Member, Outbox, Outboxes }
 import ./state { OutOfTime, Shared, Standing, State, TownRefusal }
 import ./wording { sorry }
 
-const max_line_size = 256
-const too_long_size = max_line_size + 2  // This much is too long, even if it ends with a CR.
 const patience = 10m
 
 pub const options: listener.Options = listener.Options {
@@ -25,7 +25,7 @@ pub const options: listener.Options = listener.Options {
 }
 
 // However a connection ends, even in a panic, dropping this takes its member out of the town.
-unique type Visit { member: Member } cleanup disconnect(member)
+unique type Membership { member: Member } cleanup disconnect(member)
 
 fn disconnect(member: Member) {
   shared_state.change(Shared, (state, tx) => state.disconnect(edit tx, member, Clock.monotonic()))
@@ -34,50 +34,34 @@ fn disconnect(member: Member) {
 pub fn handle_connection(edit connection: Connection) {
   connection.send("{wording.greeting}\n")
   var farewell = wording.goodbye
-  if admit(edit connection) is some(visit) {
-    serve_member(edit connection, visit.member)
-    if is_out_of_time(visit.member) { farewell = wording.goodbye_out_of_time }
+  if serve_stranger(edit connection) is some(membership) {
+    serve_member(edit connection, membership.member)
+    if is_out_of_time(membership.member) { farewell = wording.goodbye_out_of_time }
   }
 
   connection.send("{farewell}\n")
 }
 
-// Reads commands until the client has joined a town. Returns none if it quits first.
-//
-// People type these lines by hand, so a mistake doesn't end the connection. The listener itself
-// closes one that begins as a browser's request does, even while its first line is being skipped.
-fn admit(edit connection: Connection) -> Visit? {
+// Returns once the client has joined a town, or with none if it quits first. A stranger has no
+// outbox, so its answers are sent directly.
+fn serve_stranger(edit connection: Connection) -> Membership? {
   loop {
     connection.mark_idle()
-    line = connection.read_line(max_line_size) catch :too_long {
-      connection.skip_line()
-      connection.send("{sorry(Mistake.too_long.reason)}\n")
-      continue
-    }
-
-    request = command.parse(line) catch mistake {
-      connection.send("{sorry(mistake.reason)}\n")
-      continue
-    }
-
-    match request {
-      :join(town, name) => {
-        member = shared_state.change(
-          Shared,
-          (state, tx) => state.join(edit tx, town, name),
-        ) catch refusal {
-          connection.send("{sorry(refusal.reason)}\n")
-          continue
-        }
-
-        return Visit { member }
+    match input.next_request(edit connection) {
+      :join(town, name) => return join(town, name) catch refusal {
+        connection.send("{sorry(refusal.reason)}\n")
+        continue
       }
       :act(_) => connection.send("{sorry(Mistake.not_joined.reason)}\n")
-      :help => connection.send("{wording.help()}\n")
+      :answer(lines) => connection.send("{lines}\n")
       :quit => return none
-      :blank => {}
+      :nothing => {}
     }
   }
+}
+
+fn join(town: Str, name: Str) -> Membership {
+  Membership { member: shared_state.change(Shared, (state, tx) => state.join(edit tx, town, name)) }
 }
 
 spec fn has_fallen_behind() -> Bool {
@@ -97,12 +81,13 @@ fn serve_member(edit connection: Connection, member: Member) {
   claim before State.act(_, _, actor, _, _) { actor == member }
 
   // Once it has fallen too far behind, nothing more is read from it or collected for it.
-  claim before next_line(_, _, _) { not has_fallen_behind() }
+  claim before input.next_request_or_news(_, _, _, _) { not has_fallen_behind() }
   claim before collect(_) { not has_fallen_behind() }
 
   // The listener would count from the last input, but time spent waiting for others mustn't count,
-  // even in the middle of a line. So `next_line` times their silence instead.
+  // even in the middle of a line. So their silence is timed by `timeout` instead.
   connection.read_timeout = forever
+  bell = member.bell()
   loop {
     (pending, standing) = collect(member)
     connection.send(pending.text)
@@ -110,18 +95,12 @@ fn serve_member(edit connection: Connection, member: Member) {
 
     connection.mark_idle()
     timeout = if standing is :in_game { forever } else { patience }
-    line = next_line(edit connection, member, timeout) else continue
-    request = command.parse(line) catch mistake {
-      reply(member, sorry(mistake.reason))
-      continue
-    }
-
-    match request {
+    match input.next_request_or_news(edit connection, timeout, bell, () => has_news(member)) {
       :join(_, _) => reply(member, sorry(Mistake.already_joined.reason))
       :act(action) => act(member, action)
-      :help => reply(member, wording.help())
+      :answer(lines) => reply(member, lines)
       :quit => return
-      :blank => {}
+      :nothing => {}
     }
   }
 }
@@ -134,32 +113,6 @@ fn collect(member: Member) -> (Outbox, Standing) {
   shared_state.change(Shared, (state, _) => {
     (state.outboxes.collect(member), state.standing(member, Clock.monotonic()))
   })
-}
-
-// Returns none if there may be something to send first. Fails after `timeout` with no input.
-fn next_line(edit connection: Connection, member: Member, timeout: Duration) -> List<u8>? {
-  while not connection.buffered().has('\n') {
-    // Of a long line, just enough is kept for it to be refused when it ends. Its sender may never
-    // pause, so their news can't wait for that.
-    if connection.buffered_size() > too_long_size {
-      connection.skip(connection.buffered_size() - too_long_size)
-      connection.flush()
-      return none
-    }
-
-    match connection.wait_for_more_input_or(member.bell(), timeout, () => has_news(member)) {
-      :input => {}
-      :condition_met => return none
-      :timed_out => fail listener.EndReason.idle
-    }
-  }
-
-  // Unlike read_line, this lets the other members' tasks run between the lines of a burst.
-  connection.read_line_or(max_line_size, member.bell(), () => has_news(member)) catch :too_long {
-    connection.skip_line()
-    reply(member, sorry(Mistake.too_long.reason))
-    none
-  }
 }
 
 fn has_news(member: Member) -> Bool {
