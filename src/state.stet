@@ -18,7 +18,6 @@ import ./turn_clock { TurnClock }
 import ./wording { Departure }
 
 const max_members = 6
-const max_visitor_news = 20  // arrivals and departures of watchers that one game announces
 
 pub shared port Shared = SharedState<State>
 
@@ -29,7 +28,7 @@ type Town {
   members: List<Member> = [],
   game: Game? = none,
   clock: TurnClock? = none,
-  visitor_lines: Size = 0,  // how many lines this game has been told of its watchers
+  visitor_lines: Size = 0,  // how many lines this game has been told of its visitors
 }
   claim @members.all_distinct(member => member.name)
   claim @members.size <= max_members
@@ -84,7 +83,9 @@ pub type State {
 
   // Nothing but the end of a game lets its visitors be announced again.
   claim every pub method {
-    every name: Text { keeps_count(@towns.get(name), (old @towns).get(name)) }
+    every name: Text {
+      has_no_fewer_visitor_lines(@towns.get(name), (old @towns).get(name))
+    }
   }
 
 fn State.visit_tables(edit self, edit visitor: Visitor) {

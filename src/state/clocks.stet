@@ -53,7 +53,7 @@ fn State.warn_or_time_out(edit self, edit tx: Tx, town_name: Str, now: Monotonic
   }
 
   claim @keeps_other_towns(old self, town_name)
-  claim keeps_count(@towns.get(town_name), (old @towns).get(town_name))
+  claim has_no_fewer_visitor_lines(@towns.get(town_name), (old @towns).get(town_name))
 
   town = @towns.get(town_name) else return
   clock = town.clock else return

@@ -67,7 +67,7 @@ fn State.remove_if_still_in_town(edit self, edit tx: Tx, member: Member, now: Mo
   }
 
   claim @keeps_other_towns(old self, member.town)
-  claim keeps_count(@towns.get(member.town), (old @towns).get(member.town))
+  claim has_no_fewer_visitor_lines(@towns.get(member.town), (old @towns).get(member.town))
 
   if @towns.get(member.town) is some(town) and town.members.has(member) {
     @remove_from_town_and_game(edit tx, member, :left, now)
@@ -82,7 +82,7 @@ fn State.remove_from_town_and_game(
   how: Departure,
   now: MonotonicTime,
 ) {
-  claim keeps_count(@towns.get(member.town), (old @towns).get(member.town))
+  claim has_no_fewer_visitor_lines(@towns.get(member.town), (old @towns).get(member.town))
   claim @keeps_other_towns(old self, member.town)
   claim (old @towns).get(member.town) is some(town) and match @towns.get(member.town) {
     some(after) => after.members == town.members.filter(other => other != member)
@@ -106,14 +106,7 @@ fn State.remove_from_town(edit self, edit tx: Tx, member: Member, how: Departure
       and identical(after.game, town.game)
       and after.clock == town.clock
       and wording.departure(member.name, how) returns _
-      and has_told_of(
-        @outboxes,
-        old @outboxes,
-        after,
-        town,
-        member.name,
-        wording.departure(member.name, how),
-      )
+      and has_told_within_visitor_limit(self, old self, member, wording.departure(member.name, how))
     none => is_last_person(town, member) and identical(@outboxes, old @outboxes)
   }
 
@@ -126,7 +119,7 @@ fn State.remove_from_town(edit self, edit tx: Tx, member: Member, how: Departure
 
 // Does nothing unless the member is playing. If it was their turn, the next one begins.
 fn State.remove_from_game(edit self, edit tx: Tx, member: Member, now: MonotonicTime) {
-  claim keeps_count(@towns.get(member.town), (old @towns).get(member.town))
+  claim has_no_fewer_visitor_lines(@towns.get(member.town), (old @towns).get(member.town))
   claim @keeps_other_towns(old self, member.town)
   claim match (old @towns).get(member.town) {
     some(town) => @towns.get(member.town) is some(after)

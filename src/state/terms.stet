@@ -100,9 +100,7 @@ spec fn has_same_company(after: Town?, before: Town?) -> Bool {
   after is some(town)
     and town.members == first.members
     and if town.game is some(next) {
-      first.game is some(current)
-        and game.keeps_seats(current.players, next.players)
-        and town.visitor_lines == first.visitor_lines
+      first.game is some(current) and game.keeps_seats(current.players, next.players)
     }
 }
 
@@ -111,6 +109,7 @@ spec fn has_passed_turn(after: State, before: State, town: Text, now: MonotonicT
   after.outboxes.keeps(before.outboxes)
     and after.keeps_other_towns(before, town)
     and has_same_company(after.towns.get(town), before.towns.get(town))
+    and has_same_visitor_lines(after.towns.get(town), before.towns.get(town))
     and begins_turn(after.clock_of(town), now)
 }
 
@@ -201,34 +200,6 @@ spec fn has_briefed(after: Outboxes, before: Outboxes, members: [Member], curren
     } else {
       after.of(member) == before.of(member)
     }
-  }
-}
-
-// The town's people have been told that somebody came or went. If that was a watcher, the line is
-// counted. The 21st says that there are too many, and after it nobody is told anything.
-spec fn has_told_of(
-  after: Outboxes,
-  before: Outboxes,
-  town: Town,
-  earlier: Town,
-  name: Str,
-  news: [u8],
-) -> Bool {
-  count = earlier.visitor_lines
-  if earlier.game is none or earlier.game?.seat_of(name) is not none {
-    town.visitor_lines == count and has_told_only(after, before, town.people(), news)
-  } else if count < 21 {
-    line = if count < 20 { news } else { wording.too_many_visitors.bytes }
-    town.visitor_lines == count + 1 and has_told_only(after, before, town.people(), line)
-  } else {
-    town.visitor_lines == count and identical(after, before)
-  }
-}
-
-// A game that goes on hasn't forgotten any line that it was told of its watchers.
-spec fn keeps_count(after: Town?, before: Town?) -> Bool {
-  if after is some(town) and town.game is not none and before is some(earlier) {
-    town.visitor_lines >= earlier.visitor_lines
   }
 }
 
