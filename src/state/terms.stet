@@ -1,30 +1,42 @@
-// The terms that the claims about the state use.
+// The terms that the claims about the state use, in the order of the parts that they describe. The
+// limit on visitors has its own, in visitors.stet.
 part of state
 
-spec fn has_turn(current: Game, name: Str) -> Bool {
-  not current.is_over() and current.seat_of(name) == current.turn
-}
-
-// The member is still in the town, and its turn began less than five minutes ago.
-spec fn is_in_time(town: Town, member: Member, now: MonotonicTime) -> Bool {
-  town.members.has(member) and town.clock is some(clock) and now - clock.began < 5m
-}
-
-spec fn State.clock_of(self, town: Text) -> TurnClock? { @towns.get(town)?.clock }
-
-spec fn alarm_time(clock: TurnClock) -> Duration {
-  if clock.has_warned { 5m } else { 4m }
-}
-
-// A turn begins now, unless the game is over.
-spec fn begins_turn(clock: TurnClock?, now: MonotonicTime) -> Bool {
-  if clock is some(running) { running.began == now and not running.has_warned }
-}
+// Any change
 
 spec fn State.keeps_other_towns(self, before: State, town: Text) -> Bool {
   every other: Text {
     other == town or identical(@towns.get(other), before.towns.get(other))
   }
+}
+
+spec fn has_changed_nothing(after: State, before: State) -> Bool {
+  identical(after.outboxes, before.outboxes)
+    and after.next_serial == before.next_serial
+    and every name: Text { identical(after.towns.get(name), before.towns.get(name)) }
+}
+
+// Members
+
+spec fn is_last_person(town: Town, member: Member) -> Bool {
+  every other in town.members { other == member or other.level is not none }
+}
+
+spec fn has_spare_seat(town: Town) -> Bool {
+  town.game is none and any member in town.members { member.level is not none }
+}
+
+// Who stays when a person joins: everybody, but for the latest computer player of a full town.
+spec fn staying(members: [Member]) -> [Member] {
+  if members.size < 6 { return members }
+  latest = members.last_where(member => member.level is not none) else return members
+  members.filter(member => member != latest)
+}
+
+// The town is between games and now has these members, and no other town has changed.
+spec fn has_regrouped(after: State, before: State, name: Text, members: [Member]) -> Bool {
+  town = after.towns.get(name) else return false
+  town.members == members and town.game is none and after.keeps_other_towns(before, name)
 }
 
 // The player at this seat is out of the game, and it goes on with all the others if a person and
@@ -59,8 +71,22 @@ spec fn has_freed_seat(after: Town, before: Town, name: Str, now: MonotonicTime)
   }
 }
 
-spec fn is_last_person(town: Town, member: Member) -> Bool {
-  every other in town.members { other == member or other.level is not none }
+// Clocks
+
+spec fn State.clock_of(self, town: Text) -> TurnClock? { @towns.get(town)?.clock }
+
+spec fn alarm_time(clock: TurnClock) -> Duration {
+  if clock.has_warned { 5m } else { 4m }
+}
+
+// The member is still in the town, and its turn began less than five minutes ago.
+spec fn is_in_time(town: Town, member: Member, now: MonotonicTime) -> Bool {
+  town.members.has(member) and town.clock is some(clock) and now - clock.began < 5m
+}
+
+// A turn begins now, unless the game is over.
+spec fn begins_turn(clock: TurnClock?, now: MonotonicTime) -> Bool {
+  if clock is some(running) { running.began == now and not running.has_warned }
 }
 
 // The player who had the turn is out of the town and its game, and nobody else is, unless they were
@@ -84,6 +110,20 @@ proof fn only_mover_goes(after: Town?, before: Town, mover: Member, now: Monoton
   }
 
   claim has_lost_only_mover(after, before) and begins_turn(after?.clock, now)
+}
+
+// Moves
+
+spec fn has_turn(current: Game, name: Str) -> Bool {
+  not current.is_over() and current.seat_of(name) == current.turn
+}
+
+spec fn may_register(town: Town, name: Str, notes: Tune) -> Bool {
+  town.game is some(current) and has_turn(current, name) and current.accepts(notes)
+}
+
+spec fn may_challenge(town: Town, name: Str) -> Bool {
+  town.game is some(current) and has_turn(current, name) and current.defender is not none
 }
 
 spec fn awaits_computer(town: Town?) -> Bool {
@@ -113,70 +153,10 @@ spec fn has_passed_turn(after: State, before: State, town: Text, now: MonotonicT
     and begins_turn(after.clock_of(town), now)
 }
 
-spec fn has_changed_nothing(after: State, before: State) -> Bool {
-  identical(after.outboxes, before.outboxes)
-    and after.next_serial == before.next_serial
-    and every name: Text { identical(after.towns.get(name), before.towns.get(name)) }
-}
-
-// The town is between games and now has these members, and no other town has changed.
-spec fn has_regrouped(after: State, before: State, name: Text, members: [Member]) -> Bool {
-  town = after.towns.get(name) else return false
-  town.members == members and town.game is none and after.keeps_other_towns(before, name)
-}
-
-spec fn has_spare_seat(town: Town) -> Bool {
-  town.game is none and any member in town.members { member.level is not none }
-}
-
-// Who stays when a person joins: everybody, but for the latest computer player of a full town.
-spec fn staying(members: [Member]) -> [Member] {
-  if members.size < 6 { return members }
-  latest = members.last_where(member => member.level is not none) else return members
-  members.filter(member => member != latest)
-}
-
-spec fn may_challenge(town: Town, name: Str) -> Bool {
-  town.game is some(current) and has_turn(current, name) and current.defender is not none
-}
-
-spec fn may_register(town: Town, name: Str, notes: Tune) -> Bool {
-  town.game is some(current) and has_turn(current, name) and current.accepts(notes)
-}
-
-// It shows two lists that confuse the roll if there are any, and otherwise says that it failed.
-spec fn is_right_ruling(news: [u8], roll: [Tune]) -> Bool {
-  opaque
-  if not is_ambiguous(roll) { return news.contains("\nThe challenge fails. ") }
-  any first: List<Tune> {
-    any second: List<Tune> {
-      are_confused(roll, first, second) and shows_confusion(news, first, second)
-    }
-  }
-}
-
-proof fn showing_the_verdict_is_right(news: Text, verdict: game.Verdict, roll: [Tune]) {
-  about wording.shows_verdict(news, verdict), is_right_ruling(news, roll)
-
-  require wording.shows_verdict(news, verdict), every name in roll { name.size > 0 }
-  require match verdict.confusion {
-    some(found) => are_confused(roll, found.first, found.second)
-    none => not is_ambiguous(roll)
-  }
-
-  claim is_right_ruling(news, roll)
-}
+// Announcements
 
 spec fn has_reached(outboxes: Outboxes, members: [Member], lines: [u8]) -> Bool {
   every member in members { outboxes.holds(member, lines) }
-}
-
-// Every person in the town, whether playing or watching, has been sent the right ruling on its
-// roll.
-spec fn has_ruled(outboxes: Outboxes, town: Town) -> Bool {
-  town.game is some(current) and any news: Text {
-    is_right_ruling(news, current.roll) and has_reached(outboxes, town.people(), news)
-  }
 }
 
 // Each of these members has been told the lines once, and nobody else has been told anything.
@@ -224,5 +204,36 @@ spec fn has_told_verdict(
     } else {
       after.of(member) == before.of(member)
     }
+  }
+}
+
+// It shows two lists that confuse the roll if there are any, and otherwise says that it failed.
+spec fn is_right_ruling(news: [u8], roll: [Tune]) -> Bool {
+  opaque
+  if not is_ambiguous(roll) { return news.contains("\nThe challenge fails. ") }
+  any first: List<Tune> {
+    any second: List<Tune> {
+      are_confused(roll, first, second) and shows_confusion(news, first, second)
+    }
+  }
+}
+
+proof fn showing_the_verdict_is_right(news: Text, verdict: game.Verdict, roll: [Tune]) {
+  about wording.shows_verdict(news, verdict), is_right_ruling(news, roll)
+
+  require wording.shows_verdict(news, verdict), every name in roll { name.size > 0 }
+  require match verdict.confusion {
+    some(found) => are_confused(roll, found.first, found.second)
+    none => not is_ambiguous(roll)
+  }
+
+  claim is_right_ruling(news, roll)
+}
+
+// Every person in the town, whether playing or watching, has been sent the right ruling on its
+// roll.
+spec fn has_ruled(outboxes: Outboxes, town: Town) -> Bool {
+  town.game is some(current) and any news: Text {
+    is_right_ruling(news, current.roll) and has_reached(outboxes, town.people(), news)
   }
 }
