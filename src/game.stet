@@ -34,6 +34,11 @@ claim every short: NameSize {
 // A player who has left keeps their seat, and can still be fined, but has no turns and can't win.
 pub data Player { name: Text, is_person: Bool = true, score: Int = 0, is_present: Bool = true }
 
+fn Player.is_person_in_play(self) -> Bool { @is_present and @is_person }
+
+// The same for claims, which mustn't share a slip with the code.
+pub spec fn is_remaining_person(player: Player) -> Bool { player.is_present and player.is_person }
+
 pub type Game {
   pub readonly players: List<Player>,
   pub readonly roll: List<Tune>,
@@ -73,12 +78,9 @@ spec fn is_between(seat: Int, from: Int, to: Int) -> Bool {
 
 // Going around the table from `from`, the first person who is still playing sits at `to`.
 spec fn is_next_person(players: [Player], from: Int, to: Int) -> Bool {
-  0 <= to < players.size
-    and players[to].is_present
-    and players[to].is_person
-    and every seat, player in players {
-      not (is_between(seat, from, to) and player.is_present and player.is_person)
-    }
+  0 <= to < players.size and is_remaining_person(players[to]) and every seat, player in players {
+    not (is_between(seat, from, to) and is_remaining_person(player))
+  }
 }
 
 spec fn two_remain(players: [Player]) -> Bool {
@@ -88,7 +90,7 @@ spec fn two_remain(players: [Player]) -> Bool {
 }
 
 spec fn person_remains(players: [Player]) -> Bool {
-  any player in players { player.is_present and player.is_person }
+  any player in players { is_remaining_person(player) }
 }
 
 // A game ends after its fifth round, or as soon as no two of its players remain, or no person does.
@@ -97,7 +99,7 @@ pub fn Game.is_over(self) -> Bool {
 
   @rounds_played >= round_count
     or @players.count(player => player.is_present) < min_players
-    or not @players.any(player => player.is_present and player.is_person)
+    or not @players.any(player => player.is_person_in_play())
 }
 
 // Returns none for somebody who isn't playing, even if a player who has left had the same name.
@@ -222,7 +224,7 @@ pub fn Verdict.loser(self) -> Size {
   if @confusion is none { @challenger } else { @defender }
 }
 
-// Fines the loser and ends the round. The loser opens the next one, when there's most to gain.
+// Fines the loser, ends the round, and gives the turn to whoever opens the next.
 pub fn Game.challenge(edit self, seat: Size) -> Verdict fails Refusal {
   claim succeeds == (not (old self).is_over() and seat == old @turn and old @defender is not none)
   claim if fails { identical(self, old self) }
@@ -240,12 +242,13 @@ pub fn Game.challenge(edit self, seat: Size) -> Verdict fails Refusal {
     }
   }
 
-  // The loser opens the next round. If they have left, the challenger does. But if no person has
-  // moved by the end of round 4, the next person after the loser does.
+  // A challenge counts as a move.
   claim if succeeds {
     @has_person_moved == (old @has_person_moved or @players[seat].is_person)
   }
 
+  // The loser opens the next round. If they have left, the challenger does. But if no person has
+  // moved by the end of round 4, the next person after the loser does.
   claim if succeeds {
     if @rounds_played == 4 and not @has_person_moved {
       is_next_person(@players, result.loser(), @turn)
@@ -294,17 +297,22 @@ pub fn Game.challenge(edit self, seat: Size) -> Verdict fails Refusal {
   @roll = draw_founders(edit @deck)
   @defender = none
   if @players[seat].is_person { @has_person_moved = true }
+  @turn = @opener_after(verdict)
+  verdict
+}
+
+// Returns who opens the round that follows this verdict, once the last has been counted as played.
+// That's usually the loser, since an opener has the most to gain.
+fn Game.opener_after(self, verdict: Verdict) -> Size {
+  proved require verdict.loser() < @players.size and person_remains(@players)
+
+  loser = verdict.loser()
 
   // Computer players could otherwise keep all five rounds to themselves.
-  @turn = if @rounds_played == round_count - 1 and not @has_person_moved {
-    next_person(@players, verdict.loser())
-  } else if @players[verdict.loser()].is_present {
-    verdict.loser()
-  } else {
-    seat
-  }
+  is_last_round = @rounds_played == round_count - 1
+  if is_last_round and not @has_person_moved { return next_person(@players, loser) }
 
-  verdict
+  if @players[loser].is_present { loser } else { verdict.challenger }
 }
 
 pub fn Game.leave(edit self, seat: Size) {
@@ -357,22 +365,21 @@ fn next_seat(players: [Player], seat: Size) -> Size {
   claim result < players.size and have_left_between(players, seat, result)
   claim result == seat or players[result].is_present
 
-  if players[seat + 1..].find_where(player => player.is_present) is some(offset) {
-    return seat + 1 + offset
-  }
-
-  players[..seat].find_where(player => player.is_present) else seat
+  next_seat_where(players, seat, player => player.is_present) else seat
 }
 
 fn next_person(players: [Player], seat: Size) -> Size {
   proved require seat < players.size and person_remains(players)
   claim is_next_person(players, seat, result)
 
-  later = players[seat + 1..].find_where(player => player.is_present and player.is_person)
-  if later is some(offset) { return seat + 1 + offset }
-
-  players.find_where(player => player.is_present and player.is_person)
+  next_seat_where(players, seat, player => player.is_person_in_play())
     else panic("no person remains")
+}
+
+// Looks around the table from the seat after this one, and comes to this one last.
+fn next_seat_where(players: [Player], seat: Size, fits: fn(Player) -> Bool) -> Size? {
+  if players[seat + 1..].find_where(fits) is some(offset) { return seat + 1 + offset }
+  players[..=seat].find_where(fits)
 }
 
 fn Game.check_turn(self, seat: Size) fails Refusal {

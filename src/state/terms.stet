@@ -48,7 +48,7 @@ spec fn has_lost_only(after: Game?, before: Game, seat: Int) -> Bool {
         i == j
           or i == seat
           or j == seat
-          or not (first.is_person and first.is_present and second.is_present)
+          or not (game.is_remaining_person(first) and second.is_present)
       }
     }
 
