@@ -1,5 +1,5 @@
 // The rules of one game. Players are known by their seats, which are their places in `players`.
-part fairness, hindsight
+part proofs/fairness, proofs/hindsight
 
 import random { Rng }
 import ./advice { Advice, advise }

@@ -12,8 +12,8 @@ import ./state { Shared, State }
 import ./talk
 import ./timekeeper
 
-// Cards are only read, and members only told of a game, in the steps that privacy.stet covers. Give
-// a new step its proof there before you list it here. talk.reply can't see a game.
+// Cards are only read, and members only told of a game, in the steps that proofs/privacy.stet
+// covers. Give a new step its proof there before you list it here. talk.reply can't see a game.
 claim never uses Game.cards_of except [
   State.computer_move,
   State.remove_from_game,

@@ -4,7 +4,7 @@
 // This file has the data, its rules and `act`, which routes a member's commands. Each part in
 // state/ has the steps for one concern.
 part state/members, state/clocks, state/moves, state/announcements, state/visitors, state/terms
-part privacy, proofs/privacy
+part proofs/privacy, proofs/privacy_traces
 
 import shared_state { SharedState, Table, Tx, Visitor }
 import ./command { Action }

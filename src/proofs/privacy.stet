@@ -1,203 +1,264 @@
-// Says what a move does to one server, so that privacy.stet can compare two of them without
-// following both through the code. Nothing calls this code.
+// Proves that nobody else sees a player's cards. Nothing calls this code.
+//
+// Take two servers that differ only in cards that aren't the viewer's, and in what other members
+// have been told. Each method below takes one step on both, and has to leave them just as alike. So
+// the viewer is told the same on both, however long the game goes on. main.stet claims that these
+// steps are the only ones that can read cards and tell anybody.
+//
+// The deck holds what the others are about to draw, so the two decks may differ too. They only have
+// to agree in a step that shows the viewer what's drawn: new founders, or the viewer's own cards.
 part of state
 
-spec fn is_listening(town: Town, viewer: Member) -> Bool {
-  town.members.has(viewer) and viewer.is_person()
-}
+pub type Twins { left: State, right: State, viewer: Member, has_same_decks: Bool }
+  claim @left.next_serial == @right.next_serial
+  claim @left.outboxes.of(@viewer) == @right.outboxes.of(@viewer)
+  claim every town: Text {
+    are_alike(@left.towns.get(town), @right.towns.get(town), town, @viewer)
+  }
 
-// The town's game has become `next`, and a viewer in that town has heard what follows. `told` is
-// their backlog just before that, with any news of the move.
-spec fn has_moved_on(
-  after: State,
-  before: State,
-  town_name: Text,
-  next: Game,
-  clock: TurnClock?,
-  told: Backlog?,
-  viewer: Member,
-) -> Bool {
-  town = before.towns.get(town_name) else return false
-  changed = after.towns.get(town_name) else return false
-  after.keeps_other_towns(before, town_name)
-    and identical(changed.members, town.members)
-    and if next.is_over() {
-      changed.game is none
-    } else {
-      identical(changed.game, next)
-        and changed.clock == clock
-        and changed.visitor_lines == town.visitor_lines
+  claim every town: Text {
+    if @has_same_decks {
+      are_decks_alike(@left.towns.get(town), @right.towns.get(town))
     }
-    and if is_listening(town, viewer) {
-      wording.what_follows(next, viewer.name) returns _
-        and after.outboxes.of(viewer)
-          == after_telling(told, wording.what_follows(next, viewer.name))
-    } else {
-      after.outboxes.of(viewer) == before.outboxes.of(viewer)
+  }
+
+spec fn are_alike(left: Town?, right: Town?, town: Text, viewer: Member) -> Bool {
+  first = left else return right is none
+  second = right else return false
+  first.members == second.members
+    and first.clock == second.clock
+    and first.visitor_lines == second.visitor_lines
+    and match first.game {
+      some(current) => second.game is some(other) and are_games_alike(current, other, town, viewer)
+      none => second.game is none
     }
 }
 
-// What each move makes of a game, in a form that a claim can call.
-fn after_leaving(take current: Game, seat: Size) -> Game {
-  require seat < current.players.size
-
-  current.leave(seat)
-  current
+spec fn are_games_alike(left: Game, right: Game, town: Text, viewer: Member) -> Bool {
+  left.looks_like(right) and (town != viewer.town or left.deals_alike(right, viewer.name))
 }
 
-fn after_name(take current: Game, seat: Size, name: Tune) -> (Int, Game) {
-  (current.register(seat, name), current)
+spec fn are_decks_alike(left: Town?, right: Town?) -> Bool {
+  if left?.game is some(current) and right?.game is some(other) { current.draws_alike(other) }
 }
 
-fn after_challenge(take current: Game, seat: Size) -> (game.Verdict, Game) {
-  (current.challenge(seat), current)
+// A refusal could give cards away too, so a step that can be refused returns whether both agreed.
+type Outcome = done | town_refused(TownRefusal) | game_refused(game.Refusal)
+
+inline fn outcome(step: fn() fails TownRefusal | game.Refusal) -> Outcome {
+  step() catch e {
+    return match e {
+      TownRefusal(refusal) => :town_refused(refusal)
+      game.Refusal(refusal) => :game_refused(refusal)
+    }
+  }
+
+  :done
 }
 
-fn State.traced_put_in_play(
-  edit self,
-  edit tx: Tx,
-  member: Member,
-  started: Game,
-  now: MonotonicTime,
-  viewer: Member,
-) fails nothing {
-  spec first = after_telling((old @outboxes).of(viewer), wording.game_start(member.name))
-  spec told = after_telling(first, wording.round_heading(started))
-  claim wording.game_start(member.name) returns _
-    and wording.round_heading(started) returns _
-    and has_moved_on(self, old self, member.town, started, TurnClock(now), told, viewer)
+pub fn Twins.add_person(edit self, edit tx: Tx, town: Text, name: Text) -> Bool fails nothing {
+  claim result
 
-  @put_in_play(edit tx, member, started, now)
+  prove are_alike(@left.towns.get(town), @right.towns.get(town), town, @viewer)
+  first = outcome(() => { _ = @left.add_person(edit tx, town, name) })
+  second = outcome(() => { _ = @right.add_person(edit tx, town, name) })
+  prove are_alike(@left.towns.get(town), @right.towns.get(town), town, @viewer)
+  first == second
 }
 
-fn State.traced_removal(edit self, edit tx: Tx, member: Member, now: MonotonicTime, viewer: Member)
+pub fn Twins.invite(edit self, edit tx: Tx, host: Member, name: Text, level: Level) -> Bool
     fails nothing {
-  claim if (old @towns).get(member.town) is some(town)
-      and town.game is some(current)
-      and current.seat_of(member.name) is some(seat) {
-    after_leaving(current, seat) returns _
-      and has_moved_on(
-        self,
-        old self,
-        member.town,
-        after_leaving(current, seat),
-        if seat == current.turn { TurnClock(now) } else { town.clock },
-        (old @outboxes).of(viewer),
-        viewer,
-      )
-  } else {
-    identical(@outboxes, old @outboxes)
-      and every name: Text { identical(@towns.get(name), (old @towns).get(name)) }
-  }
+  proved require @left.towns.get(host.town)?.members.has(host) == true
+  claim result
 
-  @remove_from_game(edit tx, member, now)
+  prove are_alike(@left.towns.get(host.town), @right.towns.get(host.town), host.town, @viewer)
+  first = outcome(() => @left.invite(edit tx, host, name, level))
+  second = outcome(() => @right.invite(edit tx, host, name, level))
+  prove are_alike(@left.towns.get(host.town), @right.towns.get(host.town), host.town, @viewer)
+  first == second
 }
 
-fn State.traced_name(
+pub fn Twins.dismiss(edit self, edit tx: Tx, host: Member, name: Text) -> Bool fails nothing {
+  claim result
+
+  prove are_alike(@left.towns.get(host.town), @right.towns.get(host.town), host.town, @viewer)
+  first = outcome(() => @left.dismiss(edit tx, host, name))
+  second = outcome(() => @right.dismiss(edit tx, host, name))
+  prove are_alike(@left.towns.get(host.town), @right.towns.get(host.town), host.town, @viewer)
+  first == second
+}
+
+pub fn Twins.remove_from_town(edit self, edit tx: Tx, member: Member, how: Departure)
+    fails nothing {
+  prove are_alike(@left.towns.get(member.town), @right.towns.get(member.town), member.town, @viewer)
+  @left.remove_from_town(edit tx, member, how)
+  @right.remove_from_town(edit tx, member, how)
+  prove are_alike(@left.towns.get(member.town), @right.towns.get(member.town), member.town, @viewer)
+}
+
+pub fn Twins.remove_from_game(edit self, edit tx: Tx, member: Member, now: MonotonicTime)
+    fails nothing {
+  prove are_alike(@left.towns.get(member.town), @right.towns.get(member.town), member.town, @viewer)
+  proof {
+    if @left.towns.get(member.town)?.game is some(one)
+        and @right.towns.get(member.town)?.game is some(two)
+        and one.seat_of(member.name) is some(seat) {
+      prove two.seat_of(member.name) == seat
+      leaving_is_alike(one, two, seat, member.town, @viewer)
+    }
+  }
+
+  @left.traced_removal(edit tx, member, now, @viewer)
+  @right.traced_removal(edit tx, member, now, @viewer)
+  prove are_alike(@left.towns.get(member.town), @right.towns.get(member.town), member.town, @viewer)
+}
+
+pub fn Twins.warn(edit self, edit tx: Tx, member: Member) fails nothing {
+  prove are_alike(@left.towns.get(member.town), @right.towns.get(member.town), member.town, @viewer)
+  @left.warn(edit tx, member)
+  @right.warn(edit tx, member)
+  prove are_alike(@left.towns.get(member.town), @right.towns.get(member.town), member.town, @viewer)
+}
+
+// The others may be dealt anything.
+pub fn Twins.put_in_play(
   edit self,
   edit tx: Tx,
   member: Member,
-  name: Tune,
-  now: MonotonicTime,
-  viewer: Member,
-) {
-  claim if succeeds {
-    (old @towns).get(member.town) is some(town)
-      and town.game is some(current)
-      and current.seat_of(member.name) is some(seat)
-      and after_name(current, seat, name) returns (points, next)
-      and wording.registration(member.name, name, points) returns _
-      and has_moved_on(
-        self,
-        old self,
-        member.town,
-        next,
-        TurnClock(now),
-        after_telling((old @outboxes).of(viewer), wording.registration(member.name, name, points)),
-        viewer,
-      )
-  }
-
-  @register(edit tx, member, name, now)
-}
-
-fn State.traced_challenge(
-  edit self,
-  edit tx: Tx,
-  member: Member,
-  now: MonotonicTime,
-  viewer: Member,
-) {
-  claim if succeeds {
-    (old @towns).get(member.town) is some(town)
-      and town.game is some(current)
-      and current.seat_of(member.name) is some(seat)
-      and after_challenge(current, seat) returns (verdict, next)
-      and (not is_listening(town, viewer) or round_news(next, verdict, viewer.name) returns _)
-      and has_moved_on(
-        self,
-        old self,
-        member.town,
-        next,
-        TurnClock(now),
-        if is_listening(town, viewer) {
-          after_telling((old @outboxes).of(viewer), round_news(next, verdict, viewer.name))
-        } else {
-          none
-        },
-        viewer,
-      )
-  }
-
-  @challenge(edit tx, member, now)
-}
-
-proof fn leaving_is_alike(left: Game, right: Game, seat: Size, town: Text, viewer: Member) {
-  require are_games_alike(left, right, town, viewer), seat < left.players.size
-  claim are_games_alike(after_leaving(left, seat), after_leaving(right, seat), town, viewer)
-  claim if left.draws_alike(right) {
-    after_leaving(left, seat).draws_alike(after_leaving(right, seat))
-  }
-}
-
-proof fn names_are_alike(
   left: Game,
   right: Game,
-  seat: Size,
-  name: Tune,
-  town: Text,
-  viewer: Member,
-) {
-  require are_games_alike(left, right, town, viewer), seat < left.players.size
-  require left.draws_alike(right) or town != viewer.town or left.players[seat].name != viewer.name
-  claim if after_name(left, seat, name) returns first
-      and after_name(right, seat, name) returns second {
-    first.0 == second.0
-      and are_games_alike(first.1, second.1, town, viewer)
-      and if left.draws_alike(right) { first.1.draws_alike(second.1) }
+  now: MonotonicTime,
+) fails nothing {
+  proved require are_games_alike(left, right, member.town, @viewer)
+  proved require if @has_same_decks { left.draws_alike(right) }
+
+  prove are_alike(@left.towns.get(member.town), @right.towns.get(member.town), member.town, @viewer)
+  @left.traced_put_in_play(edit tx, member, left, now, @viewer)
+  @right.traced_put_in_play(edit tx, member, right, now, @viewer)
+  prove are_alike(@left.towns.get(member.town), @right.towns.get(member.town), member.town, @viewer)
+  prove if @has_same_decks {
+    are_decks_alike(@left.towns.get(member.town), @right.towns.get(member.town))
   }
 }
 
-proof fn challenges_are_alike(left: Game, right: Game, seat: Size, town: Text, viewer: Member) {
-  require are_games_alike(left, right, town, viewer), left.draws_alike(right)
-  claim if after_challenge(left, seat) returns first
-      and after_challenge(right, seat) returns second {
-    are_games_alike(first.1, second.1, town, viewer)
-      and first.1.draws_alike(second.1)
-      and if town == viewer.town
-          and round_news(first.1, first.0, viewer.name) returns _
-          and round_news(second.1, second.0, viewer.name) returns _ {
-            round_news(first.1, first.0, viewer.name) == round_news(second.1, second.0, viewer.name)
-          }
-  }
+pub fn Twins.look(edit self, edit tx: Tx, member: Member) fails nothing {
+  prove are_alike(@left.towns.get(member.town), @right.towns.get(member.town), member.town, @viewer)
+  @left.look(edit tx, member)
+  @right.look(edit tx, member)
+  prove are_alike(@left.towns.get(member.town), @right.towns.get(member.town), member.town, @viewer)
+}
 
-  if after_challenge(left, seat) returns first and after_challenge(right, seat) returns second {
-    prove first.0.confusion == second.0.confusion and first.0.loser() == second.0.loser()
-    prove first.1.looks_like(second.1) and first.1.is_over() == second.1.is_over()
+// A move that's refused is dropped with its draft, and only its player hears why.
+pub fn Twins.challenge(edit self, edit tx: Tx, member: Member, now: MonotonicTime) fails nothing {
+  proved require @has_same_decks
 
-    // Advice that tells of cards is only read by the loser, whose cards are the same in both.
-    prove if town == viewer.town and first.1.seat_of(viewer.name) == first.0.loser() {
-      first.0.advice == second.0.advice
+  prove are_alike(@left.towns.get(member.town), @right.towns.get(member.town), member.town, @viewer)
+  var left = copy @left, right = copy @right
+  left.traced_challenge(edit tx, member, now, @viewer) catch _ { return }
+  right.traced_challenge(edit tx, member, now, @viewer) catch _ { return }
+  proof {
+    if @left.towns.get(member.town)?.game is some(one)
+        and @right.towns.get(member.town)?.game is some(two)
+        and one.seat_of(member.name) is some(seat) {
+      prove two.seat_of(member.name) == seat
+      challenges_are_alike(one, two, seat, member.town, @viewer)
+      prove after_challenge(one, seat) returns _ and after_challenge(two, seat) returns _
+      if after_challenge(one, seat) returns first and after_challenge(two, seat) returns second {
+        prove are_games_alike(first.1, second.1, member.town, @viewer)
+        prove if first.1.is_over() {
+          left.towns.get(member.town)?.game is none and right.towns.get(member.town)?.game is none
+        } else {
+          identical(left.towns.get(member.town)?.game, first.1)
+            and identical(right.towns.get(member.town)?.game, second.1)
+        }
+
+        prove are_alike(
+          left.towns.get(member.town),
+          right.towns.get(member.town),
+          member.town,
+          @viewer,
+        )
+        prove left.outboxes.of(@viewer) == right.outboxes.of(@viewer)
+      }
     }
   }
+
+  @left = left
+  @right = right
+}
+
+// A name does show that its player held the cards for it, so this covers one that's accepted on
+// both servers.
+pub fn Twins.register(edit self, edit tx: Tx, member: Member, name: Tune, now: MonotonicTime)
+    fails nothing {
+  proved require @has_same_decks or member.town != @viewer.town or member.name != @viewer.name
+
+  prove are_alike(@left.towns.get(member.town), @right.towns.get(member.town), member.town, @viewer)
+  var left = copy @left, right = copy @right
+  left.traced_name(edit tx, member, name, now, @viewer) catch _ { return }
+  right.traced_name(edit tx, member, name, now, @viewer) catch _ { return }
+  proof {
+    if @left.towns.get(member.town)?.game is some(one)
+        and @right.towns.get(member.town)?.game is some(two)
+        and one.seat_of(member.name) is some(seat) {
+      prove two.seat_of(member.name) == seat
+      names_are_alike(one, two, seat, name, member.town, @viewer)
+    }
+  }
+
+  prove left.keeps_other_towns(@left, member.town) and right.keeps_other_towns(@right, member.town)
+  @left = left
+  @right = right
+  prove are_alike(@left.towns.get(member.town), @right.towns.get(member.town), member.town, @viewer)
+  prove if @has_same_decks {
+    are_decks_alike(@left.towns.get(member.town), @right.towns.get(member.town))
+  }
+
+  prove every town: Text {
+    if @has_same_decks {
+      are_decks_alike(@left.towns.get(town), @right.towns.get(town))
+    }
+  }
+}
+
+// Anybody's challenge is accepted on both servers, or gets the same refusal.
+pub fn Twins.agree_on_challenge(self, edit tx: Tx, member: Member, now: MonotonicTime) -> Bool
+    fails nothing {
+  claim result
+
+  prove are_alike(@left.towns.get(member.town), @right.towns.get(member.town), member.town, @viewer)
+  var left = copy @left, right = copy @right
+  outcome(() => left.challenge(edit tx, member, now))
+    == outcome(() => right.challenge(edit tx, member, now))
+}
+
+// So is the viewer's own name.
+pub fn Twins.agree_on_name(self, edit tx: Tx, name: Tune, now: MonotonicTime) -> Bool
+    fails nothing {
+  claim result
+
+  prove are_alike(
+    @left.towns.get(@viewer.town),
+    @right.towns.get(@viewer.town),
+    @viewer.town,
+    @viewer,
+  )
+  var left = copy @left, right = copy @right
+  outcome(() => left.register(edit tx, @viewer, name, now))
+    == outcome(() => right.register(edit tx, @viewer, name, now))
+}
+
+// A computer player chooses the same move, whatever the others hold and whatever is in the deck.
+// The move is then made by the same steps as a person's.
+pub fn Twins.agree_on_computer_move(self) -> Bool {
+  claim result
+
+  prove are_alike(
+    @left.towns.get(@viewer.town),
+    @right.towns.get(@viewer.town),
+    @viewer.town,
+    @viewer,
+  )
+  if @left.towns.get(@viewer.town)?.mover() != @viewer { return true }
+  @left.computer_move(@viewer.town) == @right.computer_move(@viewer.town)
 }
