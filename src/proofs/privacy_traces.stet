@@ -150,6 +150,12 @@ fn State.traced_challenge(
   }
 
   @challenge(edit tx, member, now)
+
+  // These steps are only here to keep the proof quick.
+  prove @keeps_other_towns(old self, member.town)
+  prove if (old @towns).get(member.town) is some(town) {
+    town.people().has(viewer) == is_listening(town, viewer)
+  }
 }
 
 proof fn leaving_is_alike(left: Game, right: Game, seat: Size, town: Text, viewer: Member) {
@@ -198,6 +204,23 @@ proof fn challenges_are_alike(left: Game, right: Game, seat: Size, town: Text, v
     // Advice that tells of cards is only read by the loser, whose cards are the same in both.
     prove if town == viewer.town and first.1.seat_of(viewer.name) == first.0.loser() {
       first.0.advice == second.0.advice
+    }
+
+    // The news is made of these three pieces, and they're quicker to compare one at a time.
+    prove if wording.ruling(first.1, first.0) returns one
+        and wording.ruling(second.1, second.0) returns two {
+      one == two
+    }
+
+    prove if town == viewer.town
+        and wording.advice_line(first.1, first.0, viewer.name) returns one
+        and wording.advice_line(second.1, second.0, viewer.name) returns two {
+      one == two
+    }
+
+    prove if wording.round_heading(first.1) returns one
+        and wording.round_heading(second.1) returns two {
+      one == two
     }
   }
 }

@@ -27,6 +27,15 @@ fn State.announce_verdict(edit self, edit tx: Tx, town_name: Str, verdict: game.
     and wording.shows_verdict(wording.ruling(current, verdict), verdict)
     and has_reached(@outboxes, town.people(), wording.ruling(current, verdict))
 
+  // So the town has had the right ruling on any earlier roll that the verdict is right for.
+  claim every earlier: Town {
+    if @towns.get(town_name)?.members == earlier.members
+        and earlier.game is some(challenged)
+        and is_right_verdict(verdict, challenged.roll) {
+      has_ruled(@outboxes, earlier)
+    }
+  }
+
   town = @towns.at(town_name)
   current = town.game else panic("the game that was challenged is gone")
   ruling = wording.ruling(current, verdict)

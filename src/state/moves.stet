@@ -5,6 +5,7 @@ part of state
 fn State.start_game(edit self, edit tx: Tx, member: Member, now: MonotonicTime) {
   claim @keeps_other_towns(old self, member.town)
   claim if succeeds { begins_turn(@clock_of(member.town), now) } else { identical(self, old self) }
+  claim has_no_fewer_visitor_lines(@towns.get(member.town), (old @towns).get(member.town))
 
   // The seed gives away every card, so unless the owner fixed it, there are too many to try.
   claim before Game.new(_, seed, _) {
@@ -58,6 +59,13 @@ fn State.make_move(edit self, edit tx: Tx, member: Member, move: Move, now: Mono
     :register(name) => @register(edit tx, member, name, now)
     :challenge => @challenge(edit tx, member, now)
   }
+
+  // These steps are only here to keep the proof quick.
+  prove @keeps_other_towns(old self, member.town)
+  prove @outboxes.keeps(old @outboxes)
+  prove has_same_company(@towns.get(member.town), (old @towns).get(member.town))
+  prove has_same_visitor_lines(@towns.get(member.town), (old @towns).get(member.town))
+  prove begins_turn(@clock_of(member.town), now)
 }
 
 fn State.register(edit self, edit tx: Tx, member: Member, name: Tune, now: MonotonicTime) {
@@ -83,6 +91,10 @@ fn State.challenge(edit self, edit tx: Tx, member: Member, now: MonotonicTime) {
 // After a game has changed, this tells each person what comes next. If it's over, it's put away.
 fn State.continue_or_end_game(edit self, edit tx: Tx, town_name: Str) {
   claim @outboxes.keeps(old @outboxes)
+  claim every earlier: Town {
+    if has_ruled(old @outboxes, earlier) { has_ruled(@outboxes, earlier) }
+  }
+
   claim @keeps_other_towns(old self, town_name)
   claim (old @towns).get(town_name) is some(town)
     and town.game is some(current)

@@ -218,14 +218,18 @@ spec fn is_right_ruling(news: [u8], roll: [Tune]) -> Bool {
   }
 }
 
+spec fn is_right_verdict(verdict: game.Verdict, roll: [Tune]) -> Bool {
+  match verdict.confusion {
+    some(found) => are_confused(roll, found.first, found.second)
+    none => not is_ambiguous(roll)
+  }
+}
+
 proof fn showing_the_verdict_is_right(news: Text, verdict: game.Verdict, roll: [Tune]) {
   about wording.shows_verdict(news, verdict), is_right_ruling(news, roll)
 
   require wording.shows_verdict(news, verdict), every name in roll { name.size > 0 }
-  require match verdict.confusion {
-    some(found) => are_confused(roll, found.first, found.second)
-    none => not is_ambiguous(roll)
-  }
+  require is_right_verdict(verdict, roll)
 
   claim is_right_ruling(news, roll)
 }
