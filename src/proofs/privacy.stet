@@ -9,6 +9,7 @@
 // to agree in a step that shows the viewer what's drawn: new founders, or the viewer's own cards.
 part of state
 
+// Every method that edits Twins has to keep these claims, so most need none of their own.
 pub type Twins { left: State, right: State, viewer: Member, has_same_decks: Bool }
   claim @left.next_serial == @right.next_serial
   claim @left.outboxes.of(@viewer) == @right.outboxes.of(@viewer)
@@ -59,10 +60,8 @@ inline fn outcome(step: fn() fails TownRefusal | game.Refusal) -> Outcome {
 pub fn Twins.add_person(edit self, edit tx: Tx, town: Text, name: Text) -> Bool fails nothing {
   claim result
 
-  prove are_alike(@left.towns.get(town), @right.towns.get(town), town, @viewer)
   first = outcome(() => { _ = @left.add_person(edit tx, town, name) })
   second = outcome(() => { _ = @right.add_person(edit tx, town, name) })
-  prove are_alike(@left.towns.get(town), @right.towns.get(town), town, @viewer)
   first == second
 }
 
@@ -71,34 +70,27 @@ pub fn Twins.invite(edit self, edit tx: Tx, host: Member, name: Text, level: Lev
   proved require @left.towns.get(host.town)?.members.has(host) == true
   claim result
 
-  prove are_alike(@left.towns.get(host.town), @right.towns.get(host.town), host.town, @viewer)
   first = outcome(() => @left.invite(edit tx, host, name, level))
   second = outcome(() => @right.invite(edit tx, host, name, level))
-  prove are_alike(@left.towns.get(host.town), @right.towns.get(host.town), host.town, @viewer)
   first == second
 }
 
 pub fn Twins.dismiss(edit self, edit tx: Tx, host: Member, name: Text) -> Bool fails nothing {
   claim result
 
-  prove are_alike(@left.towns.get(host.town), @right.towns.get(host.town), host.town, @viewer)
   first = outcome(() => @left.dismiss(edit tx, host, name))
   second = outcome(() => @right.dismiss(edit tx, host, name))
-  prove are_alike(@left.towns.get(host.town), @right.towns.get(host.town), host.town, @viewer)
   first == second
 }
 
 pub fn Twins.remove_from_town(edit self, edit tx: Tx, member: Member, how: Departure)
     fails nothing {
-  prove are_alike(@left.towns.get(member.town), @right.towns.get(member.town), member.town, @viewer)
   @left.remove_from_town(edit tx, member, how)
   @right.remove_from_town(edit tx, member, how)
-  prove are_alike(@left.towns.get(member.town), @right.towns.get(member.town), member.town, @viewer)
 }
 
 pub fn Twins.remove_from_game(edit self, edit tx: Tx, member: Member, now: MonotonicTime)
     fails nothing {
-  prove are_alike(@left.towns.get(member.town), @right.towns.get(member.town), member.town, @viewer)
   proof {
     if @left.towns.get(member.town)?.game is some(one)
         and @right.towns.get(member.town)?.game is some(two)
@@ -110,14 +102,11 @@ pub fn Twins.remove_from_game(edit self, edit tx: Tx, member: Member, now: Monot
 
   @left.traced_removal(edit tx, member, now, @viewer)
   @right.traced_removal(edit tx, member, now, @viewer)
-  prove are_alike(@left.towns.get(member.town), @right.towns.get(member.town), member.town, @viewer)
 }
 
 pub fn Twins.warn(edit self, edit tx: Tx, member: Member) fails nothing {
-  prove are_alike(@left.towns.get(member.town), @right.towns.get(member.town), member.town, @viewer)
   @left.warn(edit tx, member)
   @right.warn(edit tx, member)
-  prove are_alike(@left.towns.get(member.town), @right.towns.get(member.town), member.town, @viewer)
 }
 
 // The others may be dealt anything.
@@ -132,27 +121,22 @@ pub fn Twins.put_in_play(
   proved require are_games_alike(left, right, member.town, @viewer)
   proved require if @has_same_decks { left.draws_alike(right) }
 
-  prove are_alike(@left.towns.get(member.town), @right.towns.get(member.town), member.town, @viewer)
   @left.traced_put_in_play(edit tx, member, left, now, @viewer)
   @right.traced_put_in_play(edit tx, member, right, now, @viewer)
-  prove are_alike(@left.towns.get(member.town), @right.towns.get(member.town), member.town, @viewer)
   prove if @has_same_decks {
     are_decks_alike(@left.towns.get(member.town), @right.towns.get(member.town))
   }
 }
 
 pub fn Twins.look(edit self, edit tx: Tx, member: Member) fails nothing {
-  prove are_alike(@left.towns.get(member.town), @right.towns.get(member.town), member.town, @viewer)
   @left.look(edit tx, member)
   @right.look(edit tx, member)
-  prove are_alike(@left.towns.get(member.town), @right.towns.get(member.town), member.town, @viewer)
 }
 
 // A move that's refused is dropped with its draft, and only its player hears why.
 pub fn Twins.challenge(edit self, edit tx: Tx, member: Member, now: MonotonicTime) fails nothing {
   proved require @has_same_decks
 
-  prove are_alike(@left.towns.get(member.town), @right.towns.get(member.town), member.town, @viewer)
   var left = copy @left, right = copy @right
   left.traced_challenge(edit tx, member, now, @viewer) catch _ { return }
   right.traced_challenge(edit tx, member, now, @viewer) catch _ { return }
@@ -172,12 +156,21 @@ pub fn Twins.challenge(edit self, edit tx: Tx, member: Member, now: MonotonicTim
             and identical(right.towns.get(member.town)?.game, second.1)
         }
 
+        // The games are alike, so the towns that now hold them are.
         prove are_alike(
           left.towns.get(member.town),
           right.towns.get(member.town),
           member.town,
           @viewer,
         )
+
+        // The viewer reads the same news, and then the same view of the next turn.
+        prove if member.town == @viewer.town
+            and wording.what_follows(first.1, @viewer.name) returns left_view
+            and wording.what_follows(second.1, @viewer.name) returns right_view {
+          left_view == right_view
+        }
+
         prove left.outboxes.of(@viewer) == right.outboxes.of(@viewer)
       }
     }
@@ -193,7 +186,6 @@ pub fn Twins.register(edit self, edit tx: Tx, member: Member, name: Tune, now: M
     fails nothing {
   proved require @has_same_decks or member.town != @viewer.town or member.name != @viewer.name
 
-  prove are_alike(@left.towns.get(member.town), @right.towns.get(member.town), member.town, @viewer)
   var left = copy @left, right = copy @right
   left.traced_name(edit tx, member, name, now, @viewer) catch _ { return }
   right.traced_name(edit tx, member, name, now, @viewer) catch _ { return }
@@ -209,7 +201,6 @@ pub fn Twins.register(edit self, edit tx: Tx, member: Member, name: Tune, now: M
   prove left.keeps_other_towns(@left, member.town) and right.keeps_other_towns(@right, member.town)
   @left = left
   @right = right
-  prove are_alike(@left.towns.get(member.town), @right.towns.get(member.town), member.town, @viewer)
   prove if @has_same_decks {
     are_decks_alike(@left.towns.get(member.town), @right.towns.get(member.town))
   }
@@ -226,7 +217,6 @@ pub fn Twins.agree_on_challenge(self, edit tx: Tx, member: Member, now: Monotoni
     fails nothing {
   claim result
 
-  prove are_alike(@left.towns.get(member.town), @right.towns.get(member.town), member.town, @viewer)
   var left = copy @left, right = copy @right
   outcome(() => left.challenge(edit tx, member, now))
     == outcome(() => right.challenge(edit tx, member, now))
@@ -237,12 +227,6 @@ pub fn Twins.agree_on_name(self, edit tx: Tx, name: Tune, now: MonotonicTime) ->
     fails nothing {
   claim result
 
-  prove are_alike(
-    @left.towns.get(@viewer.town),
-    @right.towns.get(@viewer.town),
-    @viewer.town,
-    @viewer,
-  )
   var left = copy @left, right = copy @right
   outcome(() => left.register(edit tx, @viewer, name, now))
     == outcome(() => right.register(edit tx, @viewer, name, now))
@@ -253,12 +237,6 @@ pub fn Twins.agree_on_name(self, edit tx: Tx, name: Tune, now: MonotonicTime) ->
 pub fn Twins.agree_on_computer_move(self) -> Bool {
   claim result
 
-  prove are_alike(
-    @left.towns.get(@viewer.town),
-    @right.towns.get(@viewer.town),
-    @viewer.town,
-    @viewer,
-  )
   if @left.towns.get(@viewer.town)?.mover() != @viewer { return true }
   @left.computer_move(@viewer.town) == @right.computer_move(@viewer.town)
 }
