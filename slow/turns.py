@@ -4,12 +4,13 @@
 This takes over five minutes. After `stet build`, run: PROGRAM=tmp/main PORT=9000 slow/turns.py
 """
 import asyncio
-import os
-import socket
-import subprocess
+import pathlib
+import sys
 import time
 
-PORT = int(os.environ["PORT"])
+sys.path.insert(0, str(pathlib.Path(__file__).resolve().parents[1] / "test"))
+from harness import narrow_socket, running_server
+
 TOWNS = 500  # With two players each, they need about a GB's share of connections.
 SLACK = 1.0  # seconds
 WARNING = b"One minute left for your turn.\n"
@@ -17,12 +18,7 @@ GOODBYE = b"You ran out of time. Goodbye.\n"
 
 
 async def join(name, town):
-    """Small buffers in the network leave it to the server to hold what isn't read."""
-    client = socket.socket()
-    client.setsockopt(socket.SOL_SOCKET, socket.SO_RCVBUF, 4096)
-    client.setsockopt(socket.IPPROTO_TCP, socket.TCP_MAXSEG, 536)
-    client.connect(("127.0.0.1", PORT))
-    reader, writer = await asyncio.open_connection(sock=client, limit=2048)
+    reader, writer = await asyncio.open_connection(sock=narrow_socket(4096), limit=2048)
     writer.write(f"join {name} {town}\n".encode())
     await reader.readuntil(b"Here now: ")
     return reader, writer
@@ -90,11 +86,5 @@ async def play_all():
     print(f"{TOWNS} turns ended, at most {max(lateness) * 1000:.0f} ms late")
 
 
-command = [os.environ["PROGRAM"], "--listen", f"127.0.0.1:{PORT}", "--seed", "7"]
-with subprocess.Popen(command, stdout=subprocess.PIPE) as server:
-    try:
-        assert server.stdout.readline().startswith(b"listening")
-        asyncio.run(play_all())
-    finally:
-        server.terminate()
-assert server.returncode == 0
+with running_server(seed=7):
+    asyncio.run(play_all())

@@ -4,45 +4,11 @@
 The server has little memory here, so it has to turn the crowd away before that runs out.
 """
 import contextlib
-import os
-import socket
-import subprocess
 
-PORT = int(os.environ["PORT"])
+from harness import Full, connect, join_empty_town, read_through, running_server, start_game
+
 MEMORY = "32M"
 MAX_CROWD = 900  # This many wouldn't fit in MEMORY.
-
-
-class Full(Exception):
-    """The server turned a client away."""
-
-
-def read_through(client, ending):
-    heard = b""
-    while ending not in heard:
-        more = client.recv(4096)
-        assert more, f"the server hung up after: {heard}"
-        heard += more
-        if b"The server is full." in heard:
-            raise Full
-
-
-def connect():
-    """Small buffers in the network leave it to the server to hold what isn't read."""
-    client = socket.socket()
-    client.settimeout(30)
-    client.setsockopt(socket.SOL_SOCKET, socket.SO_RCVBUF, 2048)
-    client.setsockopt(socket.IPPROTO_TCP, socket.TCP_MAXSEG, 536)
-    client.connect(("127.0.0.1", PORT))
-    read_through(client, b"type: help\n")
-    return client
-
-
-def join(name, town):
-    client = connect()
-    client.sendall(f"join {name} {town}\n".encode())
-    read_through(client, b"type: start\n")
-    return client
 
 
 def stranger_who_never_reads(_town):
@@ -52,7 +18,7 @@ def stranger_who_never_reads(_town):
 
 
 def member_who_never_reads(town):
-    client = join("idler", town)
+    client = join_empty_town("idler", town)
     client.sendall(b"help\n" * 4000)
     return client
 
@@ -69,25 +35,9 @@ def member_whose_outbox_fills(town):
     return client
 
 
-@contextlib.contextmanager
-def small_server():
-    command = [os.environ["PROGRAM"], "--listen", f"127.0.0.1:{PORT}", "--seed", "7"]
-    environment = dict(os.environ, STET_MEMORY=MEMORY)
-    with subprocess.Popen(command, stdout=subprocess.PIPE, env=environment) as server:
-        try:
-            assert server.stdout.readline().startswith(b"listening")
-            yield
-        finally:
-            server.terminate()
-    assert server.returncode == 0
-
-
 def check_game_survives(arrive):
-    with small_server(), contextlib.ExitStack() as clients:
-        ann, bob = (clients.enter_context(join(name, "belfry")) for name in ["ann", "bob"])
-        ann.sendall(b"start\nregister G\n")
-        read_through(ann, b"Waiting for bob.\n")
-
+    with running_server(seed=7, memory=MEMORY), contextlib.ExitStack() as clients:
+        ann, bob = map(clients.enter_context, start_game("belfry", "G"))
         for size in range(MAX_CROWD):
             try:
                 clients.enter_context(arrive(f"town{size}"))
@@ -100,8 +50,8 @@ def check_game_survives(arrive):
 
         assert size >= 20, f"only {size} got in"
         bob.sendall(b"challenge\n")
-        for player in [ann, bob]:
-            read_through(player, b"ann is fined 10 points.\n")
+        for player, ending in [(ann, b"register NOTES.\n"), (bob, b"Waiting for ann.\n")]:
+            assert b"ann is fined 10 points.\n" in read_through(player, ending)
         print(f"{arrive.__name__}: {size} got in")
 
 

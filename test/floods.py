@@ -1,50 +1,15 @@
 #!/usr/bin/env python3
 """A flood that's too large for a simulated network mustn't cost a player their game."""
-import os
-import socket
-import subprocess
 import threading
 import time
 
-PORT = int(os.environ["PORT"])
+from harness import connect, read_through, running_server, start_game
+
 TOO_MANY = b"Too many visitors to announce. To see who's here, type: look\n"
 
 
-def read_through(client, ending):
-    heard = b""
-    while not heard.endswith(ending):
-        more = client.recv(4096)
-        assert more, f"the server hung up after: {heard[-200:]}"
-        heard += more
-    return heard
-
-
-def connect():
-    """Small buffers in the network leave it to the server to hold what isn't read."""
-    client = socket.socket()
-    client.settimeout(30)
-    client.setsockopt(socket.SOL_SOCKET, socket.SO_RCVBUF, 2048)
-    client.setsockopt(socket.IPPROTO_TCP, socket.TCP_MAXSEG, 536)
-    client.connect(("127.0.0.1", PORT))
-    read_through(client, b"type: help\n")
-    return client
-
-
-def start_game(town):
-    """Returns ann and bob. She has registered GG, and it's his turn."""
-    ann, bob = connect(), connect()
-    ann.sendall(f"join ann {town}\n".encode())
-    read_through(ann, b"invite NAME\n")
-    bob.sendall(f"join bob {town}\n".encode())
-    read_through(bob, b"type: start\n")
-    ann.sendall(b"start\nregister GG\n")
-    read_through(ann, b"Waiting for bob.\n")
-    read_through(bob, b"or challenge.\n")
-    return ann, bob
-
-
 def check_visitors():
-    ann, bob = start_game("belfry")
+    ann, bob = start_game("belfry", "GG")
     bob.sendall(b"challenge\nregister C\n")
     read_through(ann, b"or challenge.\n")
     for _ in range(20_000):
@@ -60,7 +25,7 @@ def check_visitors():
 
 def check_long_line():
     """The line is far more than a connection may hold, and never pauses until the news has come."""
-    ann, bob = start_game("harbor")
+    ann, bob = start_game("harbor", "GG")
     is_under_way, has_news = threading.Event(), threading.Event()
 
     def send_line():
@@ -83,12 +48,6 @@ def check_long_line():
     assert heard.startswith(b"Sorry. That line is too long.\nHere now: ann, bob.\n"), heard
 
 
-command = [os.environ["PROGRAM"], "--listen", f"127.0.0.1:{PORT}", "--seed", "7"]
-with subprocess.Popen(command, stdout=subprocess.PIPE) as server:
-    try:
-        assert server.stdout.readline().startswith(b"listening")
-        check_visitors()
-        check_long_line()
-    finally:
-        server.terminate()
-assert server.returncode == 0
+with running_server(seed=7):
+    check_visitors()
+    check_long_line()

@@ -5,15 +5,14 @@ They check each ruling, score and line of advice from what the server prints, by
 nothing with the server's. Others play against the computer, and check and time its moves.
 """
 import itertools
-import os
 import random
 import re
 import socket
-import subprocess
 import time
 from concurrent.futures import ThreadPoolExecutor
 
-PORT = int(os.environ["PORT"])
+from harness import HOST, PORT, running_server
+
 POINTS = {1: 8, 2: 5, 3: 3, 4: 2, 5: 1}
 FINE = 10
 MAX_NOTES = {"easy": 3, "medium": 5, "hard": None}
@@ -50,7 +49,7 @@ def hears_confusion(level, roll):
 class Bot:
     def __init__(self, name, town):
         self.name = name
-        self.socket = socket.create_connection(("127.0.0.1", PORT), timeout=60)
+        self.socket = socket.create_connection((HOST, PORT), timeout=60)
         self.lines = self.socket.makefile()
         self.say(f"join {name} {town}")
         self.read_through("When everyone is here")
@@ -204,31 +203,25 @@ def play_computers(town, invited, choose):
     return longest_wait, longest_roll
 
 
-command = [os.environ["PROGRAM"], "--listen", f"127.0.0.1:{PORT}"]
-with subprocess.Popen(command, stdout=subprocess.PIPE) as server:
-    try:
-        assert server.stdout.readline().startswith(b"listening")
-        with ThreadPoolExecutor(40) as pool:
-            games = pool.map(lambda i: play(f"town{i}", 2 + i % 5, choose_carelessly), range(200))
-            outcomes, _, advice = zip(*(challenge for game in games for challenge in game))
-        assert set(outcomes) == {True, False}
-        assert set(advice) >= {"could have challenged", "could have registered"}
-        print(f"{sum(outcomes)} of {len(outcomes)} challenges succeeded")
+with running_server():
+    with ThreadPoolExecutor(40) as pool:
+        games = pool.map(lambda i: play(f"town{i}", 2 + i % 5, choose_carelessly), range(200))
+        outcomes, _, advice = zip(*(challenge for game in games for challenge in game))
+    assert set(outcomes) == {True, False}
+    assert set(advice) >= {"could have challenged", "could have registered"}
+    print(f"{sum(outcomes)} of {len(outcomes)} challenges succeeded")
 
-        # Careless players are seldom trapped, and these always are.
-        games = [play(f"trap{i}", 2 + i % 5, choose_until_trapped) for i in range(20)]
-        assert {advice for game in games for _, _, advice in game} == {"had no safe name"}
+    # Careless players are seldom trapped, and these always are.
+    games = [play(f"trap{i}", 2 + i % 5, choose_until_trapped) for i in range(20)]
+    assert {advice for game in games for _, _, advice in game} == {"had no safe name"}
 
-        longest = max(size for _, size, _ in play("marathon", 6, choose_longest_round))
-        print(f"the longest roll had {longest} names")
+    longest = max(size for _, size, _ in play("marathon", 6, choose_longest_round))
+    print(f"the longest roll had {longest} names")
 
-        # Easy players let a roll grow the longest, and five hard ones have the most to search.
-        tables = [random.choices(list(MAX_NOTES), k=1 + i % 5) for i in range(100)]
-        games = [(invited, choose_carelessly) for invited in tables]
-        games += [([level] * n, choose_longest_round) for level in MAX_NOTES for n in (1, 5)]
-        waits, rolls = zip(*(play_computers(f"school{i}", *game) for i, game in enumerate(games)))
-        assert max(waits) < 1, max(waits)
-        print(f"computers took at most {max(waits) * 1000:.0f} ms, on up to {max(rolls)} names")
-    finally:
-        server.terminate()
-assert server.returncode == 0
+    # Easy players let a roll grow the longest, and five hard ones have the most to search.
+    tables = [random.choices(list(MAX_NOTES), k=1 + i % 5) for i in range(100)]
+    games = [(invited, choose_carelessly) for invited in tables]
+    games += [([level] * n, choose_longest_round) for level in MAX_NOTES for n in (1, 5)]
+    waits, rolls = zip(*(play_computers(f"school{i}", *game) for i, game in enumerate(games)))
+    assert max(waits) < 1, max(waits)
+    print(f"computers took at most {max(waits) * 1000:.0f} ms, on up to {max(rolls)} names")
