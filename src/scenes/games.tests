@@ -5,7 +5,24 @@ import ./helpers {
   advice_in, move, receive, send, start_game_of_three, with_flags, with_game, with_server,
 }
 
-test "README.md's example runs as shown" with scenarios {
+const readme: [u8] = embed "../../README.md"
+
+test "README.md's first game runs as shown" with scenarios {
+  (_, rest) = readme.utf8_lossy().cut_text("```text\n")
+  (shown, _) = (rest else panic("README.md has no example")).cut_text("```")
+  with_server(() => {
+    var played = receive("ann")
+    for line in shown.lines() {
+      if line.strip_prefix("> ") is some(typed) {
+        played.add("{line}\n" + send("ann", "{typed}\n"))
+      }
+    }
+
+    expect played == shown
+  })
+}
+
+test "a challenger reads the name and then the ruling, and the loser reads advice" with scenarios {
   with_game(() => {
     _ = send("ann", "register G\n")
     expect send("bob", "challenge\n").starts_with("""
