@@ -70,8 +70,8 @@ None.
 - A turn begins when the game starts, a name is registered, a challenge is decided, or the player
   whose turn it was goes out, even if the same player then moves twice running. Nothing else earns time.
 - Only the player on turn is warned, once in the turn. When the time is up, they're told "You ran out
-  of time. Goodbye." after whatever they have yet to read, and no later move of theirs is taken. The
-  others are told "NAME ran out of time." They may join again at once to watch.
+  of time. Goodbye." after whatever they have yet to read, and no later move of theirs is taken. They
+  may join again at once to watch. The others are told "NAME ran out of time."
 - Nobody is dropped for silence during a game, even with half a line typed. Outside a game, it takes
   ten minutes in which a client typed nothing and was told nothing.
 - A client is too slow to read if it falls 64 KB behind, or reads nothing for a minute once the
