@@ -11,6 +11,7 @@ pub fn gives_person_a_turn(names: [Text], computers: [Text], seed: Int, events: 
 
   var game = Game(names, seed, computers)
   for event in events {
+    // The loop only goes on while no person has moved, which is when one has to open round 5.
     invariant not game.has_person_moved
     invariant game.rounds_played < 4
       or (game.rounds_played == 4 and game.players[game.turn].is_person)

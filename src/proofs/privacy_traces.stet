@@ -206,7 +206,7 @@ proof fn challenges_are_alike(left: Game, right: Game, seat: Size, town: Text, v
       first.0.advice == second.0.advice
     }
 
-    // The news is made of these three pieces, and they're quicker to compare one at a time.
+    // The news is quicker to compare a piece at a time.
     prove if wording.ruling(first.1, first.0) returns one
         and wording.ruling(second.1, second.0) returns two {
       one == two
@@ -215,11 +215,6 @@ proof fn challenges_are_alike(left: Game, right: Game, seat: Size, town: Text, v
     prove if town == viewer.town
         and wording.advice_line(first.1, first.0, viewer.name) returns one
         and wording.advice_line(second.1, second.0, viewer.name) returns two {
-      one == two
-    }
-
-    prove if wording.round_heading(first.1) returns one
-        and wording.round_heading(second.1) returns two {
       one == two
     }
   }

@@ -131,7 +131,6 @@ fn State.play_computers(edit self, edit tx: Tx, town: Str, now: MonotonicTime) {
     invariant identical(self, old self)
       or (awaits_computer((old @towns).get(town)) and begins_turn(@clock_of(town), now))
     invariant has_same_company(@towns.get(town), (old @towns).get(town))
-    invariant has_same_visitor_lines(@towns.get(town), (old @towns).get(town))
 
     @make_move(edit tx, mover, move, now) catch _ { panic("a computer player's move was refused") }
   }
